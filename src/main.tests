@@ -22,6 +22,20 @@ test "a member sets a challenge, whose terms have defaults and bounds" with scen
   })
 }
 
+test "members read each other's challenges, newest first" with scenarios {
+  with_server(() => {
+    (ann, bo) = (sign_up("ann"), sign_up("bo"))
+    id = ann.post("/challenges", `{"title":"First"}`).text_at("id")
+    _ = ann.post("/challenges", `{"title":"Second"}`)
+    expect bo.get("/challenges/{id}").text_at("title") == "First"
+    expect bo.get("/challenges/nothing").status() == 404
+
+    first_page = bo.get("/challenges?limit=1")
+    expect first_page.text_at("items.0.title") == "Second"
+    expect bo.get("/challenges?from={first_page.text_at("next")}").text_at("items.0.id") == id
+  })
+}
+
 // The next two tests find each route by themselves. This sends the requests that they can't guess.
 fn set_up_member(name: Str) -> Customer { Customer { people: [sign_up(name)] } }
 
