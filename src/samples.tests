@@ -1,6 +1,53 @@
-// Designs and helpers that several modules' tests share.
+// Designs and helpers that several modules' tests share. The designs are for the default terms.
 import ./mischief { Schedule, Trick }
+import ./tables { Design, Written }
+import ./terms { Terms }
 
 pub fn tricks(phrases: [Str]) -> Schedule {
   phrases.map(phrase => Trick.read(phrase) else panic("a test's trick is well formed"))
+}
+
+pub fn parsed(written: Written, terms: Terms = Terms {}) -> Design {
+  tables.parse(terms, written) catch _ { panic("a test's design is well formed") }
+}
+
+// Sends everything once, and hopes. One trick breaks it.
+pub const hopeful = Written {
+  sender: ["idle | start | send box with 1, send box with 2, send box with 3 |"],
+  receiver: ["idle | get box | deliver |"],
+}
+
+// The alternating bit protocol. It survives losses, but not a stale copy of parcel 1.
+pub const alternating_bit = Written {
+  sender: [
+    "idle  | start      | send odd with 1, set retry 3  | one",
+    "one   | ring retry | send odd with 1, set retry 3  |",
+    "one   | get got_odd | send even with 2, set retry 3 | two",
+    "two   | ring retry | send even with 2, set retry 3 |",
+    "two   | get got_even | send odd with 3, set retry 3  | three",
+    "three | ring retry | send odd with 3, set retry 3  |",
+    "three | get got_odd | stop retry                    | done",
+  ],
+  receiver: [
+    "idle | get odd  | deliver, send got_odd  | flip",
+    "idle | get even | send got_even          |",
+    "flip | get even | deliver, send got_even | idle",
+    "flip | get odd  | send got_odd           |",
+  ],
+}
+
+// Sends `count` rounds of all three parcels, each in its own type of note, so it takes `count`
+// tricks to break.
+pub fn rounds(count: Int) -> Written {
+  Written {
+    sender: List.filled_by(count, round => {
+      cue = if round == 0 { "idle | start" } else { "s{round} | ring again" }
+      "{cue} | send a with 1, send b with 2, send c with 3, set again 1 | s{round + 1}"
+    }),
+    receiver: [
+      "idle | get a | deliver | one",
+      "one  | get b | deliver | two",
+      "two  | get c | deliver | done",
+    ],
+  }
 }

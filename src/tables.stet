@@ -26,6 +26,10 @@ pub data Row { number: Int, actions: List<Action>, next: StateId? }
 // A row whose state is none, written `*`, is for every state that has no row for that cue.
 pub data Table { rows: Map<(StateId?, Cue), Row>, states: List<Text>, timers: List<Text> }
 
+pub fn Table.row_for(self, state: StateId, cue: Cue) -> read Row? {
+  if @rows.has((some(state), cue)) { @rows.get((some(state), cue)) } else { @rows.get((none, cue)) }
+}
+
 pub data Design { note_types: List<Text>, sender: Table, receiver: Table }
 
 pub fn Design.table_of(self, side: Side) -> read Table {
