@@ -1,3 +1,4 @@
+import ./drawn { draw, Words }
 import ./samples { alternating_bit, hopeful, parsed, rounds, tricks }
 import ./tables { Lines, Written }
 
@@ -51,4 +52,114 @@ test "a note gets in ahead of a timer that's due in the same tick" {
 test "a state's own row beats a * row" {
   expect rings(["* | start | set t 2 |", "idle | start | set t 3 |"]) == [3]
   expect rings(["* | start | set t 2 |", "other | start | set t 3 |"]) == [2]
+}
+
+// A model of the game, from README.md's words. It works out what one side does all alone, from its
+// rows and the notes that reach it. If the real game agrees, its sides act on nothing else.
+
+// A send or a delivery, such as "send a with 1" or "deliver 2". An empty note gives "deliver -".
+data Act { tick: Int, text: Text }
+data Arrival { tick: Int, kind: Text, parcel: Text }
+
+fn acts_alone(rows: [Words], inbox: [Arrival], deadline: Int) -> List<Act> {
+  var side = LoneSide {}
+  side.follow(rows, 0, "start", "-")
+  for tick in 1..=deadline {
+    for note in inbox {
+      if note.tick == tick { side.follow(rows, tick, "get {note.kind}", note.parcel) }
+    }
+
+    for timer in ["t", "u"] {
+      if side.alarms.get(timer) == tick { side.follow(rows, tick, "ring {timer}", "-") }
+    }
+  }
+
+  side.acts
+}
+
+type LoneSide { state: Text = "idle", alarms: Map<Text, Int> = Map(), acts: List<Act> = [] }
+
+fn LoneSide.follow(edit self, rows: [Words], tick: Int, cue: Str, parcel: Str) {
+  fitting = rows.filter(row => row.cue == cue and (row.state == @state or row.state == "*"))
+  row = fitting.min_by(row => row.state == "*") else return
+  for action in row.actions {
+    match action.words().list() {
+      ["set", timer, ticks] => @alarms[timer] = tick + (ticks.to_int() else panic("it's a number"))
+      ["stop", timer] => _ = @alarms.swap_remove(timer)
+      ["deliver"] => @acts.push(Act { tick, text: "deliver {parcel}" })
+      else => @acts.push(Act { tick, text: action })
+    }
+  }
+
+  if row.next != "" { @state = row.next }
+}
+
+// Returns what reaches the other side, given what `from` did.
+fn carried(acts: [Act], from: Str, schedule: [Trick]) -> List<Arrival> {
+  phrases = schedule.map(trick => "{trick}")
+  var arrivals = List<Arrival>()
+  for i, act in acts.filter(act => act.text.starts_with("send")) {
+    (words, note) = (act.text.words().list(), "{from} {i + 1}")
+    longest = [4, 3, 2, 1].first_where(n => phrases.has("delay {note} by {n}")) else 0
+    for late in 0..=4 {
+      has_original = late == longest and not phrases.has("lose {note}")
+      repeats = phrases.count(phrase => phrase == "repeat {note} after {late}")
+      arrival = Arrival { tick: act.tick + 1 + late, kind: words[1], parcel: words.get(3) else "-" }
+      arrivals.grow_by(repeats + if has_original { 1 } else { 0 }, arrival)
+    }
+  }
+
+  arrivals
+}
+
+fn acts_in(outcome: Outcome, design: Design, side: Side) -> List<Act> {
+  outcome.events.filter_map(event => {
+    if event.side != side { return none }
+    text = match event.deed {
+      :sent(Note { kind, parcel: some(n), .. }) => "send {design.note_types[kind]} with {n}"
+      :sent(Note { kind, .. }) => "send {design.note_types[kind]}"
+      :delivered(parcel) => "deliver {parcel}"
+      :reacted(_) => return none
+    }
+
+    Act { tick: event.tick, text }
+  })
+}
+
+test "each side does just what it would do alone with the same notes" (seed: u32) {
+  for round in 0..20 {
+    drawn = draw(Int(seed) * 20 + round)
+    design = parsed(drawn.written(), drawn.terms)
+    outcome = play(drawn.terms, design, drawn.schedule)
+    sent = acts_in(outcome, design, :sender)
+    received = acts_in(outcome, design, :receiver)
+    sender = acts_alone(drawn.sender, carried(received, "receiver", drawn.schedule), 20)
+    receiver = acts_alone(drawn.receiver, carried(sent, "sender", drawn.schedule), 20)
+
+    // A game that's stopped by a fault has only the first part of what each side would do.
+    expect sender.first_items(sent.size) == sent and receiver.first_items(received.size) == received
+    match outcome.fault {
+      none | some(:missing(_)) => expect sender == sent and receiver == received
+      some(:empty_handed) => expect receiver[received.size].text == "deliver -"
+      some(:out_of_postage(side)) => {
+        (done, wanted) = if side is :sender { (sent, sender) } else { (received, receiver) }
+        expect outcome.notes_from(side) == 30 and wanted[done.size].text.starts_with("send")
+      }
+      some(:twice(parcel) | :out_of_order(parcel)) =>
+        expect received.last()?.text == "deliver {parcel}"
+    }
+
+    deliveries = received.map(act => act.text).filter(text => text.starts_with("deliver"))
+    expect deliveries == outcome.delivered.map(parcel => "deliver {parcel}")
+  }
+}
+
+test "the drawn games end in every way" {
+  endings = Set.of(List.filled_by(500, seed => {
+    drawn = draw(seed)
+    fault = play(drawn.terms, parsed(drawn.written(), drawn.terms), drawn.schedule).fault
+    copy (if fault is some(found) { "{found}" } else { "passed" }).cut('(').0
+  }))
+
+  expect endings.size == 6
 }
