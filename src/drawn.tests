@@ -13,7 +13,9 @@ pub fn Drawn.written(self) -> Written {
   Written { sender: @sender.map(row => line(row)), receiver: @receiver.map(row => line(row)) }
 }
 
-fn line(row: Words) -> Text { "{row.state} | {row.cue} | {row.actions.join(", ")} | {row.next}" }
+fn line(row: Words) -> Text {
+  "{row.state} | {row.cue} | {row.actions.join(", ")} | {row.next}"
+}
 
 pub fn draw(seed: Int) -> Drawn {
   var rng = random.new(seed)

@@ -1,7 +1,10 @@
 // These tests run the real server on a simulated network, disk and clock.
+import json
 import server/access_test { Customer }
 import server/request_search
-import server/scenarios { TestClient, anonymous, as_user }
+import server/scenarios { Reply, TestClient, anonymous, as_user }
+import ./samples { hopeful }
+import ./tables { Written }
 
 fn with_server(scene: fn()) { scenarios.run(main, scene) }
 
@@ -36,8 +39,52 @@ test "members read each other's challenges, newest first" with scenarios {
   })
 }
 
+// Sets a challenge, and returns its path.
+fn set_challenge(setter: TestClient, terms: Str = "\{}") -> Text {
+  reply = setter.post("/challenges", `{"title":"Three parcels","terms":` + terms + "}")
+  "/challenges/{reply.text_at("id")}"
+}
+
+fn practice(member: TestClient, challenge: Str, written: Written, tricks: List<Text>) -> Reply {
+  body = json.object().put("sender", written.sender).put("receiver", written.receiver)
+  member.post("{challenge}/practice", body.put("tricks", tricks).finish())
+}
+
+test "practice plays a game at once" with scenarios {
+  with_server(() => {
+    ann = sign_up("ann")
+    challenge = set_challenge(ann)
+    expect practice(ann, challenge, hopeful, []).json_at("failure") == "null"
+
+    lost = practice(ann, challenge, hopeful, ["lose sender 3"])
+    expect lost.text_at("failure") == "parcel 3 wasn't delivered by the deadline"
+    expect lost.text_at("tricks.0") == "lose sender 3"
+    expect lost.text_at("events.3") == "tick 0: sender sends #3 box with 3 (LOST)"
+    expect practice(ann, "/challenges/nothing", hopeful, []).status() == 404
+  })
+}
+
+test "practice says which row or trick is wrong" with scenarios {
+  with_server(() => {
+    ann = sign_up("ann")
+    challenge = set_challenge(ann)
+    bad_row = practice(ann, challenge, Written { ..hopeful, receiver: ["idle | wait | |"] }, [])
+    expect bad_row.status() == 400 and bad_row.text_at("field") == "receiver[0]"
+    expect bad_row.contains("a cue is start, get NOTE or ring TIMER")
+
+    expect practice(ann, challenge, hopeful, ["eat sender 1"]).text_at("field") == "tricks[0]"
+    too_late = practice(ann, challenge, hopeful, ["delay sender 1 by 7"])
+    expect too_late.status() == 400 and too_late.text_at("error") == "over_budget"
+  })
+}
+
 // The next two tests find each route by themselves. This sends the requests that they can't guess.
-fn set_up_member(name: Str) -> Customer { Customer { people: [sign_up(name)] } }
+fn set_up_member(name: Str) -> Customer {
+  member = sign_up(name)
+  challenge = set_challenge(member)
+  _ = practice(member, challenge, hopeful, ["lose sender 1"])
+  Customer { people: [member] }
+}
 
 // Members share the whole contest.
 test "a stranger can see and change nothing" with scenarios {

@@ -2,6 +2,7 @@
 //
 //     state | cue     | actions                        | next state
 //     one   | get ack | send data with 2, set retry 3  | two
+import error
 import json { Json }
 import ./terms { Parcel, Terms, Ticks }
 
@@ -44,7 +45,7 @@ pub data Written is Json { sender: Lines, receiver: Lines }
 
 const max_actions = 8
 
-pub table Problem         | message: Literal {
+pub table Problem         | message: error.Sentence {
   bad_cells               | "a row has four cells: state | cue | actions | next state"
   bad_name                | "a name has 1 to 24 letters, digits or underscores"
   bad_cue                 | "a cue is start, get NOTE or ring TIMER"

@@ -1,0 +1,30 @@
+import ./samples { alternating_bit, parsed, tricks }
+
+test "a trace tells each step up to the failure" {
+  trace = of(Terms {}, parsed(alternating_bit), tricks(["repeat sender 1 after 3"]))
+  expect trace.failure == "parcel 1 was delivered twice"
+  expect trace.events == [
+    "tick 0: sender starts (row 1, idle to one)",
+    "tick 0: sender sends #1 odd with 1 (REPEATED, due at ticks 1, 4)",
+    "tick 1: receiver gets #1 odd with 1 (row 1, idle to flip)",
+    "tick 1: receiver delivers parcel 1",
+    "tick 1: receiver sends #1 got_odd",
+    "tick 2: sender gets #1 got_odd (row 3, one to two)",
+    "tick 2: sender sends #2 even with 2",
+    "tick 3: receiver gets #2 even with 2 (row 3, flip to idle)",
+    "tick 3: receiver delivers parcel 2",
+    "tick 3: receiver sends #2 got_even",
+    "tick 4: receiver gets #1 odd with 1 (row 1, idle to flip)",
+    "tick 4: receiver delivers parcel 1",
+  ]
+}
+
+test "a trace shows losses, delays, timers and ignored notes" {
+  schedule = tricks(["lose sender 1", "delay receiver 1 by 2"])
+  trace = of(Terms {}, parsed(alternating_bit), schedule)
+  expect trace.failure is none
+  expect trace.events.has("tick 0: sender sends #1 odd with 1 (LOST)")
+  expect trace.events.has("tick 3: sender hears retry ring (row 2, stays in one)")
+  expect trace.events.has("tick 4: receiver sends #1 got_odd (DELAYED to tick 7)")
+  expect trace.events.has("tick 8: sender gets #2 got_odd (ignored in two)")
+}
