@@ -11,12 +11,14 @@ import server/members
 import server/saved_state
 import ./accounts
 import ./challenges
+import ./designs
 import ./practice
 import ./state { database }
 
 fn add_routes(edit router: http.Router<Text>) {
   accounts.add_routes(edit router)
   challenges.add_routes(edit router)
+  designs.add_routes(edit router)
   practice.add_routes(edit router)
   router.health("/healthz", () => true)
 }

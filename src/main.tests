@@ -1,9 +1,10 @@
 // These tests run the real server on a simulated network, disk and clock.
 import json
+import tasks
 import server/access_test { Customer }
 import server/request_search
 import server/scenarios { Reply, TestClient, anonymous, as_user }
-import ./samples { hopeful }
+import ./samples { alternating_bit, hopeful }
 import ./tables { Written }
 
 fn with_server(scene: fn()) { scenarios.run(main, scene) }
@@ -78,11 +79,50 @@ test "practice says which row or trick is wrong" with scenarios {
   })
 }
 
+fn submit(designer: TestClient, challenge: Str, written: Written) -> Reply {
+  designer.post("{challenge}/designs", json.encode(written))
+}
+
+test "a second design is a revision, and anyone in the group can read either" with scenarios {
+  with_server(() => {
+    (ann, bo) = (sign_up("ann"), sign_up("bo"))
+    challenge = set_challenge(bo)
+    id = submit(ann, challenge, hopeful).text_at("designer_id")
+    expect submit(ann, challenge, alternating_bit).int_at("version") == 2
+
+    designs = bo.get("{challenge}/designs")
+    expect designs.int_at("items.size") == 1 and designs.text_at("items.0.designer") == "ann"
+    expect designs.json_at("items.0.sender") == json.encode(alternating_bit.sender)
+    expect bo.get("{challenge}/designs/{id}/1").json_at("sender") == json.encode(hopeful.sender)
+    expect bo.get("{challenge}/designs/{id}/3").status() == 404
+  })
+}
+
+test "a design has to fit its challenge" with scenarios {
+  with_server(() => {
+    ann = sign_up("ann")
+    challenge = set_challenge(ann, `{"note_types":3}`)
+    expect submit(ann, challenge, alternating_bit).text_at("field") == "sender[4]"
+    expect ann.get("{challenge}/designs").int_at("items.size") == 0
+    expect submit(ann, "/challenges/nothing", hopeful).status() == 404
+  })
+}
+
+test "revisions that are sent at once get different numbers" with scenarios {
+  with_server(() => {
+    ann = sign_up("ann")
+    challenge = set_challenge(ann)
+    replies = simulate(only: [], () => tasks.map_index(3, _ => submit(ann, challenge, hopeful)))
+    expect replies.map(reply => reply.int_at("version")).sorted() == [1, 2, 3]
+  })
+}
+
 // The next two tests find each route by themselves. This sends the requests that they can't guess.
 fn set_up_member(name: Str) -> Customer {
   member = sign_up(name)
   challenge = set_challenge(member)
   _ = practice(member, challenge, hopeful, ["lose sender 1"])
+  _ = submit(member, challenge, hopeful)
   Customer { people: [member] }
 }
 

@@ -1,5 +1,6 @@
 // These tests break each rule in `State.rules` on purpose. The routes never do, so nothing else
 // would notice if a rule were weakened or removed.
+import ./samples { hopeful }
 
 const ann = Person { id: "ann", name: "Ann" }
 
@@ -7,16 +8,24 @@ fn challenge_by(setter: Person) -> Challenge {
   Challenge { setter, title: "Three parcels", brief: "", terms: Terms {}, set_at: Moment.epoch() }
 }
 
-// Returns a State in which Ann has set the challenge "c".
+// Returns a State in which Ann has set the challenge "c", and has a design in it.
 fn sample_state() -> State {
   var state = State {}
   state.challenges.insert("c", challenge_by(ann))
+  state.designers.insert(("c", "ann"), "Ann")
+  add_version(edit state, "ann", 1)
   state
 }
 
-// Returns whether the rules let `user_id` make this edit to the sample State.
-fn is_allowed(user_id: Str, make_edit: fn(edit State)) -> Bool {
-  before = sample_state()
+fn add_version(edit state: State, designer: Str, number: Int) {
+  state.versions.put(("c", designer, number), Version {
+    written: hopeful,
+    submitted_at: Moment.epoch(),
+  })
+}
+
+// Returns whether the rules let `user_id` make this edit.
+fn is_allowed(user_id: Str, make_edit: fn(edit State), before: State = sample_state()) -> Bool {
   var after = copy before, tx = saved_state.fake_tx(user_id, Moment.epoch())
   make_edit(edit after)
   saved_state.run_rules(before, after, edit tx)
@@ -40,4 +49,31 @@ test "a member sets at most 100 challenges" {
   })
 
   expect allowed == (more == 99)
+}
+
+test "a design's history never changes" {
+  expect not is_allowed("ann", state => state.designers.remove(("c", "ann")))
+  expect not is_allowed("ann", state => state.versions.remove(("c", "ann", 1)))
+  expect not is_allowed("ann", state => {
+    _ = state.versions.update(("c", "ann", 1), version => version.written.sender = [])
+  })
+}
+
+test "only its designer adds to a design" {
+  expect is_allowed("ann", state => add_version(edit state, "ann", 2))
+  expect not is_allowed("bo", state => add_version(edit state, "ann", 2))
+  expect not is_allowed("ann", state => state.designers.insert(("c", "bo"), "Bo"))
+}
+
+test "a design has at most 100 versions" {
+  expect is_allowed("ann", state => for n in 2..=100 { add_version(edit state, "ann", n) })
+  expect not is_allowed("ann", state => for n in 2..=101 { add_version(edit state, "ann", n) })
+}
+
+test "a challenge has at most 200 designs" {
+  others = each(199, 200)
+  var before = State {}
+  for i in 0..others { before.designers.insert(("c", "{i}"), "Someone") }
+  allowed = is_allowed("bo", state => state.designers.insert(("c", "bo"), "Bo"), before)
+  expect allowed == (others == 199)
 }
