@@ -8,17 +8,23 @@ import server/auth
 import server/config
 import server/http
 import server/members
+import server/private_rows
 import server/saved_state
 import ./accounts
+import ./attacks
 import ./challenges
 import ./designs
 import ./practice
 import ./state { database }
 
+// A sealed attack can only be read for the member who sent it.
+claim never uses private_rows.read_as except [attacks.reader_for]
+
 fn add_routes(edit router: http.Router<Text>) {
   accounts.add_routes(edit router)
   challenges.add_routes(edit router)
   designs.add_routes(edit router)
+  attacks.add_routes(edit router)
   practice.add_routes(edit router)
   router.health("/healthz", () => true)
 }

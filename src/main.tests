@@ -4,6 +4,7 @@ import tasks
 import server/access_test { Customer }
 import server/request_search
 import server/scenarios { Reply, TestClient, anonymous, as_user }
+import server/two_worlds
 import ./samples { alternating_bit, hopeful }
 import ./tables { Written }
 
@@ -117,12 +118,48 @@ test "revisions that are sent at once get different numbers" with scenarios {
   })
 }
 
+fn attack(opponent: TestClient, challenge: Str, tricks: List<Text>) -> Reply {
+  opponent.post("{challenge}/attacks", json.object().put("tricks", tricks).finish())
+}
+
+test "an attack is sealed, if it's within the budget" with scenarios {
+  with_server(() => {
+    (ann, bo) = (sign_up("ann"), sign_up("bo"))
+    challenge = set_challenge(ann, `{"budget":1}`)
+    expect attack(bo, challenge, ["lose sender 1"]).status() == 201
+    expect attack(bo, challenge, ["lose sender 1", "lose sender 2"]).status() == 400
+    expect attack(bo, challenge, ["repeat sender 1 after 7"]).status() == 400
+
+    sealed = bo.get("{challenge}/attacks/sealed")
+    expect sealed.int_at("items.size") == 1
+      and sealed.text_at("items.0.tricks.0") == "lose sender 1"
+    expect ann.get("{challenge}/attacks/sealed").int_at("items.size") == 0
+  })
+}
+
+// Bo's attack is different in two worlds, and Ann and a stranger try every route in both.
+test "nobody else can tell what's in a sealed attack" with scenarios {
+  set_time_limit(5m)
+  two_worlds.run(with_server, worlds => {
+    (ann, bo) = (sign_up("ann"), sign_up("bo"))
+    challenge = set_challenge(ann)
+    _ = submit(ann, challenge, hopeful)
+    _ = worlds.secretly_either(
+      owner: bo,
+      outsiders: [ann, anonymous()],
+      () => attack(bo, challenge, ["lose sender 1"]),
+      () => attack(bo, challenge, ["repeat sender 2 after 3"]),
+    )
+  })
+}
+
 // The next two tests find each route by themselves. This sends the requests that they can't guess.
 fn set_up_member(name: Str) -> Customer {
   member = sign_up(name)
   challenge = set_challenge(member)
   _ = practice(member, challenge, hopeful, ["lose sender 1"])
   _ = submit(member, challenge, hopeful)
+  _ = attack(member, challenge, ["lose sender 1"])
   Customer { people: [member] }
 }
 

@@ -1,6 +1,8 @@
 // The stored data, and the rules that every change to it has to pass.
+import server/private_rows { Private }
 import server/saved_state { Tx }
 import server/store
+import ./mischief { Schedule }
 import ./tables { Written }
 import ./terms { Terms }
 
@@ -31,10 +33,23 @@ pub ChallengeIndexes is store.Indexes<ChallengeId, Challenge> {
 pub type VersionKey = (ChallengeId, MemberId, Int)
 pub data Version { written: Written, submitted_at: Moment }
 
+// An attack that's waiting for the next night. Its key's second part is an id, and those are in the
+// order that the attacks came.
+pub type SealedKey = (ChallengeId, Text)
+pub data Sealed { opponent: Text, tricks: Schedule }
+pub data SealedIndexes { opponent: store.Index<(ChallengeId, MemberId)> }
+
+pub SealedIndexes is store.Indexes<SealedKey, Private<Sealed>> {
+  fn add_keys(edit self, key: SealedKey, stored: Private<Sealed>) {
+    @opponent.add((key.0, stored.owner))
+  }
+}
+
 pub data State {
   challenges: store.Table<ChallengeId, Challenge, store.InMemory, ChallengeIndexes> = store.Table(),
   designers: store.Table<(ChallengeId, MemberId), Text> = store.Table(),  // their names
   versions: store.Table<VersionKey, Version> = store.Table(),
+  sealed: store.Table<SealedKey, Private<Sealed>, store.InMemory, SealedIndexes> = store.Table(),
 }
 
 pub State is store.Tables
@@ -57,9 +72,10 @@ pub State is saved_state.Stored {
   // saved. A rule with a message is a quota, which gets 409. The others only catch bugs.
   fn rules(before: State, after: State, edit tx: Tx) {
     // A new table won't compile until it's listed here.
-    State { challenges: _, designers: _, versions: _ } = after
+    State { challenges: _, designers: _, versions: _, sealed: _ } = after
     guard_challenges(before, after, edit tx)
     guard_designs(before, after, edit tx)
+    guard_attacks(before, after, edit tx)
   }
 }
 
@@ -99,5 +115,30 @@ fn guard_designs(before: State, after: State, edit tx: Tx) {
       after.designers.count_under(challenge) <= 200
     }),
     message: "A challenge can have at most 200 designs.",
+  )
+}
+
+fn guard_attacks(before: State, after: State, edit tx: Tx) {
+  are_own = after.sealed.all_changes(before.sealed, (_, old_row, new_row) => {
+    new_row is none or (old_row is none and new_row?.owner == tx.user_id)
+  })
+
+  tx.guard_rule("members seal attacks in their own name, and never edit them", are_own)
+
+  tx.guard_rule(
+    "a member has at most 200 attacks in a challenge",
+    after.sealed.all_changes(before.sealed, ((challenge, _), _, _) => {
+      after.sealed.count_by(it => it.opponent, (challenge, tx.user_id)) <= 200
+    }),
+    message: "You can make at most 200 attacks in one challenge.",
+  )
+
+  // One change opens them all.
+  tx.guard_rule(
+    "a challenge has at most 5,000 sealed attacks",
+    after.sealed.all_changes(before.sealed, ((challenge, _), _, _) => {
+      after.sealed.count_under(challenge) <= 5_000
+    }),
+    message: "This challenge can't take more attacks until after the next night.",
   )
 }

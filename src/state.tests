@@ -1,6 +1,6 @@
 // These tests break each rule in `State.rules` on purpose. The routes never do, so nothing else
 // would notice if a rule were weakened or removed.
-import ./samples { hopeful }
+import ./samples { hopeful, tricks }
 
 const ann = Person { id: "ann", name: "Ann" }
 
@@ -76,4 +76,33 @@ test "a challenge has at most 200 designs" {
   for i in 0..others { before.designers.insert(("c", "{i}"), "Someone") }
   allowed = is_allowed("bo", state => state.designers.insert(("c", "bo"), "Bo"), before)
   expect allowed == (others == 199)
+}
+
+fn seal(edit state: State, owner: Str, id: Str, tricks: Schedule = []) {
+  state.sealed.put(("c", id), Private(owner, Sealed { opponent: owner, tricks }))
+}
+
+test "members seal attacks in their own name, and never edit them" {
+  var before = sample_state()
+  seal(edit before, "bo", "1")
+  expect is_allowed("bo", state => seal(edit state, "bo", "2"), before)
+  expect not is_allowed("ann", state => seal(edit state, "bo", "2"), before)
+  expect not is_allowed("ann", state => seal(edit state, "ann", "1"), before)
+  expect not is_allowed(
+    "bo",
+    state => seal(edit state, "bo", "1", tricks(["lose sender 1"])),
+    before,
+  )
+}
+
+test "a member has at most 200 attacks in a challenge" {
+  expect is_allowed("bo", state => for i in 0..200 { seal(edit state, "bo", "{i}") })
+  expect not is_allowed("bo", state => for i in 0..201 { seal(edit state, "bo", "{i}") })
+}
+
+test "a challenge has at most 5,000 sealed attacks" {
+  others = each(4_999, 5_000)
+  var before = sample_state()
+  for i in 0..others { seal(edit before, "{i}", "{i}") }
+  expect is_allowed("bo", state => seal(edit state, "bo", "last"), before) == (others == 4_999)
 }

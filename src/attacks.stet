@@ -1,0 +1,51 @@
+// The routes for attacks. An attack is a schedule for a whole challenge, and it's sealed until the
+// next night, so that nobody can tune a design to it or copy it first.
+import error
+import json { Json }
+import server/http { Created, Reply, Request, Response, SignedIn }
+import server/private_rows { Private, Reader }
+import server/verbs { Verbs }
+import ./inputs
+import ./mischief { Schedule }
+import ./pages { Page, Wanted }
+import ./state { author, database, Sealed }
+
+pub fn add_routes(edit router: http.Router<Text>) {
+  router.write("POST /challenges/:challenge/attacks", submit)
+  router.read("GET /challenges/:challenge/attacks/sealed", list_sealed)
+}
+
+data NewAttack is Json { tricks: Schedule }
+data SealedView is Json { id: Text, tricks: Schedule }
+
+fn submit(caller: SignedIn<Text>, request: Request, challenge: Str, new: NewAttack) -> Response {
+  database.write(request, caller, (state, tx) => {
+    inputs.check_budget(error.found(state.challenges.get(challenge)).terms, new.tricks)
+    id = tx.new_id()
+    sealed = Sealed { opponent: author(tx).name, tricks: new.tricks }
+    state.sealed.insert((challenge, id), Private(tx.user_id, sealed))
+    Created(SealedView { id, tricks: new.tricks }).respond()
+  })
+}
+
+// Lists the caller's own attacks that are waiting for the next night.
+fn list_sealed(
+  caller: SignedIn<Text>,
+  request: Request,
+  challenge: Str,
+  wanted: Wanted,
+) -> Page<SealedView> {
+  database.read(request, state => {
+    _ = error.found(state.challenges.get(challenge))
+    own = state.sealed.all_with_key(it => it.opponent, (challenge, caller.id))
+    pages.of(own.page(wanted.from, wanted.limit, ((_, id), stored) => {
+      SealedView { id, tricks: (try stored.read(reader_for(caller))).tricks }
+    }))
+  })
+}
+
+pub fn reader_for(caller: SignedIn<Text>) -> Reader {
+  claim result.owner == caller.id
+
+  private_rows.read_as(caller.id)
+}
