@@ -13,6 +13,7 @@ import ./state { author, database, Sealed }
 pub fn add_routes(edit router: http.Router<Text>) {
   router.write("POST /challenges/:challenge/attacks", submit)
   router.read("GET /challenges/:challenge/attacks/sealed", list_sealed)
+  router.read("GET /challenges/:challenge/attacks", list_open)
 }
 
 data NewAttack is Json { tricks: Schedule }
@@ -40,6 +41,25 @@ fn list_sealed(
     own = state.sealed.all_with_key(it => it.opponent, (challenge, caller.id))
     pages.of(own.page(wanted.from, wanted.limit, ((_, id), stored) => {
       SealedView { id, tricks: (try stored.read(reader_for(caller))).tricks }
+    }))
+  })
+}
+
+// `opponent` is null for the house.
+data AttackView { attack: Int, opponent: Text?, tricks: Schedule, night: Int }
+AttackView is Json { writes_null = true }
+
+fn list_open(
+  _: SignedIn<Text>,
+  request: Request,
+  challenge: Str,
+  wanted: Wanted,
+) -> Page<AttackView> {
+  database.read(request, state => {
+    _ = error.found(state.challenges.get(challenge))
+    attacks = state.attacks.all().under(challenge)
+    pages.of(attacks.page(wanted.from, wanted.limit, ((_, attack), row) => {
+      AttackView { attack, opponent: row.opponent?.name, tricks: row.tricks, night: row.night }
     }))
   })
 }

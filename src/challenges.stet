@@ -3,8 +3,9 @@ import error
 import json { Json }
 import server/http { Created, Reply, Request, Response, SignedIn }
 import server/verbs { Verbs }
+import ./nights
 import ./pages { Page, Wanted }
-import ./state { author, Brief, Challenge, database, Title }
+import ./state { author, Brief, Challenge, database, State, Title }
 import ./terms { Terms }
 
 pub fn add_routes(edit router: http.Router<Text>) {
@@ -20,11 +21,23 @@ data ChallengeView is Json {
   setter: Text,
   set_at: Moment,
   terms: Terms,
+  nights_played: Int,
+  next_night: Moment,
 }
 
-fn view(id: Str, challenge: Challenge) -> ChallengeView {
-  Challenge { setter, title, brief, terms, set_at } = challenge
-  ChallengeView { id, title, brief, setter: setter.name, set_at, terms }
+fn view(state: State, id: Str) -> ChallengeView {
+  Challenge { setter, title, brief, terms, set_at } = error.found(state.challenges.get(id))
+  calendar = state.calendar(id)
+  ChallengeView {
+    id,
+    title,
+    brief,
+    setter: setter.name,
+    set_at,
+    terms,
+    nights_played: calendar.nights,
+    next_night: calendar.next_night,
+  }
 }
 
 data NewChallenge is Json { title: Title, brief: Brief = "", terms: Terms = Terms {} }
@@ -35,7 +48,8 @@ fn set(caller: SignedIn<Text>, request: Request, new: NewChallenge) -> Response 
     id = tx.new_id()
     challenge = Challenge { setter: author(tx), title, brief, terms, set_at: tx.now }
     state.challenges.insert(id, challenge)
-    Created(view(id, challenge)).respond()
+    nights.add_calendar(edit state, id, tx.now)
+    Created(view(state, id)).respond()
   })
 }
 
@@ -43,10 +57,8 @@ fn set(caller: SignedIn<Text>, request: Request, new: NewChallenge) -> Response 
 fn list(_: SignedIn<Text>, request: Request, wanted: Wanted) -> Page<ChallengeView> {
   database.read(request, state => {
     newest = state.challenges.all().reversed()
-    pages.of(newest.page(wanted.from, wanted.limit, (id, challenge) => view(id, challenge)))
+    pages.of(newest.page(wanted.from, wanted.limit, (id, _) => view(state, id)))
   })
 }
 
-fn show(_: SignedIn<Text>, challenge: Str) -> ChallengeView {
-  view(challenge, error.found(database.state().challenges.get(challenge)))
-}
+fn show(_: SignedIn<Text>, challenge: Str) -> ChallengeView { view(database.state(), challenge) }

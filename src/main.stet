@@ -14,11 +14,12 @@ import ./accounts
 import ./attacks
 import ./challenges
 import ./designs
+import ./nights
 import ./practice
 import ./state { database }
 
-// A sealed attack can only be read for the member who sent it.
-claim never uses private_rows.read_as except [attacks.reader_for]
+// A sealed attack can only be read for the member who sent it, and by the night that opens it.
+claim never uses private_rows.read_as except [attacks.reader_for, nights.open_attacks]
 
 fn add_routes(edit router: http.Router<Text>) {
   accounts.add_routes(edit router)
@@ -26,6 +27,7 @@ fn add_routes(edit router: http.Router<Text>) {
   designs.add_routes(edit router)
   attacks.add_routes(edit router)
   practice.add_routes(edit router)
+  nights.add_work(edit router)
   router.health("/healthz", () => true)
 }
 
@@ -33,16 +35,18 @@ fn sign_in(request: http.SignInRequest) -> auth.SignIn<Text> {
   members.identify_caller(request, database.members())
 }
 
-// HOSTS lists the names that the server answers to, and DATA is the folder for its data.
+// HOSTS lists the names that the server answers to, DATA is the folder for its data, and
+// NIGHT_EVERY is the time between nights.
 fn main() {
   system.private_file_modes()  // so that this machine's other users can't read what it saves
   host = settings.host("HOST") else "127.0.0.1"
   port = settings.port("PORT") else 8080
+  rhythm = nights.read_rhythm()
   http_config = http.Config { max_body: 65_536, logged_params: ["challenge"] }
 
   // Check the settings first, since opening the data may upgrade it, and that can't be undone.
   http_config.validate(host)
-  with saved_state.Store = database.open() {
+  with saved_state.Store = database.open(), settings.Given = settings.give(rhythm) {
     cores.each(config.core_count(port), _ => {
       http.serve(
         host,

@@ -3,7 +3,7 @@ import json
 import tasks
 import server/access_test { Customer }
 import server/request_search
-import server/scenarios { Reply, TestClient, anonymous, as_user }
+import server/scenarios { Reply, TestClient, anonymous, as_user, day, kill, start, wait }
 import server/two_worlds
 import ./samples { alternating_bit, hopeful }
 import ./tables { Written }
@@ -153,6 +153,38 @@ test "nobody else can tell what's in a sealed attack" with scenarios {
   })
 }
 
+// Scenes begin on 2027-03-01, just after 09:00.
+test "attacks are opened at midnight, in the order that they came" with scenarios {
+  with_server(() => {
+    (ann, bo) = (sign_up("ann"), sign_up("bo"))
+    challenge = set_challenge(ann)
+    expect ann.get(challenge).text_at("next_night") == "2027-03-02T00:00:00.000Z"
+    _ = attack(bo, challenge, ["lose sender 1"])
+    _ = attack(ann, challenge, ["lose sender 2"])
+    wait(14h + 55m)
+    expect ann.get("{challenge}/attacks").int_at("items.size") == 0
+
+    wait(10m)
+    open = ann.get("{challenge}/attacks")
+    expect open.text_at("items.0.opponent") == "bo" and open.text_at("items.1.opponent") == "ann"
+    expect open.text_at("items.0.tricks.0") == "lose sender 1" and open.int_at("items.0.night") == 1
+    expect bo.get("{challenge}/attacks/sealed").int_at("items.size") == 0
+  })
+}
+
+test "nights that were missed are made up for by one" with scenarios {
+  with_server(() => {
+    ann = sign_up("ann")
+    challenge = set_challenge(ann)
+    kill()
+    wait(day * 3)
+    start([])
+    wait(1m)
+    expect ann.get(challenge).int_at("nights_played") == 1
+    expect ann.get(challenge).text_at("next_night") == "2027-03-05T00:00:00.000Z"
+  })
+}
+
 // The next two tests find each route by themselves. This sends the requests that they can't guess.
 fn set_up_member(name: Str) -> Customer {
   member = sign_up(name)
@@ -160,6 +192,8 @@ fn set_up_member(name: Str) -> Customer {
   _ = practice(member, challenge, hopeful, ["lose sender 1"])
   _ = submit(member, challenge, hopeful)
   _ = attack(member, challenge, ["lose sender 1"])
+  wait(day)
+  _ = attack(member, challenge, ["lose sender 2"])
   Customer { people: [member] }
 }
 

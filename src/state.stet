@@ -45,11 +45,33 @@ pub SealedIndexes is store.Indexes<SealedKey, Private<Sealed>> {
   }
 }
 
+// An attack that has been opened. A challenge's attacks are numbered from 1, and are never removed.
+// The house's have no opponent.
+pub type AttackKey = (ChallengeId, Int)
+pub data Attack { opponent: Person?, tricks: Schedule, night: Int }
+pub data AttackIndexes { opponent: store.Index<(ChallengeId, MemberId)> }
+
+pub AttackIndexes is store.Indexes<AttackKey, Attack> {
+  fn add_keys(edit self, key: AttackKey, attack: Attack) {
+    if attack.opponent is some(opponent) { @opponent.add((key.0, opponent.id)) }
+  }
+}
+
+// `nights` counts the nights that are over.
+pub data Calendar { nights: Int, next_night: Moment }
+pub data CalendarIndexes { due: store.Due }
+
+pub CalendarIndexes is store.Indexes<ChallengeId, Calendar> {
+  fn add_keys(edit self, _id: ChallengeId, calendar: Calendar) { @due.add(calendar.next_night) }
+}
+
 pub data State {
   challenges: store.Table<ChallengeId, Challenge, store.InMemory, ChallengeIndexes> = store.Table(),
   designers: store.Table<(ChallengeId, MemberId), Text> = store.Table(),  // their names
   versions: store.Table<VersionKey, Version> = store.Table(),
   sealed: store.Table<SealedKey, Private<Sealed>, store.InMemory, SealedIndexes> = store.Table(),
+  attacks: store.Table<AttackKey, Attack, store.InMemory, AttackIndexes> = store.Table(),
+  calendars: store.Table<ChallengeId, Calendar, store.InMemory, CalendarIndexes> = store.Table(),
 }
 
 pub State is store.Tables
@@ -65,6 +87,22 @@ pub fn State.designer_name(self, challenge: Str, designer: Str) -> Text {
   @designers.get((challenge, designer)) else panic("every design's designer is listed")
 }
 
+pub fn State.calendar(self, challenge: Str) -> Calendar {
+  @calendars.get(challenge) else panic("every challenge has a calendar")
+}
+
+pub fn State.attack_count(self, challenge: Str) -> Int { @attacks.count_under(challenge) }
+
+pub fn State.add_attack(edit self, challenge: Str, take attack: Attack) {
+  @attacks.insert((challenge, @attack_count(challenge) + 1), attack)
+}
+
+// Counts a member's attacks, whether they're sealed or open.
+fn State.attacks_by(self, challenge: Str, opponent: Str) -> Int {
+  @sealed.count_by(it => it.opponent, (challenge, opponent))
+    + @attacks.count_by(it => it.opponent, (challenge, opponent))
+}
+
 pub State is saved_state.Stored {
   keeps_members = true
 
@@ -72,7 +110,7 @@ pub State is saved_state.Stored {
   // saved. A rule with a message is a quota, which gets 409. The others only catch bugs.
   fn rules(before: State, after: State, edit tx: Tx) {
     // A new table won't compile until it's listed here.
-    State { challenges: _, designers: _, versions: _, sealed: _ } = after
+    State { challenges: _, designers: _, versions: _, sealed: _, attacks: _, calendars: _ } = after
     guard_challenges(before, after, edit tx)
     guard_designs(before, after, edit tx)
     guard_attacks(before, after, edit tx)
@@ -124,11 +162,30 @@ fn guard_attacks(before: State, after: State, edit tx: Tx) {
   })
 
   tx.guard_rule("members seal attacks in their own name, and never edit them", are_own)
+  tx.guard_rule(
+    "an open attack never changes",
+    after.attacks.all_old_rows(before.attacks, _ => false),
+  )
+
+  none_lost = after.sealed.all_changes(before.sealed, ((challenge, _), old_row, _) => {
+    owner = old_row?.owner else return true
+    after.attacks_by(challenge, owner) == before.attacks_by(challenge, owner)
+  })
+
+  none_forged = after.attacks.all_changes(before.attacks, ((challenge, _), _, new_row) => {
+    owner = new_row?.opponent?.id else return true
+    after.attacks_by(challenge, owner) == before.attacks_by(challenge, owner)
+  })
+
+  tx.guard_rule(
+    "as many of a member's attacks are opened as are unsealed",
+    none_lost and none_forged,
+  )
 
   tx.guard_rule(
     "a member has at most 200 attacks in a challenge",
     after.sealed.all_changes(before.sealed, ((challenge, _), _, _) => {
-      after.sealed.count_by(it => it.opponent, (challenge, tx.user_id)) <= 200
+      after.attacks_by(challenge, tx.user_id) <= 200
     }),
     message: "You can make at most 200 attacks in one challenge.",
   )

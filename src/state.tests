@@ -106,3 +106,35 @@ test "a challenge has at most 5,000 sealed attacks" {
   for i in 0..others { seal(edit before, "{i}", "{i}") }
   expect is_allowed("bo", state => seal(edit state, "bo", "last"), before) == (others == 4_999)
 }
+
+fn attack_by(opponent: Person?) -> Attack { Attack { opponent, tricks: [], night: 1 } }
+
+test "an open attack never changes" {
+  var before = sample_state()
+  before.add_attack("c", attack_by(none))
+  expect is_allowed("", state => state.add_attack("c", attack_by(none)), before)
+  expect not is_allowed("", state => state.attacks.remove(("c", 1)), before)
+  expect not is_allowed(
+    "",
+    state => _ = state.attacks.update(("c", 1), row => row.night = 2),
+    before,
+  )
+}
+
+test "as many of a member's attacks are opened as are unsealed" {
+  var before = sample_state()
+  seal(edit before, "ann", "1")
+  (unseals, opens) = (each(false, true), each(false, true))
+  allowed = is_allowed("", state => {
+    if unseals { state.sealed.remove(("c", "1")) }
+    if opens { state.add_attack("c", attack_by(ann)) }
+  }, before)
+
+  expect allowed == (unseals == opens)
+}
+
+test "open attacks count toward a member's 200" {
+  var before = sample_state()
+  for _ in 0..200 { before.add_attack("c", attack_by(ann)) }
+  expect not is_allowed("ann", state => seal(edit state, "ann", "1"), before)
+}
