@@ -3,7 +3,8 @@ import server/private_rows { Private }
 import server/saved_state { Tx }
 import server/store
 import ./mischief { Schedule }
-import ./tables { Written }
+import ./shorten { Defeat }
+import ./tables { Design, Written }
 import ./terms { Terms }
 
 pub type ChallengeId = Text
@@ -49,11 +50,18 @@ pub SealedIndexes is store.Indexes<SealedKey, Private<Sealed>> {
 // The house's have no opponent.
 pub type AttackKey = (ChallengeId, Int)
 pub data Attack { opponent: Person?, tricks: Schedule, night: Int }
-pub data AttackIndexes { opponent: store.Index<(ChallengeId, MemberId)> }
+
+pub data AttackIndexes {
+  opponent: store.Index<(ChallengeId, MemberId)>,
+  tricks: store.Index<(ChallengeId, Text)>,
+}
+
+pub fn tricks_key(tricks: Schedule) -> Text { tricks.map(trick => "{trick}").sorted().join(", ") }
 
 pub AttackIndexes is store.Indexes<AttackKey, Attack> {
   fn add_keys(edit self, key: AttackKey, attack: Attack) {
     if attack.opponent is some(opponent) { @opponent.add((key.0, opponent.id)) }
+    @tricks.add((key.0, tricks_key(attack.tricks)))
   }
 }
 
@@ -65,6 +73,28 @@ pub CalendarIndexes is store.Indexes<ChallengeId, Calendar> {
   fn add_keys(edit self, _id: ChallengeId, calendar: Calendar) { @due.add(calendar.next_night) }
 }
 
+// A night that's being played. The house has had its turn at the first `searched` entrants.
+pub data Night { number: Int, seed: Int, entrants: List<Entrant>, searched: Size = 0 }
+pub data Entrant { designer: MemberId, version: Int }
+
+pub fn Entrant.key(self, challenge: Str) -> VersionKey { (challenge, @designer, @version) }
+
+// How one version has done.
+pub data Trial {
+  notes: Int,  // that both sides send when there's no mischief
+  ticks: Int,  // until the last delivery in that game
+  rows: Int,
+  faced: Int = 0,  // It has faced the attacks from 1 to this.
+  cheapest: Break? = none,
+}
+
+// The first attack that beat a version with this few tricks, once it was shortened.
+pub data Break { attack: Int, tricks: Size }
+
+// The key is a VersionKey, and then the attack's number.
+pub type FailureKey = (ChallengeId, MemberId, Int, Int)
+pub data Failure { defeat: Defeat, night: Int }
+
 pub data State {
   challenges: store.Table<ChallengeId, Challenge, store.InMemory, ChallengeIndexes> = store.Table(),
   designers: store.Table<(ChallengeId, MemberId), Text> = store.Table(),  // their names
@@ -72,6 +102,9 @@ pub data State {
   sealed: store.Table<SealedKey, Private<Sealed>, store.InMemory, SealedIndexes> = store.Table(),
   attacks: store.Table<AttackKey, Attack, store.InMemory, AttackIndexes> = store.Table(),
   calendars: store.Table<ChallengeId, Calendar, store.InMemory, CalendarIndexes> = store.Table(),
+  playing: store.Table<ChallengeId, Night> = store.Table(),
+  trials: store.Table<VersionKey, Trial> = store.Table(),
+  failures: store.Table<FailureKey, Failure> = store.Table(),
 }
 
 pub State is store.Tables
@@ -85,6 +118,27 @@ pub fn State.latest_version(self, challenge: Str, designer: Str) -> Int {
 
 pub fn State.designer_name(self, challenge: Str, designer: Str) -> Text {
   @designers.get((challenge, designer)) else panic("every design's designer is listed")
+}
+
+pub fn State.terms(self, challenge: Str) -> Terms {
+  @challenges.get(challenge)?.terms else panic("a challenge is never removed")
+}
+
+pub fn State.design(self, key: VersionKey) -> Design {
+  version = @versions.get(key) else panic("a version is never removed")
+  tables.parse(@terms(key.0), version.written) catch _ { panic("it was checked when it came") }
+}
+
+pub fn State.night(self, challenge: Str) -> Night {
+  @playing.get(challenge) else panic("a night is only worked on while it's being played")
+}
+
+pub fn State.trial(self, key: VersionKey) -> Trial {
+  @trials.get(key) else panic("an entrant has a trial once the house has searched it")
+}
+
+pub fn State.attack(self, challenge: Str, number: Int) -> Attack {
+  @attacks.get((challenge, number)) else panic("an attack is never removed")
 }
 
 pub fn State.calendar(self, challenge: Str) -> Calendar {
@@ -110,10 +164,22 @@ pub State is saved_state.Stored {
   // saved. A rule with a message is a quota, which gets 409. The others only catch bugs.
   fn rules(before: State, after: State, edit tx: Tx) {
     // A new table won't compile until it's listed here.
-    State { challenges: _, designers: _, versions: _, sealed: _, attacks: _, calendars: _ } = after
+    State {
+      challenges: _,
+      designers: _,
+      versions: _,
+      sealed: _,
+      attacks: _,
+      calendars: _,
+      playing: _,
+      trials: _,
+      failures: _,
+    } = after
+
     guard_challenges(before, after, edit tx)
     guard_designs(before, after, edit tx)
     guard_attacks(before, after, edit tx)
+    guard_results(before, after, edit tx)
   }
 }
 
@@ -197,5 +263,12 @@ fn guard_attacks(before: State, after: State, edit tx: Tx) {
       after.sealed.count_under(challenge) <= 5_000
     }),
     message: "This challenge can't take more attacks until after the next night.",
+  )
+}
+
+fn guard_results(before: State, after: State, edit tx: Tx) {
+  tx.guard_rule(
+    "a failure is never erased",
+    after.failures.all_old_rows(before.failures, _ => false),
   )
 }

@@ -138,3 +138,12 @@ test "open attacks count toward a member's 200" {
   for _ in 0..200 { before.add_attack("c", attack_by(ann)) }
   expect not is_allowed("ann", state => seal(edit state, "ann", "1"), before)
 }
+
+const failure = Failure { defeat: Defeat { fault: :missing(1), tricks: [] }, night: 1 }
+
+test "a failure is never erased" {
+  var before = sample_state()
+  before.failures.insert(("c", "ann", 1, 1), failure)
+  expect is_allowed("", state => state.failures.insert(("c", "ann", 1, 2), failure), before)
+  expect not is_allowed("", state => state.failures.remove(("c", "ann", 1, 1)), before)
+}

@@ -1,0 +1,144 @@
+// The work of a night, cut into short tasks. First the house looks for a weakness in each entrant,
+// and what it finds joins the challenge's attacks. Then every entrant faces each of those attacks
+// that it hasn't yet. A game always ends the same way, so none has to be played twice.
+//
+// A task is read from the State, carried out away from it, and then recorded.
+import ./game { play }
+import ./house
+import ./mischief { is_within_budget, Schedule }
+import ./shorten { Defeat, defeat_by }
+import ./state { Attack, Break, Entrant, Failure, Night, State, tricks_key, Trial, VersionKey }
+import ./tables { Design }
+import ./terms { Budget, Terms }
+
+const attacks_per_task = 50
+
+pub data Task { key: VersionKey, terms: Terms, design: Design, work: Work }
+
+// `allowance` is none if the design fails with no tricks at all, which the house can't improve on.
+pub type Work = search(allowance: Budget?, seed: Int) | face(List<Bout>)
+
+// `schedules` has the attack, and each shortened form of it that beat an earlier version.
+pub data Bout { attack: Int, schedules: List<Schedule> }
+
+pub data Report { key: VersionKey, findings: Findings }
+
+// `fresh` is the trial for a version that has faced nothing yet.
+pub type Findings = searched(fresh: Trial, win: Schedule?) | faced(List<(Int, Defeat?)>)
+
+// Returns each design's latest version, which is the one that a night plays.
+pub fn entrants(state: State, challenge: Str) -> List<Entrant> {
+  state.designers.all().under(challenge).keys().map(((_, designer)) => {
+    Entrant { designer, version: state.latest_version(challenge, designer) }
+  })
+}
+
+// Returns none once every entrant has faced every attack.
+pub fn next_task(state: State, challenge: Str) -> Task? {
+  night = state.night(challenge)
+  terms = state.terms(challenge)
+  if night.entrants.get(night.searched) is some(entrant) {
+    key = entrant.key(challenge)
+    work = Work.search(house_allowance(terms, state.trials.get(key)?.cheapest), night.seed)
+    return Task { key, terms, design: state.design(key), work }
+  }
+
+  total = state.attack_count(challenge)
+  entrant = try night.entrants.first_where(it => state.trial(it.key(challenge)).faced < total)
+  key = entrant.key(challenge)
+  faced = state.trial(key).faced
+  bouts = List.filled_by(min(total - faced, attacks_per_task), i => bout(state, key, faced + i + 1))
+  Task { key, terms, design: state.design(key), work: :face(bouts) }
+}
+
+// The house only looks for a cheaper win than the best that's known, so it can't flood a challenge.
+fn house_allowance(terms: Terms, cheapest: Break?) -> Budget? {
+  if cheapest is some(known) { Budget.of(known.tricks - 1) } else { terms.budget }
+}
+
+fn bout(state: State, key: VersionKey, attack: Int) -> Bout {
+  (challenge, designer, version) = key
+  var schedules: List<Schedule> = [state.attack(challenge, attack).tricks]
+  for earlier in 1..version {
+    failure = state.failures.get((challenge, designer, earlier, attack)) else continue
+    schedules.push_unique(failure.defeat.tricks)
+  }
+
+  Bout { attack, schedules }
+}
+
+pub fn Task.carry_out(self) -> Report {
+  findings: Findings = match @work {
+    :search(allowance, seed) => {
+      win = if allowance is some(most) { house.search(@terms, @design, most, seed) } else { none }
+      :searched(fresh_trial(@terms, @design), win)
+    }
+    :face(bouts) => :faced(bouts.map(it => (it.attack, fight(@terms, @design, it.schedules))))
+  }
+
+  Report { key: @key, findings }
+}
+
+fn fresh_trial(terms: Terms, design: Design) -> Trial {
+  calm = play(terms, design, [])
+  Trial {
+    notes: calm.notes_from(:sender) + calm.notes_from(:receiver),
+    ticks: calm.events.last_where(event => event.deed is :delivered(_))?.tick else 0,
+    rows: design.sender.rows.size + design.receiver.rows.size,
+  }
+}
+
+// Shortens the shortest of the schedules that beats the design, if any does.
+fn fight(terms: Terms, design: Design, schedules: [Schedule]) -> Defeat? {
+  require schedules.all(schedule => is_within_budget(terms, schedule))
+  claim if result is none {
+    every schedule in schedules { play(terms, design, schedule).fault is none }
+  }
+
+  claim if result is some(defeat) {
+    play(terms, design, defeat.tricks).fault == some(defeat.fault)
+  }
+
+  var shortest: Schedule? = none
+  for schedule in schedules {
+    if shortest is some(best) and best.size <= schedule.size { continue }
+    if play(terms, design, schedule).fault is not none { shortest = schedule }
+  }
+
+  defeat_by(terms, design, try shortest)
+}
+
+pub fn record(edit state: State, report: Report) {
+  match report.findings {
+    :searched(fresh, win) => record_search(edit state, report.key, fresh, win)
+    :faced(results) => record_bouts(edit state, report.key, results)
+  }
+}
+
+fn record_search(edit state: State, key: VersionKey, fresh: Trial, win: Schedule?) {
+  challenge = key.0
+  night = state.night(challenge)
+  if not state.trials.has(key) { state.trials.insert(key, fresh) }
+  if win is some(tricks)
+      and state.attacks.count_by(it => it.tricks, (challenge, tricks_key(tricks))) == 0 {
+    state.add_attack(challenge, Attack { opponent: none, tricks, night: night.number })
+  }
+
+  state.playing.put(challenge, Night { ..night, searched: night.searched + 1 })
+}
+
+fn record_bouts(edit state: State, key: VersionKey, results: [(Int, Defeat?)]) {
+  (challenge, designer, version) = key
+  night = state.night(challenge).number
+  var trial = state.trial(key)
+  for (attack, result) in results {
+    if attack != trial.faced + 1 { panic("attacks are faced in order, and none is skipped") }
+    trial.faced = attack
+    defeat = result else continue
+    state.failures.insert((challenge, designer, version, attack), Failure { defeat, night })
+    if trial.cheapest is some(known) and known.tricks <= defeat.tricks.size { continue }
+    trial.cheapest = Break { attack, tricks: defeat.tricks.size }
+  }
+
+  state.trials.put(key, trial)
+}

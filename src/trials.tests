@@ -1,0 +1,85 @@
+import ./samples { alternating_bit, hopeful, rounds, tricks }
+import ./state { Challenge, Person, Version }
+import ./tables { Lines, Written }
+
+const bo = Person { id: "bo", name: "Bo" }
+
+fn contest(terms: Terms = Terms {}) -> State {
+  var state = State {}
+  challenge = Challenge { setter: bo, title: "Parcels", brief: "", terms, set_at: Moment.epoch() }
+  state.challenges.insert("c", challenge)
+  state
+}
+
+fn State.submit(edit self, designer: Str, written: Written) {
+  @designers.put(("c", designer), designer)
+  key: VersionKey = ("c", designer, @latest_version("c", designer) + 1)
+  @versions.insert(key, Version { written, submitted_at: Moment.epoch() })
+}
+
+fn State.attack_with(edit self, phrases: [Str]) {
+  @add_attack("c", Attack { opponent: bo, tricks: tricks(phrases), night: 1 })
+}
+
+fn State.play_night(edit self) {
+  @playing.put("c", Night { number: 1, seed: 0, entrants: entrants(self, "c") })
+  while next_task(self, "c") is some(task) { record(edit self, task.carry_out()) }
+}
+
+test "every design faces every attack, however many tasks that takes" {
+  var state = contest()
+  state.submit("ann", rounds(3))
+  state.submit("cy", rounds(4))
+  for _ in 0..120 {
+    state.attack_with(["lose sender 2", "lose sender 5", "lose sender 8"])
+  }
+
+  state.play_night()
+
+  total = state.attack_count("c")
+  expect state.trial(("c", "ann", 1)).faced == total and state.trial(("c", "cy", 1)).faced == total
+  expect state.failures.count_under(("c", "ann")) == total
+  expect state.trial(("c", "ann", 1)).cheapest == Break { attack: 1, tricks: 3 }
+  expect state.trial(("c", "cy", 1)) == Trial { notes: 12, ticks: 1, rows: 7, faced: total }
+}
+
+test "what the house finds is played against everyone, and is only added once" {
+  var state = contest()
+  state.submit("ann", alternating_bit)
+  state.submit("cy", hopeful)
+  state.submit("di", hopeful)
+  for _ in 0..2 { state.play_night() }
+
+  found = state.attacks.all().values().map(attack => attack.tricks)
+  expect found == [tricks(["repeat sender 1 after 3"]), tricks(["lose sender 1"])]
+  expect state.failures.has(("c", "cy", 1, 1)) and not state.failures.has(("c", "ann", 1, 2))
+}
+
+test "a design that fails on its own is broken with no tricks" {
+  var state = contest()
+  state.submit("ann", Written { ..hopeful, receiver: [] })
+  for _ in 0..2 { state.play_night() }
+  expect state.attack_count("c") == 1
+  expect state.trial(("c", "ann", 1)).cheapest == Break { attack: 1, tricks: 0 }
+}
+
+test "a revision faces an old attack's shortened form too" {
+  var state = contest()
+  state.submit("ann", hopeful)
+  state.attack_with(["repeat sender 3 after 6"])
+  state.play_night()
+  shortened = tricks(["repeat sender 3 after 1"])
+  expect state.failures.get(("c", "ann", 1, 1))?.defeat.tricks == shortened
+
+  // This stops listening after tick 3, so it survives the attack but not the published trace.
+  receiver: Lines = [
+    "idle | start | set t 3 |",
+    "idle | get box | deliver |",
+    "idle | ring t | | deaf",
+  ]
+  state.submit("ann", Written { ..hopeful, receiver })
+  state.submit("cy", Written { ..hopeful, receiver })
+  state.play_night()
+  expect state.failures.get(("c", "ann", 2, 1))?.defeat.tricks == shortened
+  expect not state.failures.has(("c", "cy", 1, 1))
+}
