@@ -14,7 +14,8 @@ pub fn add_routes(edit router: http.Router<Text>) {
   router.read("GET /challenges/:challenge", show)
 }
 
-data ChallengeView is Json {
+// `next_night` is null while a night is being played.
+data ChallengeView {
   id: Text,
   title: Text,
   brief: Text,
@@ -22,8 +23,10 @@ data ChallengeView is Json {
   set_at: Moment,
   terms: Terms,
   nights_played: Int,
-  next_night: Moment,
+  next_night: Moment?,
 }
+
+ChallengeView is Json { writes_null = true }
 
 fn view(state: State, id: Str) -> ChallengeView {
   Challenge { setter, title, brief, terms, set_at } = error.found(state.challenges.get(id))

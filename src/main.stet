@@ -16,6 +16,7 @@ import ./challenges
 import ./designs
 import ./nights
 import ./practice
+import ./results
 import ./state { database }
 
 // A sealed attack can only be read for the member who sent it, and by the night that opens it.
@@ -27,6 +28,7 @@ fn add_routes(edit router: http.Router<Text>) {
   designs.add_routes(edit router)
   attacks.add_routes(edit router)
   practice.add_routes(edit router)
+  results.add_routes(edit router)
   nights.add_work(edit router)
   router.health("/healthz", () => true)
 }

@@ -185,14 +185,46 @@ test "nights that were missed are made up for by one" with scenarios {
   })
 }
 
+// Submits a design, and returns the path of that version.
+fn enter(designer: TestClient, challenge: Str, written: Written) -> Text {
+  reply = submit(designer, challenge, written)
+  "{challenge}/designs/{reply.text_at("designer_id")}/{reply.int_at("version")}"
+}
+
+test "a night publishes a shortened trace of each failure" with scenarios {
+  with_server(() => {
+    (ann, bo) = (sign_up("ann"), sign_up("bo"))
+    challenge = set_challenge(ann)
+    design = enter(ann, challenge, alternating_bit)
+    _ = attack(bo, challenge, ["lose sender 1"])
+    _ = attack(bo, challenge, ["lose sender 1", "repeat sender 2 after 3", "lose receiver 9"])
+    expect bo.get("{design}/failures").int_at("items.size") == 0
+
+    wait(day)
+    failures = bo.get("{design}/failures")
+    expect failures.int_at("items.size") == 2
+    expect failures.int_at("items.0.attack") == 2 and failures.text_at("items.0.opponent") == "bo"
+    expect failures.int_at("items.1.attack") == 3 and failures.json_at("items.1.opponent") == "null"
+    expect bo.get("{design}/failures/1").status() == 404
+
+    trace = bo.get("{design}/failures/2")
+    expect trace.text_at("failure") == "parcel 1 was delivered twice"
+    expect trace.json_at("tricks") == `["repeat sender 1 after 3"]`
+    replay = practice(bo, challenge, alternating_bit, [trace.text_at("tricks.0")])
+    expect replay.json_at("events") == trace.json_at("events")
+    expect replay.text_at("failure") == trace.text_at("failure")
+  })
+}
+
 // The next two tests find each route by themselves. This sends the requests that they can't guess.
 fn set_up_member(name: Str) -> Customer {
   member = sign_up(name)
   challenge = set_challenge(member)
   _ = practice(member, challenge, hopeful, ["lose sender 1"])
-  _ = submit(member, challenge, hopeful)
+  design = enter(member, challenge, hopeful)
   _ = attack(member, challenge, ["lose sender 1"])
   wait(day)
+  _ = member.get("{design}/failures/1")
   _ = attack(member, challenge, ["lose sender 2"])
   Customer { people: [member] }
 }

@@ -1,13 +1,31 @@
-// Each challenge's night, which opens the attacks that were sealed before it.
+// Each challenge's night. One change begins it, a chain of jobs plays it, and one change publishes
+// it. Each job saves its results and adds the next, so a restart carries on where it was.
+import cores
+import error
 import settings
+import tasks
 import server/http
 import server/jobs
 import server/private_rows
 import server/saved_state { Tx }
-import ./state { Attack, Calendar, database, Person, State }
+import ./state { Attack, Calendar, database, Night, Person, State }
+import ./trials { Report }
 
 pub fn add_work(edit router: http.Router<Text>) {
   router.background(() => jobs.when_due(database, s => s.calendars.times(it => it.due), begin))
+  router.background(() => NightWork {}.run(database, :exact, work, save, work_options))
+}
+
+// A job holds its challenge's id, and a challenge has one job at a time.
+data NightWork {}
+NightWork is jobs.Queue { name = "night" }
+
+// Giving up would stop a challenge for good. The limits leave room for the slowest designs.
+const work_options = jobs.Options {
+  give_up: :not_ever,
+  max_concurrent: 2,
+  try_timeout: 10m,
+  limits: tasks.Limits { cpu: :total(5m) },
 }
 
 // The time between nights, which main provides.
@@ -32,13 +50,15 @@ pub fn add_calendar(edit state: State, challenge: Str, now: Moment) {
   state.calendars.insert(challenge, Calendar { nights: 0, next_night: night_after(now) })
 }
 
+// Fixes who and what tonight will play. Whatever is submitted from now on waits for the next night.
 // After an outage there's one night, however many were missed.
 fn begin(edit state: State, edit tx: Tx, challenge: Str) {
-  var calendar = state.calendar(challenge)
-  calendar.nights += 1
-  calendar.next_night = night_after(tx.now)
-  open_attacks(edit state, challenge, calendar.nights)
-  state.calendars.put(challenge, calendar)
+  number = state.calendar(challenge).nights + 1
+  open_attacks(edit state, challenge, number)
+  entrants = trials.entrants(state, challenge)
+  state.playing.insert(challenge, Night { number, seed: Random.below(1 << 53), entrants })
+  state.calendars.put(challenge, Calendar { nights: number - 1, next_night: none })
+  NightWork {}.add(edit tx, challenge, challenge)
 }
 
 // Makes a challenge's sealed attacks public, in the order that they came.
@@ -49,4 +69,26 @@ pub fn open_attacks(edit state: State, challenge: Str, night: Int) {
     opponent = Person { id: stored.owner, name: sealed.opponent }
     state.add_attack(challenge, Attack { opponent, tricks: sealed.tricks, night })
   }
+}
+
+// Does the night's next task, or returns none if there are no more.
+fn work(job: jobs.Job<Text>) -> Report? {
+  task = try trials.next_task(database.state(), job.value)
+  cores.compute(() => task.carry_out()) else fail error.unavailable("the task was cut short")
+}
+
+fn save(edit state: State, edit tx: Tx, challenge: Text, report: Report?) {
+  if report is some(done) {
+    trials.record(edit state, done)
+    NightWork {}.add(edit tx, challenge, challenge)
+  } else {
+    publish(edit state, challenge, tx.now)
+  }
+}
+
+// All that a night found becomes visible in this one change.
+fn publish(edit state: State, challenge: Str, now: Moment) {
+  night = state.night(challenge)
+  state.playing.remove(challenge)
+  state.calendars.put(challenge, Calendar { nights: night.number, next_night: night_after(now) })
 }

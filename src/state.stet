@@ -65,8 +65,8 @@ pub AttackIndexes is store.Indexes<AttackKey, Attack> {
   }
 }
 
-// `nights` counts the nights that are over.
-pub data Calendar { nights: Int, next_night: Moment }
+// `nights` counts the nights that are over. There's no `next_night` while one is being played.
+pub data Calendar { nights: Int, next_night: Moment? }
 pub data CalendarIndexes { due: store.Due }
 
 pub CalendarIndexes is store.Indexes<ChallengeId, Calendar> {
@@ -159,6 +159,7 @@ fn State.attacks_by(self, challenge: Str, opponent: Str) -> Int {
 
 pub State is saved_state.Stored {
   keeps_members = true
+  keeps_jobs = true
 
   // This runs after every change, whichever route or job made it. If a rule is broken, nothing is
   // saved. A rule with a message is a quota, which gets 409. The others only catch bugs.
