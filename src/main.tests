@@ -5,7 +5,7 @@ import server/access_test { Customer }
 import server/request_search
 import server/scenarios { Reply, TestClient, anonymous, as_user, day, kill, start, wait }
 import server/two_worlds
-import ./samples { alternating_bit, hopeful }
+import ./samples { alternating_bit, hopeful, rounds }
 import ./tables { Written }
 
 fn with_server(scene: fn()) { scenarios.run(main, scene) }
@@ -213,6 +213,50 @@ test "a night publishes a shortened trace of each failure" with scenarios {
     replay = practice(bo, challenge, alternating_bit, [trace.text_at("tricks.0")])
     expect replay.json_at("events") == trace.json_at("events")
     expect replay.text_at("failure") == trace.text_at("failure")
+  })
+}
+
+// Returns the ranked designs, best first, each as in "ann v1 breaks at 2".
+fn ranked(member: TestClient, challenge: Str) -> List<Text> {
+  reply = member.get("{challenge}/ranking")
+  List.filled_by(reply.int_at("designs.size"), i => {
+    (name, version) = (reply.text_at("designs.{i}.designer"), reply.int_at("designs.{i}.version"))
+    "{name} v{version} breaks at {reply.json_at("designs.{i}.tricks_to_break")}"
+  })
+}
+
+// The house is very unlikely to find these four tricks against four rounds.
+const deep_attack: List<Text> = [
+  "lose sender 3", "lose sender 6", "lose sender 9", "lose sender 12",
+]
+
+test "a revision rises only after a night, and only as far as the old attacks let it"
+    with scenarios {
+  with_server(() => {
+    (ann, bo, cy) = (sign_up("ann"), sign_up("bo"), sign_up("cy"))
+    challenge = set_challenge(ann, `{"budget":4}`)
+    _ = submit(ann, challenge, hopeful)
+    _ = submit(bo, challenge, rounds(4))
+    _ = attack(cy, challenge, deep_attack)
+    expect ranked(cy, challenge) == []
+
+    wait(day)
+    first_night: List<Text> = ["bo v1 breaks at 4", "ann v1 breaks at 1"]
+    expect ranked(cy, challenge) == first_night
+    expect cy.get("{challenge}/ranking").json_at("opponents")
+      == `[{"place":1,"opponent":"cy","points":2}]`
+
+    // Ann copies Bo. Nobody attacks again, but Cy's attack is still there.
+    copied = enter(ann, challenge, rounds(4))
+    expect ranked(cy, challenge) == first_night
+    wait(day)
+    expect ranked(cy, challenge) == ["bo v1 breaks at 4", "ann v2 breaks at 4"]
+    expect cy.get("{copied}/failures/1").text_at("opponent") == "cy"
+
+    _ = submit(ann, challenge, rounds(5))
+    wait(day)
+    expect ranked(cy, challenge) == ["ann v3 breaks at null", "bo v1 breaks at 4"]
+    expect cy.get("{challenge}/ranking").int_at("night") == 3
   })
 }
 

@@ -8,6 +8,7 @@ import server/http
 import server/jobs
 import server/private_rows
 import server/saved_state { Tx }
+import ./ranking
 import ./state { Attack, Calendar, database, Night, Person, State }
 import ./trials { Report }
 
@@ -89,6 +90,7 @@ fn save(edit state: State, edit tx: Tx, challenge: Text, report: Report?) {
 // All that a night found becomes visible in this one change.
 fn publish(edit state: State, challenge: Str, now: Moment) {
   night = state.night(challenge)
+  state.rankings.put(challenge, ranking.of_night(state, challenge, now))
   state.playing.remove(challenge)
   state.calendars.put(challenge, Calendar { nights: night.number, next_night: night_after(now) })
 }

@@ -6,15 +6,79 @@ import server/http { Request, SignedIn }
 import server/verbs { Verbs }
 import ./mischief { Schedule }
 import ./pages { Page, Wanted }
-import ./state { database, Failure, State }
+import ./state { database, Failure, Standing, State }
 import ./traces
 
 pub fn add_routes(edit router: http.Router<Text>) {
+  router.read("GET /challenges/:challenge/ranking", show_ranking)
   router.read("GET /challenges/:challenge/designs/:designer/:version/failures", list_failures)
   router.read(
     "GET /challenges/:challenge/designs/:designer/:version/failures/:attack",
     show_failure,
   )
+}
+
+// Before the first night, `night` is 0 and nobody is ranked.
+data RankingView {
+  night: Int = 0,
+  published_at: Moment? = none,
+  attacks: Int = 0,
+  designs: List<StandingView> = [],
+  opponents: List<CreditView> = [],
+}
+
+// `tricks_to_break` and `broken_by_attack` are null for a design that nothing has beaten.
+data StandingView {
+  place: Int,
+  designer: Text,
+  designer_id: Text,
+  version: Int,
+  tricks_to_break: Int?,
+  broken_by_attack: Int?,
+  failures: Int,
+  notes: Int,
+  ticks: Int,
+  rows: Int,
+}
+
+data CreditView is Json { place: Int, opponent: Text, points: Int }
+RankingView is Json { writes_null = true }
+StandingView is Json { writes_null = true }
+
+fn show_ranking(_: SignedIn<Text>, request: Request, challenge: Str) -> RankingView {
+  database.read(request, state => {
+    _ = error.found(state.challenges.get(challenge))
+    ranking = state.rankings.get(challenge) else return RankingView {}
+    RankingView {
+      night: ranking.night,
+      published_at: ranking.published_at,
+      attacks: ranking.attacks,
+      designs: List.filled_by(ranking.designs.size, at => {
+        standing_view(state, challenge, at + 1, ranking.designs[at])
+      }),
+      // Opponents with the same points share a place.
+      opponents: ranking.opponents.map(credit => {
+        ahead = ranking.opponents.partition_point(other => other.points > credit.points)
+        CreditView { place: ahead + 1, opponent: credit.opponent, points: credit.points }
+      }),
+    }
+  })
+}
+
+fn standing_view(state: State, challenge: Str, place: Int, standing: Standing) -> StandingView {
+  Standing { entrant, trial, failures, .. } = standing
+  StandingView {
+    place,
+    designer: state.designer_name(challenge, entrant.designer),
+    designer_id: entrant.designer,
+    version: entrant.version,
+    tricks_to_break: trial.cheapest?.tricks,
+    broken_by_attack: trial.cheapest?.attack,
+    failures,
+    notes: trial.notes,
+    ticks: trial.ticks,
+    rows: trial.rows,
+  }
 }
 
 // `opponent` is null for the house, and `tricks` is the shortened schedule.

@@ -5,7 +5,7 @@ import server/store
 import ./mischief { Schedule }
 import ./shorten { Defeat }
 import ./tables { Design, Written }
-import ./terms { Terms }
+import ./terms { Budget, Terms }
 
 pub type ChallengeId = Text
 pub type MemberId = Text
@@ -89,11 +89,23 @@ pub data Trial {
 }
 
 // The first attack that beat a version with this few tricks, once it was shortened.
-pub data Break { attack: Int, tricks: Size }
+pub data Break { attack: Int, tricks: Budget }
 
 // The key is a VersionKey, and then the attack's number.
 pub type FailureKey = (ChallengeId, MemberId, Int, Int)
 pub data Failure { defeat: Defeat, night: Int }
+
+// The latest night's results. `attacks` is how many there were to face.
+pub data Ranking {
+  night: Int,
+  published_at: Moment,
+  attacks: Int,
+  designs: List<Standing>,
+  opponents: List<Credit>,
+}
+
+pub data Standing { entrant: Entrant, trial: Trial, failures: Int, submitted_at: Moment }
+pub data Credit { opponent: Text, points: Size }
 
 pub data State {
   challenges: store.Table<ChallengeId, Challenge, store.InMemory, ChallengeIndexes> = store.Table(),
@@ -105,6 +117,7 @@ pub data State {
   playing: store.Table<ChallengeId, Night> = store.Table(),
   trials: store.Table<VersionKey, Trial> = store.Table(),
   failures: store.Table<FailureKey, Failure> = store.Table(),
+  rankings: store.Table<ChallengeId, Ranking> = store.Table(),
 }
 
 pub State is store.Tables
@@ -124,8 +137,12 @@ pub fn State.terms(self, challenge: Str) -> Terms {
   @challenges.get(challenge)?.terms else panic("a challenge is never removed")
 }
 
+pub fn State.version(self, key: VersionKey) -> Version {
+  @versions.get(key) else panic("a version is never removed")
+}
+
 pub fn State.design(self, key: VersionKey) -> Design {
-  version = @versions.get(key) else panic("a version is never removed")
+  version = @version(key)
   tables.parse(@terms(key.0), version.written) catch _ { panic("it was checked when it came") }
 }
 
@@ -175,6 +192,7 @@ pub State is saved_state.Stored {
       playing: _,
       trials: _,
       failures: _,
+      rankings: _,
     } = after
 
     guard_challenges(before, after, edit tx)
@@ -272,4 +290,14 @@ fn guard_results(before: State, after: State, edit tx: Tx) {
     "a failure is never erased",
     after.failures.all_old_rows(before.failures, _ => false),
   )
+
+  // Attacks are never removed, so all of them include each one that beat an earlier version.
+  all_faced = after.rankings.all_changes(before.rankings, (challenge, _, ranking) => {
+    (ranking else return false).designs.all(standing => {
+      after.trials.get(standing.entrant.key(challenge)) == standing.trial
+        and standing.trial.faced == after.attack_count(challenge)
+    })
+  })
+
+  tx.guard_rule("a version is only ranked once it has faced every attack", all_faced)
 }

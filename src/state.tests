@@ -147,3 +147,29 @@ test "a failure is never erased" {
   expect is_allowed("", state => state.failures.insert(("c", "ann", 1, 2), failure), before)
   expect not is_allowed("", state => state.failures.remove(("c", "ann", 1, 1)), before)
 }
+
+test "a version is only ranked once it has faced every attack" {
+  (faced, shown) = (each(1, 2), each(1, 2))
+  var before = sample_state()
+  for _ in 0..2 { before.add_attack("c", attack_by(none)) }
+  trial = Trial { notes: 3, ticks: 1, rows: 2, faced }
+  before.trials.insert(("c", "ann", 1), trial)
+
+  standing = Standing {
+    entrant: Entrant { designer: "ann", version: 1 },
+    trial: Trial { ..trial, faced: shown },
+    failures: 0,
+    submitted_at: Moment.epoch(),
+  }
+
+  ranking = Ranking {
+    night: 1,
+    published_at: Moment.epoch(),
+    attacks: 2,
+    designs: [standing],
+    opponents: [],
+  }
+
+  allowed = is_allowed("", state => state.rankings.put("c", ranking), before)
+  expect allowed == (faced == 2 and shown == 2)
+}

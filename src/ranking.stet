@@ -1,0 +1,62 @@
+// Ranks a challenge's designs and opponents once a night has been played.
+import ./state { Credit, Person, Ranking, Standing, State }
+import ./terms { max_budget }
+
+pub fn of_night(state: State, challenge: Str, now: Moment) -> Ranking {
+  night = state.night(challenge)
+  standings = night.entrants.map(entrant => {
+    key = entrant.key(challenge)
+    Standing {
+      entrant,
+      trial: state.trial(key),
+      failures: state.failures.count_under(key),
+      submitted_at: state.version(key).submitted_at,
+    }
+  })
+
+  Ranking {
+    night: night.number,
+    published_at: now,
+    attacks: state.attack_count(challenge),
+    designs: best_first(standings),
+    opponents: credits(state, challenge),
+  }
+}
+
+// A design is as tough as its cheapest break. The number of failures doesn't count, or opponents
+// could sink a design by repeating one attack.
+fn best_first(standings: [Standing]) -> List<Standing> {
+  claim is_permutation(result, standings)
+  claim every later in 0..result.size {
+    every earlier in 0..later { not is_tougher(result[later], result[earlier]) }
+  }
+
+  standings.sorted_by(it => {
+    toughness = it.trial.cheapest?.tricks else max_budget + 1
+    (-toughness, it.trial.notes, it.trial.ticks, it.trial.rows, it.submitted_at.micros())
+  })
+}
+
+spec fn is_tougher(a: Standing, b: Standing) -> Bool {
+  match (a.trial.cheapest, b.trial.cheapest) {
+    (_, none) => false
+    (none, some(_)) => true
+    (some(of_a), some(of_b)) => of_a.tricks > of_b.tricks
+  }
+}
+
+// An opponent has a point for each of the others' designs in which they hold the cheapest break of
+// any version. So a revision takes no points away, and resubmitting a weak design gives none.
+fn credits(state: State, challenge: Str) -> List<Credit> {
+  var broken = Map<Person, Set<Text>>()
+  for ((_, designer, _), trial) in state.trials.all().under(challenge).to_list() {
+    cheapest = trial.cheapest else continue
+    opponent = state.attack(challenge, cheapest.attack).opponent else continue
+    if cheapest.tricks > 0 and opponent.id != designer {
+      broken.get_or_insert(opponent, Set()).add(designer)
+    }
+  }
+
+  all = broken.map((opponent, designs) => Credit { opponent: opponent.name, points: designs.size })
+  all.sorted_by(it => (-it.points, it.opponent[..]))
+}
