@@ -1,9 +1,12 @@
 // These tests run the real server on a simulated network, disk and clock.
 import json
 import tasks
+import time
 import server/access_test { Customer }
 import server/request_search
-import server/scenarios { Reply, TestClient, anonymous, as_user, day, kill, start, wait }
+import server/scenarios {
+  Reply, TestClient, anonymous, as_user, day, kill, set_disk_fault, start, wait, wait_for,
+}
 import server/two_worlds
 import ./samples { alternating_bit, hopeful, rounds }
 import ./tables { Written }
@@ -257,6 +260,97 @@ test "a revision rises only after a night, and only as far as the old attacks le
     wait(day)
     expect ranked(cy, challenge) == ["ann v3 breaks at null", "bo v1 breaks at 4"]
     expect cy.get("{challenge}/ranking").int_at("night") == 3
+  })
+}
+
+fn wait_until_just_before_the_night(member: TestClient, challenge: Str) {
+  next = time.parse(member.get(challenge).text_at("next_night")) else panic("it's a time")
+  wait(next - Clock.now() - 1s)
+}
+
+// This runs many times, each with a crash, a power loss or a disk fault at another write.
+test "whatever fails during a night, it's published whole and once" with scenarios {
+  set_time_limit(2m)
+  with_server(() => {
+    (ann, bo) = (sign_up("ann"), sign_up("bo"))
+    challenge = set_challenge(ann, `{"budget":1}`)
+    design = enter(ann, challenge, hopeful)
+    _ = submit(bo, challenge, rounds(2))
+    _ = attack(bo, challenge, ["lose sender 3"])
+    wait_until_just_before_the_night(ann, challenge)
+    simulate(() => wait(3s))
+
+    // The night may be unfinished now, and then none of it shows.
+    failures = ann.get("{design}/failures").int_at("items.size")
+    expect failures == 0 or (failures == 2 and ranked(ann, challenge).size == 2)
+
+    wait(1h)
+    expect ranked(ann, challenge) == ["bo v1 breaks at null", "ann v1 breaks at 1"]
+    expect ann.get(challenge).int_at("nights_played") == 1
+    expect ann.get("{challenge}/attacks").int_at("items.size") == 2
+    expect ann.get("{design}/failures").int_at("items.size") == 2
+  })
+}
+
+test "whatever fails, an acknowledged entry is kept and a retry doesn't add another"
+    with scenarios {
+  set_time_limit(2m)
+  with_server(() => {
+    ann = sign_up("ann")
+    challenge = set_challenge(ann)
+    replies = simulate(() => tasks.map_index(2, i => send_entry(ann, challenge, i)))
+    lists = [ann.get("{challenge}/designs"), ann.get("{challenge}/attacks/sealed")]
+    for i, reply in replies {
+      if reply.end is :status(201) { expect lists[i].int_at("items.size") == 1 }
+    }
+
+    for i in 0..2 { expect send_entry(ann, challenge, i).status() == 201 }
+    expect ann.get("{challenge}/designs").int_at("items.0.version") == 1
+    expect ann.get("{challenge}/attacks/sealed").int_at("items.size") == 1
+  })
+}
+
+// Entry 0 is a design, and entry 1 is an attack.
+fn send_entry(member: TestClient, challenge: Str, i: Int) -> Reply {
+  keyed = member.with_header("idempotency-key", "key-{i}")
+  if i == 0 {
+    submit(keyed, challenge, hopeful)
+  } else {
+    attack(keyed, challenge, ["lose sender 1"])
+  }
+}
+
+test "what's sent while a night is being played waits for the next one" with scenarios {
+  set_time_limit(2m)
+  with_server(() => {
+    (ann, bo, cy) = (sign_up("ann"), sign_up("bo"), sign_up("cy"))
+    challenge = set_challenge(ann, `{"budget":1}`)
+    _ = submit(ann, challenge, hopeful)
+    _ = submit(bo, challenge, alternating_bit)
+    wait_until_just_before_the_night(ann, challenge)
+
+    // A slow disk draws the night out.
+    set_disk_fault(:slow(1s))
+    wait_for(1m, () => ann.get(challenge).json_at("next_night") == "null")
+    _ = simulate(
+      only: [],
+      () => tasks.all(
+        () => submit(ann, challenge, rounds(2)),
+        () => submit(cy, challenge, rounds(3)),
+        () => attack(bo, challenge, ["lose sender 2"]),
+      ),
+    )
+
+    expect ann.get(challenge).int_at("nights_played") == 0
+    set_disk_fault(:ok)
+    wait(1h)
+    expect ranked(ann, challenge) == ["ann v1 breaks at 1", "bo v1 breaks at 1"]
+    expect bo.get("{challenge}/attacks/sealed").int_at("items.size") == 1
+
+    wait(day)
+    expect ranked(ann, challenge)
+      == ["ann v2 breaks at null", "cy v1 breaks at null", "bo v1 breaks at 1"]
+    expect bo.get("{challenge}/attacks/sealed").int_at("items.size") == 0
   })
 }
 

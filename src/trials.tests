@@ -1,3 +1,4 @@
+import ./drawn { draw }
 import ./samples { alternating_bit, hopeful, rounds, tricks }
 import ./state { Challenge, Person, Version }
 import ./tables { Lines, Written }
@@ -82,4 +83,33 @@ test "a revision faces an old attack's shortened form too" {
   state.play_night()
   expect state.failures.get(("c", "ann", 2, 1))?.defeat.tricks == shortened
   expect not state.failures.has(("c", "cy", 1, 1))
+}
+
+test "no schedule that beat an earlier version beats a later one unnoticed" (
+  picks: [u8; 4],
+  seed: u32,
+) {
+  terms = Terms { budget: 5, timers: 2 }
+  designs = [hopeful, alternating_bit, rounds(2), rounds(3)]
+  var state = contest(terms), winners = List<(Int, Schedule)>()
+  for i, pick in picks {
+    state.submit("ann", designs[pick % 4])
+    for n in 0..5 {
+      drawn = draw(Int(seed) * 20 + i * 5 + n).schedule
+      state.add_attack("c", Attack { opponent: bo, tricks: drawn, night: 1 })
+    }
+
+    state.play_night()
+    key: VersionKey = ("c", "ann", i + 1)
+    for (attack, schedule) in winners {
+      if play(terms, state.design(key), schedule).fault is none { continue }
+      expect state.failures.has(("c", "ann", i + 1, attack))
+      expect state.trial(key).cheapest is some(cheapest) and cheapest.tricks <= schedule.size
+    }
+
+    for ((_, _, _, attack), failure) in state.failures.all().under(key).to_list() {
+      expect play(terms, state.design(key), failure.defeat.tricks).fault == failure.defeat.fault
+      winners.extend([(attack, state.attack("c", attack).tricks), (attack, failure.defeat.tricks)])
+    }
+  }
 }
