@@ -1,34 +1,104 @@
-// A check of the built server, on real sockets and files.
+// Runs the built server on real sockets and files. It enters a design that's as large and as busy
+// as the largest terms allow, kills the server, and waits for a night to rank the design.
 //
-// This is run in an empty folder, with the program's path in PROGRAM, a free port in PORT, and
-// its address in URL.
+// This starts in an empty folder, with the program's path in PROGRAM and its address in URL.
 import exec
 import json { Json }
 import settings
+import tasks
 import unix
 import web
 
-data Login is Json { name: Text, password: Text }
 data Joined is Json { token: Text }
 data Created is Json { id: Text }
+data Tables is Json { sender: List<Text>, receiver: List<Text> }
+data Entered is Json { designer_id: Text }
+data Standing is Json { tricks_to_break: Int?, failures: Int, notes: Int }
+data Ranking is Json { attacks: Int, designs: List<Standing> }
+data Trace is Json { failure: Text?, events: List<Text> }
+
+const largest_challenge = `{"title":"The largest","terms":{"goal":"at_least_once","parcels":8,`
+  + `"deadline":300,"budget":8,"max_delay":20,"postage":100,"note_types":16,"states":32,"timers":4}}`
+
+const most_attacks = 200
+
+// Each side sends 100 notes and rings four timers at every tick. Each parcel is sent three times,
+// in notes 1 to 24, so three tricks can lose it.
+fn busiest_design() -> Tables {
+  timers = List.filled_by(4, i => "* | ring t{i} | {"set t{i} 1, ".repeat(7)} set t{i} 1 |")
+    + ["idle | start | set t0 1, set t1 1, set t2 1, set t3 1 | s0"]
+  sender = bursts(n => if n < 24 { "send box with {n % 8 + 1}" } else { "send pad" })
+  receiver = bursts(_ => "send pad") + ["* | get box | deliver |"]
+  Tables { sender: filled_up(timers + sender), receiver: filled_up(timers + receiver) }
+}
+
+// Returns rows that send 100 notes, four in each tick.
+fn bursts(send: fn(Int) -> Text) -> List<Text> {
+  List.filled_by(25, step => {
+    sends = List.filled_by(4, i => send(step * 4 + i)).join(", ")
+    "s{step} | ring t0 | set t0 1, {sends} | s{step + 1}"
+  })
+}
+
+// Adds rows that do nothing until there are 100, and pads each to 200 bytes.
+fn filled_up(rows: [Text]) -> List<Text> {
+  spare = List.filled_by(100 - rows.size, i => "s{i % 31} | get n{i / 31} | |")
+  (rows + spare).map(row => row.pad_end(200))
+}
 
 // Starts the server, and waits until it says that it's ready.
 fn start() -> exec.Child {
   program = settings.program("PROGRAM") else panic("PROGRAM isn't set")
-  options = exec.Start { output: :pipe, error: :inherit, overrides: exec.any_environment() }
+  options = exec.Start {
+    output: :pipe,
+    error: :inherit,
+    overrides: exec.any_environment(),
+    settings: [exec.EnvVar { name: "NIGHT_EVERY", value: "2s" }],
+  }
+
   :started(server) = exec.start(program, options) else panic("the server didn't start")
   if Exec.stream(server, :output)?.next() is none { panic("the server didn't start") }
   server
 }
 
+fn wait_for_ranking(api: web.Client, challenge: Str) -> Standing {
+  for _ in 0..1_000 {
+    ranking = api.get_json<Ranking>("/challenges/{challenge}/ranking")
+    if ranking.attacks >= most_attacks { return ranking.designs[0] }
+    _ = tasks.sleep(100ms)
+  }
+
+  panic("no night played all of the attacks")
+}
+
 fn main() {
   url = settings.url("URL") else panic("URL isn't set")
-  var api = web.Client { site: web.site(url) }
-  server = start()
-  login = Login { name: "ann", password: "a long password" }
-  token = api.post_json<Joined>("/join", json.encode(login)).token
+  var api = web.Client { site: web.site(url) }, server = start()
+  token = api.post_json<Joined>("/join", `{"name":"ann","password":"a long password"}`).token
   api.auth = web.bearer_from_secret(copy token, url)
-  _ = api.post_json<Created>("/challenges", `{"title":"Three parcels"}`)
+  challenge = api.post_json<Created>("/challenges", largest_challenge).id
+
+  tables = json.encode(busiest_design())
+  calm = api.post_json<Trace>("/challenges/{challenge}/practice", tables)
+  if calm.failure is not none { panic("the design fails with no mischief") }
+  designer = api.post_json<Entered>("/challenges/{challenge}/designs", tables).designer_id
+
+  for i in 0..most_attacks {
+    tricks = List.filled_by(3, round => "lose sender {1 + i % 8 + round * 8}")
+      + List.filled_by(5, n => "repeat receiver {1 + (i + n) % 100} after 20")
+    body = json.object().put("tricks", tricks).finish()
+    _ = api.post_json<Created>("/challenges/{challenge}/attacks", body)
+  }
+
+  _ = exec.stop(server, :kill, 0s)
+  server = start()
+  standing = wait_for_ranking(api, challenge)
+  if standing.tricks_to_break != 3 or standing.failures < most_attacks or standing.notes != 200 {
+    panic("the standing is wrong: {json.encode(standing)}")
+  }
+
+  trace = api.get_json<Trace>("/challenges/{challenge}/designs/{designer}/1/failures/1")
+  if trace.failure is none { panic("the trace has no failure") }
 
   // On Windows, :term is a kill.
   stopped = exec.stop(server, :term, 10s)
