@@ -195,63 +195,35 @@ pub State is saved_state.Stored {
       rankings: _,
     } = after
 
-    guard_challenges(before, after, edit tx)
-    guard_designs(before, after, edit tx)
-    guard_attacks(before, after, edit tx)
-    guard_results(before, after, edit tx)
+    only_grows = after.challenges.all_old_rows(before.challenges, _ => false)
+      and after.designers.all_old_rows(before.designers, _ => false)
+      and after.versions.all_old_rows(before.versions, _ => false)
+      and after.attacks.all_old_rows(before.attacks, _ => false)
+      and after.failures.all_old_rows(before.failures, _ => false)
+    kept_only_grows = tx.keeps_rule("the contest's record is never edited or erased", only_grows)
+    proved require kept_only_grows
+
+    in_own_name = after.challenges.all_new_values(
+      before.challenges,
+      row => row.setter.id,
+      id => id == tx.user_id,
+    )
+      and after.designers.all_changes(before.designers, ((_, id), _, _) => id == tx.user_id)
+      and after.versions.all_changes(before.versions, ((_, id, _), _, _) => id == tx.user_id)
+      and after.sealed.all_changes(before.sealed, (_, old_row, new_row) => {
+        new_row is none or (old_row is none and new_row?.owner == tx.user_id)
+      })
+
+    kept_in_own_name = tx.keeps_rule("members only submit in their own name", in_own_name)
+    proved require kept_in_own_name
+
+    guard_opening(before, after, edit tx)
+    guard_quotas(before, after, edit tx)
+    guard_ranking(before, after, edit tx)
   }
 }
 
-fn guard_challenges(before: State, after: State, edit tx: Tx) {
-  is_fixed = after.challenges.all_old_rows(before.challenges, _ => false)
-  tx.guard_rule("a challenge never changes", is_fixed)
-
-  is_own =
-    after.challenges.all_new_values(before.challenges, row => row.setter.id, id => id == tx.user_id)
-  tx.guard_rule("members set challenges in their own name", is_own)
-
-  tx.guard_rule(
-    "a member sets at most 100 challenges",
-    after.challenges.count_by(it => it.setter, tx.user_id) <= 100,
-    message: "You can set at most 100 challenges.",
-  )
-}
-
-fn guard_designs(before: State, after: State, edit tx: Tx) {
-  are_fixed = after.designers.all_old_rows(before.designers, _ => false)
-    and after.versions.all_old_rows(before.versions, _ => false)
-  tx.guard_rule("a design's history never changes", are_fixed)
-
-  are_own = after.designers.all_changes(before.designers, ((_, id), _, _) => id == tx.user_id)
-    and after.versions.all_changes(before.versions, ((_, id, _), _, _) => id == tx.user_id)
-  tx.guard_rule("only its designer adds to a design", are_own)
-
-  tx.guard_rule(
-    "a design has at most 100 versions",
-    after.versions.all_changes(before.versions, ((_, _, number), _, _) => number <= 100),
-    message: "A design can have at most 100 versions.",
-  )
-
-  tx.guard_rule(
-    "a challenge has at most 200 designs",
-    after.designers.all_changes(before.designers, ((challenge, _), _, _) => {
-      after.designers.count_under(challenge) <= 200
-    }),
-    message: "A challenge can have at most 200 designs.",
-  )
-}
-
-fn guard_attacks(before: State, after: State, edit tx: Tx) {
-  are_own = after.sealed.all_changes(before.sealed, (_, old_row, new_row) => {
-    new_row is none or (old_row is none and new_row?.owner == tx.user_id)
-  })
-
-  tx.guard_rule("members seal attacks in their own name, and never edit them", are_own)
-  tx.guard_rule(
-    "an open attack never changes",
-    after.attacks.all_old_rows(before.attacks, _ => false),
-  )
-
+fn guard_opening(before: State, after: State, edit tx: Tx) {
   none_lost = after.sealed.all_changes(before.sealed, ((challenge, _), old_row, _) => {
     owner = old_row?.owner else return true
     after.attacks_by(challenge, owner) == before.attacks_by(challenge, owner)
@@ -265,6 +237,28 @@ fn guard_attacks(before: State, after: State, edit tx: Tx) {
   tx.guard_rule(
     "as many of a member's attacks are opened as are unsealed",
     none_lost and none_forged,
+  )
+}
+
+fn guard_quotas(before: State, after: State, edit tx: Tx) {
+  tx.guard_rule(
+    "a member sets at most 100 challenges",
+    after.challenges.count_by(it => it.setter, tx.user_id) <= 100,
+    message: "You can set at most 100 challenges.",
+  )
+
+  tx.guard_rule(
+    "a design has at most 100 versions",
+    after.versions.all_changes(before.versions, ((_, _, number), _, _) => number <= 100),
+    message: "A design can have at most 100 versions.",
+  )
+
+  tx.guard_rule(
+    "a challenge has at most 200 designs",
+    after.designers.all_changes(before.designers, ((challenge, _), _, _) => {
+      after.designers.count_under(challenge) <= 200
+    }),
+    message: "A challenge can have at most 200 designs.",
   )
 
   tx.guard_rule(
@@ -285,12 +279,7 @@ fn guard_attacks(before: State, after: State, edit tx: Tx) {
   )
 }
 
-fn guard_results(before: State, after: State, edit tx: Tx) {
-  tx.guard_rule(
-    "a failure is never erased",
-    after.failures.all_old_rows(before.failures, _ => false),
-  )
-
+fn guard_ranking(before: State, after: State, edit tx: Tx) {
   // Attacks are never removed, so all of them include each one that beat an earlier version.
   all_faced = after.rankings.all_changes(before.rankings, (challenge, _, ranking) => {
     (ranking else return false).designs.all(standing => {
