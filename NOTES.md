@@ -3,7 +3,8 @@
 ## Open questions
 - **Does "face" mean "survive"?** Here it means "be played against". A revision that still loses to an old attack is ranked with that loss, and may rise if it's harder to break than before.
 - **Who is in the working group?** The spec doesn't say how members are admitted, so anyone who can reach the server may join.
-- **When does a contest end?** The spec gives no end, so a challenge is played every night for good.
+- **When does a contest end?** The spec gives no end, so a challenge is played every night for good, and only its latest ranking is kept.
+- **Is an attack aimed at one design?** Here it's aimed at the whole challenge, so that an ignored design, or a copy under a new account, doesn't look unbeaten.
 
 ## What must always hold
 1. Each side of my design acts only on its own state, its own timers and the notes that reach it.
@@ -13,3 +14,18 @@
 5. Nobody's revised design takes a place in the ranking until it has faced every attack that beat its earlier versions.
 6. Nobody sees my attack before the night that it's played, and nobody can submit, change or erase anything in my name.
 7. A crash loses nothing that I submitted, and never leaves half a ranking published.
+
+## Other rules
+- A member has one design in each challenge. Nothing can be withdrawn, and an account can't be renamed or deleted.
+- If a design is revised several times in a day, only the last version is played.
+- Whatever is sent once a night has begun waits for the next. After an outage there's one night, however many were missed.
+- A night's attacks become public as it begins. Its failures and rankings appear together when it ends.
+- Anyone may attack, including a challenge's setter and its designers. An attack is played against its author's own design too.
+- A design that fails with no tricks is accepted, is ranked below the others, and earns nobody a point.
+- A game stops at the deadline, so a copy that's still in the post then does no harm.
+- A trick on a note that's never sent does nothing, and still costs 1.
+- Several tricks may aim at one note. A loss beats a delay, the longer of two delays counts, and each repeat's copy arrives whatever happens to the original.
+- A shortened schedule has the same kind of failure, for the same parcel or side. It may aim at earlier notes or be less late than the attack, and a quite different schedule may be shorter still.
+- Opponents with the same points share a place.
+- A member may set 100 challenges, and make 200 attacks and 100 versions in each challenge. A challenge takes 200 designs, and 5,000 attacks a night. Past those, a request gets 409.
+- A table has at most 100 rows of 200 bytes, a row at most 8 actions, and a name 1 to 24 letters, digits or underscores. A timer runs for 1 to 300 ticks. A title has at most 200 bytes, and a brief 4,000.
