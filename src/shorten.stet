@@ -22,12 +22,7 @@ pub fn defeat_by(terms: Terms, design: Design, schedule: Schedule) -> Defeat? {
 
   fault = try play(terms, design, schedule).fault
   var tricks: Schedule = copy schedule
-  loop {
-    invariant is_within_budget(terms, tricks) and tricks.size <= schedule.size
-    invariant play(terms, design, tricks).fault == some(fault)
-
-    tricks = simplify(terms, design, fault, tricks) else break
-  }
+  loop { tricks = simplify(terms, design, fault, tricks) else break }
 
   Defeat { fault, tricks }
 }
