@@ -25,14 +25,14 @@ pub spec fn meets_goal(terms: Terms, delivered: [Parcel]) -> Bool {
   }
 }
 
-// What it takes for a fault to be a fair description of the deliveries.
+// What it takes for a fault to be a fair description of the deliveries. It has to be something that
+// the goal forbids, and a parcel is only out of order if it overtook another.
 pub spec fn is_true_of(fault: Fault, terms: Terms, delivered: [Parcel]) -> Bool {
   match fault {
-    :twice(parcel) => any i in 0..delivered.size {
-      delivered[i] == parcel and delivered[..i].has(parcel)
-    }
-    :out_of_order(parcel) => any i in 0..delivered.size {
-      delivered[i] == parcel and parcel != i + 1
+    :twice(parcel) => terms.goal is not :at_least_once
+      and any i in 0..delivered.size { delivered[i] == parcel and delivered[..i].has(parcel) }
+    :out_of_order(parcel) => terms.goal is :exactly_once_in_order and any i in 0..delivered.size {
+      delivered[i] == parcel and any earlier in 1..parcel { not delivered[..i].has(earlier) }
     }
     :missing(parcel) => parcel <= terms.parcels and not delivered.has(parcel)
     :empty_handed | :out_of_postage(_) => false

@@ -21,3 +21,8 @@ test "only at_least_once forgives a repeat" {
   expect verdict(:at_least_once, [1, 2, 3, 2]) is none
   expect verdict(:at_least_once, [1, 1, 3]) == :missing(2)
 }
+
+test "a forgiven repeat or overtaking isn't blamed for a missing parcel" {
+  expect verdict(:at_least_once, [2, 2, 1]) == :missing(3)
+  expect verdict(:exactly_once, [2, 1]) == :missing(3)
+}
