@@ -3,6 +3,9 @@
 // Both sides start at tick 0. In each later tick, notes arrive in the order that they were sent,
 // and then timers ring. The game ends at the deadline, when nothing more can happen, or at a fault
 // that can't be made up for.
+part proofs/game
+
+import ./alone { follows_table, errands, Player, player_after }
 import ./messenger { Messenger }
 import ./mischief { is_within_budget, journeys, Trick }
 import ./referee { breach, Fault, is_true_of, judge, meets_goal }
@@ -25,11 +28,36 @@ pub fn Outcome.notes_from(self, side: Side) -> Size {
   @events.count(event => event.side == side and event.deed is :sent(_))
 }
 
+pub spec fn deliveries(events: [Event]) -> [Parcel] {
+  last = events.last() else return []
+  earlier = deliveries(events[..events.size - 1])
+  if last.deed is :delivered(parcel) { earlier + [parcel] } else { earlier }
+}
+
 pub fn play(terms: Terms, design: Design, schedule: [Trick]) -> Outcome {
   require is_within_budget(terms, schedule)
+  spec sender = player_after(design.sender, :sender, result.events)
+  spec receiver = player_after(design.receiver, :receiver, result.events)
+
+  // Each side does just what its own table says, given its state, its timers and the notes it gets.
+  claim follows_table(design.sender, :sender, result.events)
+  claim follows_table(design.receiver, :receiver, result.events)
+
+  // The verdict is about the deliveries that the sides made.
+  claim result.delivered == deliveries(result.events)
   claim if result.fault is none { meets_goal(terms, result.delivered) }
   claim if result.fault is some(fault) and fault is not :empty_handed | :out_of_postage(_) {
     not meets_goal(terms, result.delivered) and is_true_of(fault, terms, result.delivered)
+  }
+
+  // A foul is only called on a side that commits it, and no side gets away with one.
+  claim if result.fault is some(:empty_handed | :out_of_postage(_)) {
+    result.fault == sender.foul(terms, :sender) or result.fault == receiver.foul(terms, :receiver)
+  }
+
+  claim sender.notes_sent <= terms.postage and receiver.notes_sent <= terms.postage
+  claim if result.fault is none | some(:missing(_)) {
+    sender.to_do.is_empty() and receiver.to_do.is_empty()
   }
 
   var game = Game {
@@ -74,8 +102,20 @@ type Game {
 }
 
 fn Game.run(edit self) {
-  for side in Side.all { @prompt(side, :start) }
-  while @tick < @terms.deadline and not @is_quiet() { @play_next_tick() }
+  proved require @events.is_empty() and @tick == 0 and @is_sound()
+  proved require @is_waiting(:sender) and @is_waiting(:receiver)
+  claim @is_sound()
+  claim if succeeds { @is_under_way() }
+  claim if fails stop { @is_right_to(stop) }
+
+  @prompt(:sender, :start)
+  @prompt(:receiver, :start)
+  while @tick < @terms.deadline and not @is_quiet() {
+    invariant @is_sound() and @is_under_way()
+    invariant @has_nothing_due(:sender) and @has_nothing_due(:receiver)
+
+    @play_next_tick()
+  }
 }
 
 fn Game.is_quiet(self) -> Bool {
@@ -83,6 +123,15 @@ fn Game.is_quiet(self) -> Bool {
 }
 
 fn Game.play_next_tick(edit self) {
+  proved require @is_sound() and @is_under_way()
+  proved require @has_nothing_due(:sender) and @has_nothing_due(:receiver)
+  claim @is_sound()
+  claim if succeeds {
+    @is_under_way() and @has_nothing_due(:sender) and @has_nothing_due(:receiver)
+  }
+
+  claim if fails stop { @is_right_to(stop) }
+
   @tick += 1
   for edit messenger in @messengers { messenger.pass_a_tick() }
 
@@ -90,32 +139,78 @@ fn Game.play_next_tick(edit self) {
   arrivals = @post.filter(item => item.arrives == now)
   @post.retain(item => item.arrives != now)
   for InTransit { note, .. } in arrivals {
-    @prompt(if note.from is :sender { :receiver } else { :sender }, :get(note.kind), note)
+    invariant @is_sound() and @is_under_way()
+
+    @prompt(note.from.other(), :get(note.kind), note)
   }
 
-  for side in Side.all {
-    while @messengers[Int(side)].take_due_timer() is some(timer) { @prompt(side, :ring(timer)) }
+  @ring_timers(:sender)
+  @ring_timers(:receiver)
+}
+
+fn Game.ring_timers(edit self, side: Side) {
+  proved require @is_sound() and @is_under_way()
+  claim @is_sound()
+  claim if succeeds { @is_under_way() and @has_nothing_due(side) }
+  claim @player(side.other()) == (old self).player(side.other())
+  claim if fails stop { @is_right_to(stop) }
+
+  while @messengers[Int(side)].take_due_timer() is some(timer) {
+    invariant @is_sound() and @is_under_way()
+    invariant @player(side.other()) == (old self).player(side.other())
+
+    @prompt(side, :ring(timer))
   }
 }
 
 // Gives a side a cue, and carries out its row.
 fn Game.prompt(edit self, side: Side, cue: Cue, note: Note? = none) {
+  proved require @is_sound() and @player(side).to_do.is_empty()
+  proved require @player(side).can_notice(cue, note, @tick)
+  proved require @player(side).state == @messengers[Int(side)].state
+  proved require @player(side).alarms_left(cue) == @messengers[Int(side)].alarms(@tick)
+  claim @is_sound()
+  claim if succeeds { @is_waiting(side) and @player(side).cued_at == @tick }
+  claim if succeeds and not (old self).player(side).alarms.has(@tick) { @has_nothing_due(side) }
+  claim @player(side.other()) == (old self).player(side.other())
+  claim @messengers[Int(side.other())] == (old @messengers)[Int(side.other())]
+  claim if fails stop { @is_right_to(stop) }
+
   design = @design
   before = @messengers[Int(side)].state
   row = @messengers[Int(side)].react(design.table_of(side), cue)
   after = @messengers[Int(side)].state
   @record(side, :reacted(Reaction { cue, note, row: row?.number, before, after }))
 
-  for action in (row else return).actions {
+  spec cued = @player(side)
+  actions = (row else return).actions
+  for done, action in actions {
+    invariant @is_sound()
+    invariant @player(side.other()) == (old self).player(side.other())
+    invariant @player(side)
+      == Player { ..cued, to_do: errands(actions[done..]), notes_sent: @notes_sent[Int(side)] }
+
     match action {
       :send(kind, parcel) => @send(side, kind, parcel)
-      :deliver => @deliver(note?.parcel else fail Stop.empty_handed)
+      :deliver => @deliver(side, note?.parcel else fail Stop.empty_handed)
       :set(_, _) | :stop(_) => {}  // The messenger keeps its own timers.
     }
   }
 }
 
 fn Game.send(edit self, from: Side, kind: NoteType, parcel: Parcel?) {
+  spec was = (old self).player(from)
+  proved require @is_sound()
+    and was.cued_at == @tick
+    and was.to_do.first() == some(:send(kind, parcel))
+  claim @is_sound()
+  claim @player(from.other()) == (old self).player(from.other())
+  claim if succeeds {
+    @player(from) == Player { ..was, to_do: was.to_do[1..], notes_sent: was.notes_sent + 1 }
+  }
+
+  claim if fails stop { @is_right_to(stop) }
+
   if @notes_sent[Int(from)] == @terms.postage { fail Stop.out_of_postage(from) }
   @notes_sent[Int(from)] += 1
   note = Note { from, number: @notes_sent[Int(from)], kind, parcel }
@@ -126,9 +221,17 @@ fn Game.send(edit self, from: Side, kind: NoteType, parcel: Parcel?) {
   }
 }
 
-fn Game.deliver(edit self, parcel: Parcel) {
+fn Game.deliver(edit self, side: Side, parcel: Parcel) {
+  spec was = (old self).player(side)
+  proved require @is_sound() and was.cued_at == @tick
+  proved require was.to_do.first() == some(:deliver) and was.in_hand == parcel
+  claim @is_sound()
+  claim @player(side.other()) == (old self).player(side.other())
+  claim @player(side) == Player { ..was, to_do: was.to_do[1..] }
+  claim if fails stop { @is_right_to(stop) }
+
   @delivered.push(parcel)
-  @record(:receiver, :delivered(parcel))
+  @record(side, :delivered(parcel))
   if breach(@terms.goal, @delivered) is not none { fail Stop.breach }
 }
 

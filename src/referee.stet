@@ -43,6 +43,7 @@ pub spec fn is_true_of(fault: Fault, terms: Terms, delivered: [Parcel]) -> Bool 
 pub fn judge(terms: Terms, delivered: [Parcel]) -> Fault? {
   claim (result is none) == meets_goal(terms, delivered)
   claim if result is some(fault) { is_true_of(fault, terms, delivered) }
+  claim if breach(terms.goal, delivered) is some(fault) { result == fault }
 
   if breach(terms.goal, delivered) is some(fault) { return fault }
   for parcel in 1..=terms.parcels {
@@ -54,6 +55,8 @@ pub fn judge(terms: Terms, delivered: [Parcel]) -> Fault? {
 
 // Returns the first delivery that no later one could make up for.
 pub fn breach(goal: Goal, delivered: [Parcel]) -> Fault? {
+  claim result is none | some(:twice(_) | :out_of_order(_))
+
   if goal is :at_least_once { return none }
   for at, parcel in delivered {
     if delivered[..at].has(parcel) { return :twice(parcel) }

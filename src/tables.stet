@@ -8,6 +8,10 @@ import ./terms { Parcel, Terms, Ticks }
 
 pub type Side = sender | receiver
 
+pub fn Side.other(self) -> Side {
+  if self is :sender { :receiver } else { :sender }
+}
+
 // States, note types and timers are numbered in the order that their names first appear.
 pub type StateId = Size
 pub type NoteType = Size
