@@ -26,6 +26,8 @@ pub spec fn follows_table(rules: Table, side: Side, events: [Event]) -> Bool {
 }
 
 pub spec fn player_after(rules: Table, side: Side, events: [Event]) -> Player {
+  claim result.alarms.size == rules.timers.size
+
   last = events.last() else return Player { alarms: no_alarms(rules) }
   player = player_after(rules, side, events[..events.size - 1])
   if last.side == side { player.after(rules, last) } else { player }
@@ -99,6 +101,7 @@ pub spec fn row_in(rules: Table, state: StateId, cue: Cue) -> Row? {
 pub spec fn no_alarms(rules: Table) -> [Int?] { rules.timers.map(_ => none) }
 
 pub spec fn alarms_after(alarms: [Int?], actions: [Action], now: Int) -> [Int?] {
+  claim result.size == alarms.size
   claim if not alarms.has(now) { not result.has(now) }
 
   last = actions.last() else return alarms

@@ -5,12 +5,13 @@
 // that can't be made up for.
 part proofs/game
 
-import ./alone { follows_table, errands, Player, player_after }
+import ./alone { errands, follows_table, Player, player_after }
 import ./messenger { Messenger }
-import ./mischief { is_within_budget, journeys, Trick }
+import ./mischief { is_within_budget, journeys, Schedule }
 import ./referee { breach, Fault, is_true_of, judge, meets_goal }
 import ./tables { Cue, Design, NoteType, Side, StateId }
 import ./terms { Parcel, Terms }
+import ./timetable { in_post, is_on_time, is_played_out, Letter, letters, next_turn, Turn }
 
 // `number` counts the notes that `from` has sent.
 pub data Note { from: Side, number: Int, kind: NoteType, parcel: Parcel? }
@@ -34,7 +35,7 @@ pub spec fn deliveries(events: [Event]) -> [Parcel] {
   if last.deed is :delivered(parcel) { earlier + [parcel] } else { earlier }
 }
 
-pub fn play(terms: Terms, design: Design, schedule: [Trick]) -> Outcome {
+pub fn play(terms: Terms, design: Design, schedule: Schedule) -> Outcome {
   require is_within_budget(terms, schedule)
   spec sender = player_after(design.sender, :sender, result.events)
   spec receiver = player_after(design.receiver, :receiver, result.events)
@@ -43,6 +44,13 @@ pub fn play(terms: Terms, design: Design, schedule: [Trick]) -> Outcome {
   claim follows_table(design.sender, :sender, result.events)
   claim follows_table(design.receiver, :receiver, result.events)
 
+  // A side gets just the notes that the other sent, when the schedule says. No note or timer is
+  // skipped, and only a fault that can't be made up for ends the game early.
+  claim is_on_time(terms, design, schedule, result.events)
+  claim if result.fault is none | some(:missing(_)) {
+    is_played_out(terms, design, schedule, result.events)
+  }
+
   // The verdict is about the deliveries that the sides made.
   claim result.delivered == deliveries(result.events)
   claim if result.fault is none { meets_goal(terms, result.delivered) }
@@ -50,15 +58,12 @@ pub fn play(terms: Terms, design: Design, schedule: [Trick]) -> Outcome {
     not meets_goal(terms, result.delivered) and is_true_of(fault, terms, result.delivered)
   }
 
-  // A foul is only called on a side that commits it, and no side gets away with one.
+  // A foul is only called on a side that commits it.
   claim if result.fault is some(:empty_handed | :out_of_postage(_)) {
     result.fault == sender.foul(terms, :sender) or result.fault == receiver.foul(terms, :receiver)
   }
 
   claim sender.notes_sent <= terms.postage and receiver.notes_sent <= terms.postage
-  claim if result.fault is none | some(:missing(_)) {
-    sender.to_do.is_empty() and receiver.to_do.is_empty()
-  }
 
   var game = Game {
     terms,
@@ -92,7 +97,7 @@ data InTransit { arrives: Int, note: Note }
 type Game {
   terms: Terms,
   design: read Design,
-  schedule: [Trick],
+  schedule: read Schedule,
   messengers: [Messenger; 2],
   notes_sent: [Int; 2] = [0, 0],
   tick: Int = 0,
@@ -102,17 +107,16 @@ type Game {
 }
 
 fn Game.run(edit self) {
-  proved require @events.is_empty() and @tick == 0 and @is_sound()
+  proved require @events.is_empty() and @post.is_empty() and @tick == 0 and @is_sound()
   proved require @is_waiting(:sender) and @is_waiting(:receiver)
   claim @is_sound()
-  claim if succeeds { @is_under_way() }
+  claim if succeeds { is_played_out(@terms, @design, @schedule, @events) }
   claim if fails stop { @is_right_to(stop) }
 
   @prompt(:sender, :start)
   @prompt(:receiver, :start)
   while @tick < @terms.deadline and not @is_quiet() {
-    invariant @is_sound() and @is_under_way()
-    invariant @has_nothing_due(:sender) and @has_nothing_due(:receiver)
+    invariant @is_sound() and @is_between_ticks()
 
     @play_next_tick()
   }
@@ -123,22 +127,15 @@ fn Game.is_quiet(self) -> Bool {
 }
 
 fn Game.play_next_tick(edit self) {
-  proved require @is_sound() and @is_under_way()
-  proved require @has_nothing_due(:sender) and @has_nothing_due(:receiver)
+  proved require @is_sound() and @is_between_ticks() and @tick < @terms.deadline
   claim @is_sound()
-  claim if succeeds {
-    @is_under_way() and @has_nothing_due(:sender) and @has_nothing_due(:receiver)
-  }
-
+  claim if succeeds { @is_between_ticks() }
   claim if fails stop { @is_right_to(stop) }
 
   @tick += 1
   for edit messenger in @messengers { messenger.pass_a_tick() }
 
-  now = @tick
-  arrivals = @post.filter(item => item.arrives == now)
-  @post.retain(item => item.arrives != now)
-  for InTransit { note, .. } in arrivals {
+  while @take_due_note() is some(note) {
     invariant @is_sound() and @is_under_way()
 
     @prompt(note.from.other(), :get(note.kind), note)
@@ -148,15 +145,24 @@ fn Game.play_next_tick(edit self) {
   @ring_timers(:receiver)
 }
 
+fn Game.take_due_note(edit self) -> Note? {
+  now = @tick
+  @post.remove(try @post.find_where(item => item.arrives == now)).note
+}
+
 fn Game.ring_timers(edit self, side: Side) {
-  proved require @is_sound() and @is_under_way()
+  proved require @is_sound() and @is_under_way() and @has_no_note_due()
+  proved require side is :sender or @has_no_timer_due(:sender)
   claim @is_sound()
-  claim if succeeds { @is_under_way() and @has_nothing_due(side) }
+  claim if succeeds {
+    @is_under_way() and @has_no_note_due() and @has_no_timer_due(side)
+  }
+
   claim @player(side.other()) == (old self).player(side.other())
   claim if fails stop { @is_right_to(stop) }
 
   while @messengers[Int(side)].take_due_timer() is some(timer) {
-    invariant @is_sound() and @is_under_way()
+    invariant @is_sound() and @is_under_way() and @has_no_note_due()
     invariant @player(side.other()) == (old self).player(side.other())
 
     @prompt(side, :ring(timer))
@@ -165,13 +171,17 @@ fn Game.ring_timers(edit self, side: Side) {
 
 // Gives a side a cue, and carries out its row.
 fn Game.prompt(edit self, side: Side, cue: Cue, note: Note? = none) {
-  proved require @is_sound() and @player(side).to_do.is_empty()
+  proved require @is_sound() and @is_turn(Turn { side, cue, note })
   proved require @player(side).can_notice(cue, note, @tick)
   proved require @player(side).state == @messengers[Int(side)].state
   proved require @player(side).alarms_left(cue) == @messengers[Int(side)].alarms(@tick)
   claim @is_sound()
-  claim if succeeds { @is_waiting(side) and @player(side).cued_at == @tick }
-  claim if succeeds and not (old self).player(side).alarms.has(@tick) { @has_nothing_due(side) }
+  claim if succeeds {
+    @is_waiting(side) and @player(side).cued_at == @tick and @has_the_post()
+  }
+
+  claim if (old self).has_no_note_due() { @has_no_note_due() }
+  claim if succeeds and not (old self).player(side).alarms.has(@tick) { @has_no_timer_due(side) }
   claim @player(side.other()) == (old self).player(side.other())
   claim @messengers[Int(side.other())] == (old @messengers)[Int(side.other())]
   claim if fails stop { @is_right_to(stop) }
@@ -185,7 +195,8 @@ fn Game.prompt(edit self, side: Side, cue: Cue, note: Note? = none) {
   spec cued = @player(side)
   actions = (row else return).actions
   for done, action in actions {
-    invariant @is_sound()
+    invariant @is_sound() and @has_the_post()
+    invariant if (old self).has_no_note_due() { @has_no_note_due() }
     invariant @player(side.other()) == (old self).player(side.other())
     invariant @player(side)
       == Player { ..cued, to_do: errands(actions[done..]), notes_sent: @notes_sent[Int(side)] }
@@ -200,10 +211,10 @@ fn Game.prompt(edit self, side: Side, cue: Cue, note: Note? = none) {
 
 fn Game.send(edit self, from: Side, kind: NoteType, parcel: Parcel?) {
   spec was = (old self).player(from)
-  proved require @is_sound()
-    and was.cued_at == @tick
-    and was.to_do.first() == some(:send(kind, parcel))
-  claim @is_sound()
+  proved require @is_sound() and @has_the_post() and was.cued_at == @tick
+  proved require was.to_do.first() == some(:send(kind, parcel))
+  claim @is_sound() and @has_the_post()
+  claim if (old self).has_no_note_due() { @has_no_note_due() }
   claim @player(from.other()) == (old self).player(from.other())
   claim if succeeds {
     @player(from) == Player { ..was, to_do: was.to_do[1..], notes_sent: was.notes_sent + 1 }
@@ -216,16 +227,19 @@ fn Game.send(edit self, from: Side, kind: NoteType, parcel: Parcel?) {
   note = Note { from, number: @notes_sent[Int(from)], kind, parcel }
   @record(from, :sent(note))
 
-  for ticks in journeys(@schedule, from, note.number) {
+  copies = journeys(@schedule, from, note.number)
+  for done, ticks in copies {
+    invariant @letters() == (old self).letters() + letters(note, @tick, copies[..done])
+
     @post.push(InTransit { arrives: @tick + ticks, note })
   }
 }
 
 fn Game.deliver(edit self, side: Side, parcel: Parcel) {
   spec was = (old self).player(side)
-  proved require @is_sound() and was.cued_at == @tick
+  proved require @is_sound() and @has_the_post() and was.cued_at == @tick
   proved require was.to_do.first() == some(:deliver) and was.in_hand == parcel
-  claim @is_sound()
+  claim @is_sound() and @has_the_post()
   claim @player(side.other()) == (old self).player(side.other())
   claim @player(side) == Player { ..was, to_do: was.to_do[1..] }
   claim if fails stop { @is_right_to(stop) }

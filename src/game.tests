@@ -1,4 +1,5 @@
 import ./drawn { draw, Words }
+import ./mischief { Trick }
 import ./samples { alternating_bit, hopeful, parsed, rounds, tricks }
 import ./tables { Lines, Written }
 

@@ -2,12 +2,15 @@
 // told about the world is a Cue, so it can't act on the other side, the schedule or the clock.
 import ./alone { alarms_after, no_alarms, row_in, with_alarm }
 import ./tables { Cue, idle, Row, StateId, Table, TimerId }
+import ./timetable { none_before }
 
 // `timers` has the ticks that are left on each running timer. One with 0 left is due to ring.
 pub type Messenger { pub readonly state: StateId, timers: List<Size?> }
 
 // Returns the tick at which each running timer will ring, if this one is `now`.
 pub spec fn Messenger.alarms(self, now: Int) -> [Int?] {
+  claim none_before(result, now)
+
   @timers.map(timer => if timer is some(left) { some(now + left) } else { none })
 }
 
@@ -70,4 +73,10 @@ pub fn Messenger.take_due_timer(edit self) -> TimerId? {
   timer
 }
 
-pub fn Messenger.has_running_timer(self) -> Bool { @timers.any(timer => timer is not none) }
+pub fn Messenger.has_running_timer(self) -> Bool {
+  claim every now: Int {
+    result or every alarm in @alarms(now) { alarm is none }
+  }
+
+  @timers.any(timer => timer is not none)
+}

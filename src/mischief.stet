@@ -4,7 +4,7 @@
 //     delay receiver 2 by 5
 //     repeat sender 3 after 4
 import ./tables { Side }
-import ./terms { Delay, max_budget, max_postage, Terms }
+import ./terms { Delay, longest_delay, max_budget, max_postage, Terms }
 
 // Each side's notes are numbered from 1, in the order that it sends them.
 pub type NoteNumber = Int where 1 <= it <= max_postage
@@ -54,12 +54,30 @@ pub fn Trick.lateness(self) -> Int {
 }
 
 pub fn is_within_budget(terms: Terms, schedule: [Trick]) -> Bool {
+  claim result
+    == (schedule.size <= terms.budget and every trick in schedule {
+      if trick.harm is :delay(ticks) | :repeat(ticks) { ticks <= terms.max_delay }
+    })
+
   schedule.size <= terms.budget and schedule.all(trick => trick.lateness() <= terms.max_delay)
 }
 
 // Returns how many ticks each copy of a note takes to arrive, which is 1 if it's left alone. A
 // repeat's copy arrives whatever happens to the original, and of two delays the longer counts.
 pub fn journeys(schedule: [Trick], side: Side, note: Int) -> List<Int> {
+  require schedule.size <= max_budget
+  claim never panics
+  claim every ticks in result { 1 <= ticks <= 1 + longest_delay }
+
+  // A note is only missing, late or doubled if a trick on that very note says so.
+  spec harms =
+    schedule.filter(trick => trick.side == side and trick.note == note).map(it => it.harm)
+  claim result.size
+    == harms.count(harm => harm is :repeat(_)) + if harms.has(:lose) { 0 } else { 1 }
+  claim every ticks in result {
+    ticks == 1 or any harm in harms { harm is :delay(late) | :repeat(late) and ticks == 1 + late }
+  }
+
   var ticks = List<Int>(), is_lost = false, delay = 0
   for trick in schedule {
     if trick.side != side or trick.note != note { continue }
