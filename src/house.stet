@@ -5,6 +5,7 @@ import ./game { Outcome, play }
 import ./mischief { Harm, is_within_budget, Schedule, Trick }
 import ./tables { Design, Side }
 import ./terms { Budget, Terms }
+import ./timetable { idle_trick_is_harmless, sends }
 
 const gambles = 100
 
@@ -12,7 +13,20 @@ const gambles = 100
 pub fn search(terms: Terms, design: Design, allowance: Budget, seed: Int) -> Schedule? {
   require allowance <= terms.budget
   claim if result is some(schedule) {
-    is_within_budget(terms, schedule) and play(terms, design, schedule).fault is not none
+    is_within_budget(terms, schedule)
+      and schedule.size <= allowance
+      and play(terms, design, schedule).fault is not none
+  }
+
+  // If the design fails with no tricks, or with any single trick, the house's win is that cheap.
+  claim if play(terms, design, []).fault is not none { result?.size == 0 }
+  claim every trick: Trick {
+    if allowance > 0
+        and is_within_budget(terms, [trick])
+        and play(terms, design, [trick]) returns outcome
+        and outcome.fault is not none {
+      result is some(schedule) and schedule.size <= 1
+    }
   }
 
   calm = play(terms, design, [])
@@ -21,6 +35,17 @@ pub fn search(terms: Terms, design: Design, allowance: Budget, seed: Int) -> Sch
 
   for trick in possible_tricks(terms, calm) {
     if play(terms, design, [trick]).fault is not none { return [trick] }
+  }
+
+  // Any other trick is aimed at a note that's never sent.
+  prove every trick: Trick {
+    if is_within_budget(terms, [trick]) and play(terms, design, [trick]) returns outcome {
+      outcome.fault is none
+    }
+  } by {
+    if not sends(calm.events, trick.side, trick.note) {
+      idle_trick_is_harmless(terms, design, trick)
+    }
   }
 
   if allowance == 1 { return none }
@@ -41,7 +66,9 @@ fn gamble(
   edit rng: Rng,
 ) -> Schedule? {
   claim if result is some(schedule) {
-    is_within_budget(terms, schedule) and play(terms, design, schedule).fault is not none
+    is_within_budget(terms, schedule)
+      and schedule.size <= allowance
+      and play(terms, design, schedule).fault is not none
   }
 
   var schedule: Schedule = [], targets = notes_in(calm)
@@ -61,10 +88,31 @@ fn gamble(
 
 // Returns every single trick that would touch a note in this game.
 fn possible_tricks(terms: Terms, outcome: Outcome) -> List<Trick> {
+  claim every trick: Trick {
+    if sends(outcome.events, trick.side, trick.note) and trick.lateness() <= terms.max_delay {
+      result.has(trick)
+    }
+  }
+
   var tricks = List<Trick>()
-  for (side, note) in notes_in(outcome) {
+  notes = notes_in(outcome)
+  for done, (side, note) in notes {
+    invariant every trick: Trick {
+      if notes[..done].has((trick.side, trick.note)) and trick.lateness() <= terms.max_delay {
+        tricks.has(trick)
+      }
+    }
+
+    spec earlier = tricks
     tricks.push(Trick { side, note, harm: :lose })
-    for ticks in 1..=terms.max_delay {
+    for ticks in 1..terms.max_delay + 1 {
+      invariant every trick: Trick {
+        if earlier.has(trick)
+            or (trick.side == side and trick.note == note and trick.lateness() < ticks) {
+          tricks.has(trick)
+        }
+      }
+
       tricks.push(Trick { side, note, harm: :delay(ticks) })
       tricks.push(Trick { side, note, harm: :repeat(ticks) })
     }
@@ -74,6 +122,12 @@ fn possible_tricks(terms: Terms, outcome: Outcome) -> List<Trick> {
 }
 
 fn notes_in(outcome: Outcome) -> List<(Side, Int)> {
+  claim every side: Side {
+    every note: Int {
+      if sends(outcome.events, side, note) { result.has((side, note)) }
+    }
+  }
+
   outcome.events.filter_map(event => {
     :sent(note) = event.deed else return none
     (note.from, note.number)

@@ -65,3 +65,10 @@ pub fn breach(goal: Goal, delivered: [Parcel]) -> Fault? {
 
   none
 }
+
+// Ending a game at a breach never fails a design that would have gone on to pass.
+pub proof fn breach_is_final(terms: Terms, so_far: [Parcel], in_all: [Parcel], fault: Fault) {
+  require so_far.is_prefix_of(in_all)
+  require fault is :twice(_) | :out_of_order(_) and is_true_of(fault, terms, so_far)
+  claim not meets_goal(terms, in_all)
+}

@@ -1,8 +1,11 @@
 // What has to happen next in a game, in README.md's words. Nothing here runs, and `game.play` is
 // proved to keep to it. alone.stet says how a side answers a cue, and this says which cues it gets.
-import ./alone { player_after }
-import ./game { Event, Note, Reaction }
-import ./mischief { journeys, Schedule }
+part proofs/timetable
+
+import ./alone { follows_table, player_after }
+import ./game { deliveries, Event, Note, play, Reaction }
+import ./mischief { is_within_budget, journeys, Schedule, Trick }
+import ./referee { breach_is_final }
 import ./tables { Cue, Design, Side }
 import ./terms { Terms }
 
