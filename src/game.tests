@@ -64,18 +64,29 @@ data Arrival { tick: Int, kind: Text, parcel: Text }
 
 fn acts_alone(rows: [Words], inbox: [Arrival], deadline: Int) -> List<Act> {
   var side = LoneSide {}
+  timers = timers_in(rows)
   side.follow(rows, 0, "start", "-")
   for tick in 1..=deadline {
     for note in inbox {
       if note.tick == tick { side.follow(rows, tick, "get {note.kind}", note.parcel) }
     }
 
-    for timer in ["t", "u"] {
+    for timer in timers {
       if side.alarms.get(timer) == tick { side.follow(rows, tick, "ring {timer}", "-") }
     }
   }
 
   side.acts
+}
+
+// Returns the timers in the order that the rows first name them.
+fn timers_in(rows: [Words]) -> List<Text> {
+  var timers = List<Text>()
+  for phrase in rows.flat_map(row => [row.cue] + row.actions) {
+    if phrase.words().list() is ["ring" | "set" | "stop", timer, ..] { timers.push_unique(timer) }
+  }
+
+  timers
 }
 
 type LoneSide { state: Text = "idle", alarms: Map<Text, Int> = Map(), acts: List<Act> = [] }
@@ -101,8 +112,10 @@ fn carried(acts: [Act], from: Str, schedule: [Trick]) -> List<Arrival> {
   var arrivals = List<Arrival>()
   for i, act in acts.filter(act => act.text.starts_with("send")) {
     (words, note) = (act.text.words().list(), "{from} {i + 1}")
-    longest = [4, 3, 2, 1].first_where(n => phrases.has("delay {note} by {n}")) else 0
-    for late in 0..=4 {
+    most = if phrases.any(phrase => phrase.contains(note)) { 20 } else { 0 }
+    longest =
+      List.filled_by(most + 1, n => n).last_where(n => phrases.has("delay {note} by {n}")) else 0
+    for late in 0..=most {
       has_original = late == longest and not phrases.has("lose {note}")
       repeats = phrases.count(phrase => phrase == "repeat {note} after {late}")
       arrival = Arrival { tick: act.tick + 1 + late, kind: words[1], parcel: words.get(3) else "-" }
@@ -130,12 +143,13 @@ fn acts_in(outcome: Outcome, design: Design, side: Side) -> List<Act> {
 test "each side does just what it would do alone with the same notes" (seed: u32) {
   for round in 0..20 {
     drawn = draw(Int(seed) * 20 + round)
+    Terms { deadline, postage, .. } = drawn.terms
     design = parsed(drawn.written(), drawn.terms)
     outcome = play(drawn.terms, design, drawn.schedule)
     sent = acts_in(outcome, design, :sender)
     received = acts_in(outcome, design, :receiver)
-    sender = acts_alone(drawn.sender, carried(received, "receiver", drawn.schedule), 20)
-    receiver = acts_alone(drawn.receiver, carried(sent, "sender", drawn.schedule), 20)
+    sender = acts_alone(drawn.sender, carried(received, "receiver", drawn.schedule), deadline)
+    receiver = acts_alone(drawn.receiver, carried(sent, "sender", drawn.schedule), deadline)
 
     // A game that's stopped by a fault has only the first part of what each side would do.
     expect sender.first_items(sent.size) == sent and receiver.first_items(received.size) == received
@@ -144,7 +158,7 @@ test "each side does just what it would do alone with the same notes" (seed: u32
       some(:empty_handed) => expect receiver[received.size].text == "deliver -"
       some(:out_of_postage(side)) => {
         (done, wanted) = if side is :sender { (sent, sender) } else { (received, receiver) }
-        expect outcome.notes_from(side) == 30 and wanted[done.size].text.starts_with("send")
+        expect outcome.notes_from(side) == postage and wanted[done.size].text.starts_with("send")
       }
       some(:twice(parcel) | :out_of_order(parcel)) =>
         expect received.last()?.text == "deliver {parcel}"
@@ -163,4 +177,40 @@ test "the drawn games end in every way" {
   }))
 
   expect endings.size == 6
+}
+
+test "the drawn games reach the ends of the terms" {
+  var seen = Set<Text>()
+  for seed in 0..1_000 {
+    drawn = draw(seed)
+    design = parsed(drawn.written(), drawn.terms)
+    Outcome { fault, delivered, events } = play(drawn.terms, design, drawn.schedule)
+    if fault is none and drawn.terms.parcels == 8 { seen.add("a pass with eight parcels") }
+    if fault is none and delivered.size == 1 { seen.add("a pass with one") }
+    if events.last()?.tick == 300 { seen.add("the last tick") }
+    if events.any(it => it.deed is :sent(Note { number: 100, .. })) { seen.add("the last note") }
+
+    rung = events.filter_map(event => {
+      :reacted(Reaction { cue: :ring(timer), .. }) = event.deed else return none
+      ((event.tick, event.side), design.table_of(event.side).timers[timer])
+    })
+
+    for i in 1..rung.size {
+      if rung[i - 1].0 == rung[i].0 and rung[i - 1].1 > rung[i].1 { seen.add("u before t") }
+    }
+  }
+
+  expect seen.size == 5
+}
+
+test "timers that are due together ring in the order that the table first names them" {
+  rows: Lines = [
+    "idle | ring {each("t", "u")} | send box with 1 | done",
+    "idle | start | set t 1, set u 1 |",
+  ]
+
+  terms = Terms { parcels: 1, timers: 2 }
+  events = play(terms, parsed(Written { ..hopeful, sender: rows }, terms), []).events
+  first_ring = events.first_where(it => it.deed is :reacted(Reaction { cue: :ring(_), .. }))
+  expect first_ring?.deed is some(:reacted(Reaction { row: some(1), .. }))
 }

@@ -1,4 +1,5 @@
-import ./drawn { draw }
+import random
+import ./drawn { draw_schedule }
 import ./samples { alternating_bit, hopeful, rounds, tricks }
 import ./state { Challenge, Person, Version }
 import ./tables { Lines, Written }
@@ -91,11 +92,11 @@ test "no schedule that beat an earlier version beats a later one unnoticed" (
 ) {
   terms = Terms { budget: 5, timers: 2 }
   designs = [hopeful, alternating_bit, rounds(2), rounds(3)]
-  var state = contest(terms), winners = List<(Int, Schedule)>()
+  var state = contest(terms), winners = List<(Int, Schedule)>(), rng = random.new(Int(seed))
   for i, pick in picks {
     state.submit("ann", designs[pick % 4])
-    for n in 0..5 {
-      drawn = draw(Int(seed) * 20 + i * 5 + n).schedule
+    for _ in 0..5 {
+      drawn = draw_schedule(edit rng, terms)
       state.add_attack("c", Attack { opponent: bo, tricks: drawn, night: 1 })
     }
 

@@ -9,7 +9,9 @@ pub spec fn is_fair(terms: Terms, design: Design, schedule: Schedule, events: [E
 }
 
 pub spec fn sends(events: [Event], side: Side, number: Int) -> Bool {
-  any event in events { event.deed is :sent(note) and note.from == side and note.number == number }
+  any event in events {
+    event.deed is :sent(note) and note.from == side and note.number == number
+  }
 }
 
 pub proof fn idle_trick_is_harmless(terms: Terms, design: Design, trick: Trick) {
@@ -81,11 +83,19 @@ proof fn one_game(terms: Terms, design: Design, schedule: Schedule, short: [Even
   }
 }
 
-proof fn start_is_fair(terms: Terms, design: Design, schedule: Schedule, events: [Event], size: Int) {
+proof fn start_is_fair(
+  terms: Terms,
+  design: Design,
+  schedule: Schedule,
+  events: [Event],
+  size: Int,
+) {
   require is_fair(terms, design, schedule, events), 0 <= size <= events.size
   claim is_fair(terms, design, schedule, events[..size])
 
-  if size < events.size { start_is_fair(terms, design, schedule, events[..events.size - 1], size) }
+  if size < events.size {
+    start_is_fair(terms, design, schedule, events[..events.size - 1], size)
+  }
 }
 
 proof fn one_next_event(
@@ -101,6 +111,7 @@ proof fn one_next_event(
   claim a == b
 
   prove (events + [a])[..events.size] == events and (events + [b])[..events.size] == events
+
   one_side_is_busy(terms, design, schedule, events)
   prove a.tick == b.tick and a.side == b.side
 }
@@ -110,7 +121,9 @@ proof fn one_side_is_busy(terms: Terms, design: Design, schedule: Schedule, even
   claim player_after(design.sender, :sender, events).to_do.is_empty()
     or player_after(design.receiver, :receiver, events).to_do.is_empty()
 
-  if events.size > 0 { one_side_is_busy(terms, design, schedule, events[..events.size - 1]) }
+  if events.size > 0 {
+    one_side_is_busy(terms, design, schedule, events[..events.size - 1])
+  }
 }
 
 // A game that has another event isn't played out, and hasn't come to a foul.
@@ -127,6 +140,7 @@ proof fn end_is_final(
   claim player_after(design.receiver, :receiver, events).foul(terms, :receiver) is none
 
   prove (events + [next])[..events.size] == events
+
   one_side_is_busy(terms, design, schedule, events)
 }
 
