@@ -88,15 +88,37 @@ fn fresh_trial(terms: Terms, design: Design) -> Trial {
   }
 }
 
-// Shortens the shortest of the schedules that beats the design, if any does.
+// Returns the cheapest way that a bout beats the design, if any of its schedules does. It shortens
+// the shortest winner, and the attack itself too, since an old form may have lost the tricks that
+// matter now. Otherwise a revision could look tougher than a newcomer with the same tables.
 fn fight(terms: Terms, design: Design, schedules: [Schedule]) -> Defeat? {
-  require schedules.all(schedule => is_within_budget(terms, schedule))
-  claim if result is none {
-    every schedule in schedules { play(terms, design, schedule).fault is none }
+  require schedules.size > 0 and schedules.all(schedule => is_within_budget(terms, schedule))
+  claim every schedule in schedules {
+    if play(terms, design, schedule).fault is not none {
+      result is some(defeat) and defeat.tricks.size <= schedule.size
+    }
+  }
+
+  claim if defeat_by(terms, design, schedules[0]) is some(direct) {
+    result is some(defeat) and defeat.tricks.size <= direct.tricks.size
   }
 
   claim if result is some(defeat) {
-    play(terms, design, defeat.tricks).fault == some(defeat.fault)
+    is_within_budget(terms, defeat.tricks)
+      and play(terms, design, defeat.tricks).fault == some(defeat.fault)
+  }
+
+  direct = defeat_by(terms, design, schedules[0])
+  old_form = shortest_winner(terms, design, schedules[1..]) else return direct
+  again = defeat_by(terms, design, old_form) else panic("it has just won")
+  if direct is some(defeat) and defeat.tricks.size <= again.tricks.size { direct } else { again }
+}
+
+fn shortest_winner(terms: Terms, design: Design, schedules: [Schedule]) -> Schedule? {
+  claim every schedule in schedules {
+    if is_within_budget(terms, schedule) and play(terms, design, schedule).fault is not none {
+      result is some(best) and best.size <= schedule.size
+    }
   }
 
   var shortest: Schedule? = none
@@ -105,7 +127,7 @@ fn fight(terms: Terms, design: Design, schedules: [Schedule]) -> Defeat? {
     if play(terms, design, schedule).fault is not none { shortest = schedule }
   }
 
-  defeat_by(terms, design, try shortest)
+  shortest
 }
 
 pub fn record(edit state: State, report: Report) {

@@ -114,3 +114,23 @@ test "no schedule that beat an earlier version beats a later one unnoticed" (
     }
   }
 }
+
+// Sends these parcels at once, each in a note of its own.
+fn burst(parcels: [Int]) -> Written {
+  sends = parcels.map(parcel => "send box with {parcel}").join(", ")
+  Written { ..hopeful, sender: ["idle | start | {sends} |"] }
+}
+
+test "an attack costs a revision as much as it costs a newcomer with the same tables" {
+  var state = contest(Terms { goal: :at_least_once, parcels: 2, budget: 7 })
+  state.submit("ann", burst([1, 1, 1, 1, 2, 2, 2, 2]))
+  losses = List.filled_by(7, i => "lose sender {i + 1}")
+  state.attack_with(losses.map(phrase => phrase[..]))
+  state.play_night()
+
+  // The first four tricks still beat this, but now the last three do too.
+  for designer in ["ann", "cy"] { state.submit(designer, burst([2, 2, 2, 2, 1, 1, 1])) }
+  state.play_night()
+  expect state.trial(("c", "cy", 1)).cheapest == Break { attack: 1, tricks: 3 }
+  expect state.trial(("c", "ann", 2)).cheapest == Break { attack: 1, tricks: 3 }
+}
