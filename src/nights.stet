@@ -54,7 +54,12 @@ pub fn add_calendar(edit state: State, challenge: Str, now: Moment) {
 // Fixes who and what tonight will play. Whatever is submitted from now on waits for the next night.
 // After an outage there's one night, however many were missed.
 fn begin(edit state: State, edit tx: Tx, challenge: Str) {
-  number = state.calendar(challenge).nights + 1
+  calendar = state.calendar(challenge)
+  if not (calendar.next_night is some(due) and due <= tx.now) {
+    panic("a night is due when it begins")
+  }
+
+  number = calendar.nights + 1
   open_attacks(edit state, challenge, number)
   entrants = trials.entrants(state, challenge)
   state.playing.insert(challenge, Night { number, seed: Random.below(1 << 53), entrants })
@@ -64,7 +69,17 @@ fn begin(edit state: State, edit tx: Tx, challenge: Str) {
 
 // Makes a challenge's sealed attacks public, in the order that they came.
 pub fn open_attacks(edit state: State, challenge: Str, night: Int) {
-  for (key, stored) in state.sealed.all().under(challenge).to_list() {
+  spec earlier = (old state).attacks.count_in(:under(challenge))
+  waiting = state.sealed.all().under(challenge).to_list()
+  for done, (key, stored) in waiting {
+    invariant state.attacks.count_in(:under(challenge)) == earlier + done
+    invariant state.sealed.count_in(:under(challenge)) == waiting.size - done
+    invariant every i in done..waiting.size { state.sealed.row(waiting[i].0) is not none }
+    invariant every i in 0..done {
+      state.attacks.row((challenge, earlier + i + 1)) is some(attack)
+        and attack.was_sealed_as(waiting[i].1)
+    }
+
     state.sealed.remove(key)
     sealed = stored.read(private_rows.read_as(stored.owner)) else panic("its owner can read it")
     opponent = Person { id: stored.owner, name: sealed.opponent }

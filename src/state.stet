@@ -217,27 +217,57 @@ pub State is saved_state.Stored {
     kept_in_own_name = tx.keeps_rule("members only submit in their own name", in_own_name)
     proved require kept_in_own_name
 
-    guard_opening(before, after, edit tx)
+    kept_sealed = tx.keeps_rule(
+      "an attack stays sealed until its night is due",
+      stays_sealed(before, after, tx.now),
+    )
+
+    proved require kept_sealed
+
+    kept_as_sealed = tx.keeps_rule(
+      "a night opens all of its attacks, in order and as they were sealed",
+      after.playing.all_changes(before.playing, (challenge, old_night, _) => {
+        old_night is not none or opens_as_sealed(before, after, challenge)
+      }),
+    )
+
+    proved require kept_as_sealed
+
     guard_quotas(before, after, edit tx)
     guard_ranking(before, after, edit tx)
   }
 }
 
-fn guard_opening(before: State, after: State, edit tx: Tx) {
-  none_lost = after.sealed.all_changes(before.sealed, ((challenge, _), old_row, _) => {
-    owner = old_row?.owner else return true
-    after.attacks_by(challenge, owner) == before.attacks_by(challenge, owner)
+// Only the change that begins a night may remove a sealed attack, or add a member's open one.
+inline fn stays_sealed(before: State, after: State, now: Moment) -> Bool {
+  after.sealed.all_changes(before.sealed, ((challenge, _), old_row, _) => {
+    old_row is none or begins_night(before, after, challenge, now)
   })
+    and after.attacks.all_changes(before.attacks, ((challenge, _), _, new_row) => {
+      new_row?.opponent is none or begins_night(before, after, challenge, now)
+    })
+}
 
-  none_forged = after.attacks.all_changes(before.attacks, ((challenge, _), _, new_row) => {
-    owner = new_row?.opponent?.id else return true
-    after.attacks_by(challenge, owner) == before.attacks_by(challenge, owner)
-  })
+fn begins_night(before: State, after: State, challenge: Str, now: Moment) -> Bool {
+  is_due = before.calendars.get(challenge)?.next_night is some(due) and due <= now
+  is_due and not before.playing.has(challenge) and after.playing.has(challenge)
+}
 
-  tx.guard_rule(
-    "as many of a member's attacks are opened as are unsealed",
-    none_lost and none_forged,
-  )
+fn opens_as_sealed(before: State, after: State, challenge: Str) -> Bool {
+  waiting = before.sealed.all().under(challenge).to_list()
+  earlier = before.attack_count(challenge)
+  after.sealed.count_under(challenge) == 0
+    and after.attack_count(challenge) == earlier + waiting.size
+    and every i, (_, stored) in waiting {
+      after.attacks.get((challenge, earlier + i + 1)) is some(attack)
+        and attack.was_sealed_as(stored)
+    }
+}
+
+// This compares the two whole, so it needs no right to read the sealed one.
+pub fn Attack.was_sealed_as(self, stored: Private<Sealed>) -> Bool {
+  opponent = @opponent else return false
+  stored == Private(opponent.id, Sealed { opponent: opponent.name, tricks: @tricks })
 }
 
 fn guard_quotas(before: State, after: State, edit tx: Tx) {

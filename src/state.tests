@@ -121,16 +121,66 @@ test "an open attack never changes" {
   )
 }
 
-test "as many of a member's attacks are opened as are unsealed" {
-  var before = sample_state()
-  seal(edit before, "ann", "1")
-  (unseals, opens) = (each(false, true), each(false, true))
-  allowed = is_allowed("", state => {
-    if unseals { state.sealed.remove(("c", "1")) }
-    if opens { state.add_attack("c", attack_by(ann)) }
-  }, before)
+// Ann and then Bo have each sealed an attack, and the night is due at `due`.
+fn before_the_night(due: Moment = Moment.epoch()) -> State {
+  var state = sample_state()
+  state.calendars.insert("c", Calendar { nights: 0, next_night: due })
+  seal(edit state, "ann", "1", tricks(["lose sender 1"]))
+  seal(edit state, "bo", "2", tricks(["lose sender 2"]))
+  state
+}
 
-  expect allowed == (unseals == opens)
+fn opened(id: Str, name: Str, phrase: Str) -> Attack {
+  Attack { opponent: Person { id, name }, tricks: tricks([phrase]), night: 1 }
+}
+
+const anns = opened("ann", "ann", "lose sender 1")
+const bos = opened("bo", "bo", "lose sender 2")
+
+fn open(edit state: State, unsealed: [Str], attacks: [Attack]) {
+  for id in unsealed { state.sealed.remove(("c", id)) }
+  for attack in attacks { state.add_attack("c", attack) }
+}
+
+fn may_begin(unsealed: [Str], attacks: [Attack], before: State = before_the_night()) -> Bool {
+  is_allowed("", state => {
+    open(edit state, unsealed, attacks)
+    state.playing.put("c", Night { number: 1, seed: 0, entrants: [] })
+    state.calendars.put("c", Calendar { nights: 0, next_night: none })
+  }, before)
+}
+
+test "a night opens each sealed attack, once and in order" {
+  expect may_begin(["1", "2"], [anns, bos])
+  expect not may_begin(["1", "2"], [bos, anns])
+  expect not may_begin(["1", "2"], [anns])
+  expect not may_begin(["1", "2"], [anns, bos, bos])
+  expect not may_begin(["1"], [anns, bos])
+  expect not may_begin(["1"], [anns])
+}
+
+test "an attack is opened with the tricks and the name that were sealed" {
+  altered = each(
+    opened("bo", "bo", "lose sender 3"),
+    opened("bo", "ann", "lose sender 2"),
+    opened("ann", "bo", "lose sender 2"),
+    Attack { ..bos, opponent: none },
+  )
+
+  expect not may_begin(["1", "2"], [anns, altered])
+}
+
+test "an attack isn't opened or erased before its night" {
+  expect not may_begin(["1", "2"], [anns, bos], before_the_night(Moment.epoch() + 1ms))
+  expect not is_allowed("", state => open(edit state, ["1", "2"], [anns, bos]), before_the_night())
+  expect not is_allowed("ann", state => open(edit state, ["1"], []), before_the_night())
+  expect not is_allowed("ann", state => open(edit state, [], [anns]), before_the_night())
+}
+
+test "what's sealed during a night isn't opened by it" {
+  var before = before_the_night()
+  before.playing.insert("c", Night { number: 1, seed: 1, entrants: [] })
+  expect not may_begin(["1", "2"], [anns, bos], before)
 }
 
 test "open attacks count toward a member's 200" {
