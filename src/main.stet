@@ -21,6 +21,7 @@ import ./state { database }
 
 // A sealed attack can only be read for the member who sent it, and by the night that opens it.
 claim never uses private_rows.read_as except [attacks.reader_for, nights.open_attacks]
+claim never uses private_rows.Private.read_for_index
 
 fn add_routes(edit router: http.Router<Text>) {
   accounts.add_routes(edit router)
