@@ -17,6 +17,7 @@ pub fn defeat_by(terms: Terms, design: Design, schedule: Schedule) -> Defeat? {
   claim if result is some(defeat) {
     is_within_budget(terms, defeat.tricks)
       and defeat.tricks.size <= schedule.size
+      and play(terms, design, defeat.tricks) returns _
       and play(terms, design, defeat.tricks).fault == some(defeat.fault)
   }
 
@@ -32,6 +33,7 @@ fn simplify(terms: Terms, design: Design, fault: Fault, tricks: Schedule) -> Sch
   claim if result is some(simpler) {
     is_within_budget(terms, simpler)
       and simpler.size <= tricks.size
+      and play(terms, design, simpler) returns _
       and play(terms, design, simpler).fault == some(fault)
   }
 

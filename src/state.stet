@@ -1,8 +1,12 @@
 // The stored data, and the rules that every change to it has to pass.
+part evidence
+
 import server/private_rows { Private }
 import server/saved_state { Tx }
 import server/store
-import ./mischief { Schedule }
+import ./game { play }
+import ./mischief { is_within_budget, Schedule }
+import ./referee { Fault }
 import ./shorten { Defeat }
 import ./tables { Design, Written }
 import ./terms { Budget, Terms }
@@ -235,6 +239,11 @@ pub State is saved_state.Stored {
 
     guard_quotas(before, after, edit tx)
     guard_ranking(before, after, edit tx)
+
+    // Only the tests that break a rule on purpose skip this.
+    if not tx.skips_proof {
+      proved require if before.has_true_failures() { after.has_true_failures() }
+    }
   }
 }
 

@@ -7,13 +7,15 @@ import ./game { play }
 import ./house
 import ./mischief { is_within_budget, Schedule }
 import ./shorten { Defeat, defeat_by }
-import ./state { Attack, Break, Entrant, Failure, Night, State, tricks_key, Trial, VersionKey }
-import ./tables { Design }
+import ./state {
+  Attack, Break, Entrant, Failure, fault_of, Night, State, tricks_key, Trial, VersionKey,
+}
+import ./tables { Design, Written }
 import ./terms { Budget, Terms }
 
 const attacks_per_task = 50
 
-pub data Task { key: VersionKey, terms: Terms, design: Design, work: Work }
+pub data Task { key: VersionKey, terms: Terms, written: Written, work: Work }
 
 // `allowance` is none if the design fails with no tricks at all, which the house can't improve on.
 pub type Work = search(allowance: Budget?, seed: Int) | face(List<Bout>)
@@ -24,7 +26,15 @@ pub data Bout { attack: Int, schedules: List<Schedule> }
 pub data Report { key: VersionKey, findings: Findings }
 
 // `fresh` is the trial for a version that has faced nothing yet.
-pub type Findings = searched(fresh: Trial, win: Schedule?) | faced(List<(Int, Defeat?)>)
+pub type Findings = searched(fresh: Trial, win: Schedule?) | faced(Verdicts)
+
+// How some bouts ended. It's made away from the State, so it says which tables it's true of.
+pub type Verdicts { terms: Terms, written: Written, results: List<(Bout, Defeat?)> }
+  claim every (bout, result) in @results { is_verdict(@terms, @written, bout, result) }
+
+spec fn is_verdict(terms: Terms, written: Written, _bout: Bout, result: Defeat?) -> Bool {
+  if result is some(defeat) { fault_of(terms, written, defeat.tricks) == defeat.fault }
+}
 
 // Returns each design's latest version, which is the one that a night plays.
 pub fn entrants(state: State, challenge: Str) -> List<Entrant> {
@@ -40,7 +50,7 @@ pub fn next_task(state: State, challenge: Str) -> Task? {
   if night.entrants.get(night.searched) is some(entrant) {
     key = entrant.key(challenge)
     work = Work.search(house_allowance(terms, state.trials.get(key)?.cheapest), night.seed)
-    return Task { key, terms, design: state.design(key), work }
+    return Task { key, terms, written: state.version(key).written, work }
   }
 
   total = state.attack_count(challenge)
@@ -48,7 +58,7 @@ pub fn next_task(state: State, challenge: Str) -> Task? {
   key = entrant.key(challenge)
   faced = state.trial(key).faced
   bouts = List.filled_by(min(total - faced, attacks_per_task), i => bout(state, key, faced + i + 1))
-  Task { key, terms, design: state.design(key), work: :face(bouts) }
+  Task { key, terms, written: state.version(key).written, work: :face(bouts) }
 }
 
 // The house only looks for a cheaper win than the best that's known, so it can't flood a challenge.
@@ -68,12 +78,16 @@ fn bout(state: State, key: VersionKey, attack: Int) -> Bout {
 }
 
 pub fn Task.carry_out(self) -> Report {
+  design = tables.parse(@terms, @written) catch _ { panic("it was checked when it came") }
   findings: Findings = match @work {
     :search(allowance, seed) => {
-      win = if allowance is some(most) { house.search(@terms, @design, most, seed) } else { none }
-      :searched(fresh_trial(@terms, @design), win)
+      win = if allowance is some(most) { house.search(@terms, design, most, seed) } else { none }
+      :searched(fresh_trial(@terms, design), win)
     }
-    :face(bouts) => :faced(bouts.map(it => (it.attack, fight(@terms, @design, it.schedules))))
+    :face(bouts) => {
+      results = bouts.map(it => (it, fight(@terms, design, it.schedules)))
+      :faced(Verdicts { terms: @terms, written: @written, results })
+    }
   }
 
   Report { key: @key, findings }
@@ -105,6 +119,7 @@ fn fight(terms: Terms, design: Design, schedules: [Schedule]) -> Defeat? {
 
   claim if result is some(defeat) {
     is_within_budget(terms, defeat.tricks)
+      and play(terms, design, defeat.tricks) returns _
       and play(terms, design, defeat.tricks).fault == some(defeat.fault)
   }
 
@@ -133,7 +148,7 @@ fn shortest_winner(terms: Terms, design: Design, schedules: [Schedule]) -> Sched
 pub fn record(edit state: State, report: Report) {
   match report.findings {
     :searched(fresh, win) => record_search(edit state, report.key, fresh, win)
-    :faced(results) => record_bouts(edit state, report.key, results)
+    :faced(verdicts) => record_bouts(edit state, report.key, verdicts)
   }
 }
 
@@ -149,11 +164,19 @@ fn record_search(edit state: State, key: VersionKey, fresh: Trial, win: Schedule
   state.playing.put(challenge, Night { ..night, searched: night.searched + 1 })
 }
 
-fn record_bouts(edit state: State, key: VersionKey, results: [(Int, Defeat?)]) {
+fn record_bouts(edit state: State, key: VersionKey, verdicts: Verdicts) {
+  claim if (old state).has_true_failures() { state.has_true_failures() }
+
   (challenge, designer, version) = key
   night = state.night(challenge).number
+  if verdicts.terms != state.terms(challenge) or verdicts.written != state.version(key).written {
+    panic("a report is about the version that it names")
+  }
+
   var trial = state.trial(key)
-  for (attack, result) in results {
+  for (Bout { attack, .. }, result) in verdicts.results {
+    invariant if (old state).has_true_failures() { state.has_true_failures() }
+
     if attack != trial.faced + 1 { panic("attacks are faced in order, and none is skipped") }
     trial.faced = attack
     defeat = result else continue
