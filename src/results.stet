@@ -4,9 +4,11 @@ import format
 import json { Json }
 import server/http { Request, SignedIn }
 import server/verbs { Verbs }
+import ./game { play }
 import ./mischief { Schedule }
 import ./pages { Page, Wanted }
 import ./state { database, Failure, Standing, State }
+import ./tables { Design }
 import ./traces
 
 pub fn add_routes(edit router: http.Router<Text>) {
@@ -88,8 +90,20 @@ FailureView is Json { writes_null = true }
 data FailureTrace is Json { summary: format.Flat<FailureView>, events: List<Text> }
 
 // Returns none until the night that found the failure is over.
-fn published(state: State, challenge: Str, attack: Int, failure: Failure) -> FailureView? {
+fn published(
+  state: State,
+  challenge: Str,
+  design: Design,
+  attack: Int,
+  failure: Failure,
+) -> FailureView? {
   if failure.night > state.calendar(challenge).nights { return none }
+
+  // It was true when it was saved, but a release may have changed the rules of the game since.
+  if play(state.terms(challenge), design, failure.defeat.tricks).fault != failure.defeat.fault {
+    fail error.other("a shortened trace no longer produces its failure")
+  }
+
   FailureView {
     attack,
     opponent: state.attack(challenge, attack).opponent?.name,
@@ -109,9 +123,10 @@ fn list_failures(
 ) -> Page<FailureView> {
   database.read(request, state => {
     if not state.versions.has((challenge, designer, version)) { fail error.not_found() }
+    design = state.design((challenge, designer, version))
     failures = state.failures.all().under((challenge, designer, version))
     pages.of(failures.page(wanted.from, wanted.limit, ((_, _, _, attack), failure) => {
-      published(state, challenge, attack, failure)
+      published(state, challenge, design, attack, failure)
     }))
   })
 }
@@ -126,12 +141,9 @@ fn show_failure(
 ) -> FailureTrace {
   database.read(request, state => {
     failure = error.found(state.failures.get((challenge, designer, version, attack)))
-    summary = error.found(published(state, challenge, attack, failure))
     design = state.design((challenge, designer, version))
+    summary = error.found(published(state, challenge, design, attack, failure))
     trace = traces.of(state.terms(challenge), design, summary.tricks)
-
-    // Only a release that changed the rules of the game could do this.
-    if trace.failure != summary.failure { panic("a shortened trace still produces its failure") }
     FailureTrace { summary: format.Flat(summary), events: trace.events }
   })
 }

@@ -15,6 +15,8 @@ data Tables is Json { sender: List<Text>, receiver: List<Text> }
 data Entered is Json { designer_id: Text }
 data Standing is Json { tricks_to_break: Int?, failures: Int, notes: Int }
 data Ranking is Json { attacks: Int, designs: List<Standing> }
+data Failure is Json { failure: Text }
+data Failures is Json { items: List<Failure> }
 data Trace is Json { failure: Text?, events: List<Text> }
 
 const largest_challenge = `{"title":"The largest","terms":{"goal":"at_least_once","parcels":8,`
@@ -97,6 +99,9 @@ fn main() {
     panic("the standing is wrong: {json.encode(standing)}")
   }
 
+  // Each failure on a page is played again before it's sent.
+  page = api.get_json<Failures>("/challenges/{challenge}/designs/{designer}/1/failures?limit=200")
+  if page.items.size != 200 { panic("the page of failures is short") }
   trace = api.get_json<Trace>("/challenges/{challenge}/designs/{designer}/1/failures/1")
   if trace.failure is none { panic("the trace has no failure") }
 
