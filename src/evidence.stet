@@ -32,4 +32,28 @@ pub spec fn State.has_true_failures(self) -> Bool {
   }
 }
 
-pub proof fn a_new_store_is_sound() { claim State {}.has_true_failures() }
+// Each trial's cheapest break is the first of its version's failures that has the fewest tricks.
+pub spec fn State.has_true_breaks(self) -> Bool {
+  every key: VersionKey { @is_scored_as(key, @trials.row(key)) }
+}
+
+pub spec fn State.is_scored_as(self, key: VersionKey, trial: Trial?) -> Bool {
+  is_a_failure = if trial?.cheapest is some(cheapest) {
+    @defeat(key, cheapest.attack) is some(defeat) and defeat.tricks.size == cheapest.tricks
+  } else {
+    true
+  }
+
+  is_a_failure and every attack: Int {
+    if @defeat(key, attack) is some(defeat) {
+      trial is some(Trial { faced, cheapest: some(cheapest), .. })
+        and attack <= faced
+        and cheapest.tricks <= defeat.tricks.size
+        and (cheapest.tricks < defeat.tricks.size or cheapest.attack <= attack)
+    }
+  }
+}
+
+pub spec fn State.is_sound(self) -> Bool { @has_true_failures() and @has_true_breaks() }
+
+pub proof fn a_new_store_is_sound() { claim State {}.is_sound() }

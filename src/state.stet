@@ -243,6 +243,7 @@ pub State is saved_state.Stored {
     // Only the tests that break a rule on purpose skip this.
     if not tx.skips_proof {
       proved require if before.has_true_failures() { after.has_true_failures() }
+      proved require if before.has_true_breaks() { after.has_true_breaks() }
     }
   }
 }

@@ -11,7 +11,7 @@ import ./state {
   Attack, Break, Entrant, Failure, fault_of, Night, State, tricks_key, Trial, VersionKey,
 }
 import ./tables { Design, Written }
-import ./terms { Budget, Terms }
+import ./terms { Budget, max_budget, Terms }
 
 const attacks_per_task = 50
 
@@ -25,8 +25,8 @@ pub data Bout { attack: Int, schedules: List<Schedule> }
 
 pub data Report { key: VersionKey, findings: Findings }
 
-// `fresh` is the trial for a version that has faced nothing yet.
-pub type Findings = searched(fresh: Trial, win: Schedule?) | faced(Verdicts)
+pub type FreshTrial = Trial where it.faced == 0 and it.cheapest is none
+pub type Findings = searched(fresh: FreshTrial, win: Schedule?) | faced(Verdicts)
 
 // How some bouts ended. It's made away from the State, so it says which tables it's true of.
 pub type Verdicts { terms: Terms, written: Written, results: List<(Bout, Defeat?)> }
@@ -93,7 +93,7 @@ pub fn Task.carry_out(self) -> Report {
   Report { key: @key, findings }
 }
 
-fn fresh_trial(terms: Terms, design: Design) -> Trial {
+fn fresh_trial(terms: Terms, design: Design) -> FreshTrial {
   calm = play(terms, design, [])
   Trial {
     notes: calm.notes_from(:sender) + calm.notes_from(:receiver),
@@ -152,7 +152,7 @@ pub fn record(edit state: State, report: Report) {
   }
 }
 
-fn record_search(edit state: State, key: VersionKey, fresh: Trial, win: Schedule?) {
+fn record_search(edit state: State, key: VersionKey, fresh: FreshTrial, win: Schedule?) {
   challenge = key.0
   night = state.night(challenge)
   if not state.trials.has(key) { state.trials.insert(key, fresh) }
@@ -166,23 +166,35 @@ fn record_search(edit state: State, key: VersionKey, fresh: Trial, win: Schedule
 
 fn record_bouts(edit state: State, key: VersionKey, verdicts: Verdicts) {
   claim if (old state).has_true_failures() { state.has_true_failures() }
+  claim if (old state).has_true_breaks() { state.has_true_breaks() }
 
-  (challenge, designer, version) = key
-  night = state.night(challenge).number
-  if verdicts.terms != state.terms(challenge) or verdicts.written != state.version(key).written {
+  if verdicts.terms != state.terms(key.0) or verdicts.written != state.version(key).written {
     panic("a report is about the version that it names")
   }
 
-  var trial = state.trial(key)
-  for (Bout { attack, .. }, result) in verdicts.results {
+  for (played, result) in verdicts.results {
     invariant if (old state).has_true_failures() { state.has_true_failures() }
+    invariant if (old state).has_true_breaks() { state.has_true_breaks() }
 
-    if attack != trial.faced + 1 { panic("attacks are faced in order, and none is skipped") }
-    trial.faced = attack
-    defeat = result else continue
-    state.failures.insert((challenge, designer, version, attack), Failure { defeat, night })
-    if trial.cheapest is some(known) and known.tricks <= defeat.tricks.size { continue }
-    trial.cheapest = Break { attack, tricks: defeat.tricks.size }
+    record_bout(edit state, key, played, result)
+  }
+}
+
+fn record_bout(edit state: State, key: VersionKey, played: Bout, result: Defeat?) {
+  proved require if result is some(defeat) { state.fault_under(key, defeat.tricks) == defeat.fault }
+  claim if (old state).has_true_failures() { state.has_true_failures() }
+  claim if (old state).has_true_breaks() { state.has_true_breaks() }
+
+  (challenge, designer, version) = key
+  var trial = state.trial(key)
+  trial.faced += 1
+  if played.attack != trial.faced { panic("attacks are faced in order, and none is skipped") }
+  if result is some(defeat) {
+    night = state.night(challenge).number
+    state.failures.insert((challenge, designer, version, played.attack), Failure { defeat, night })
+    if defeat.tricks.size < (trial.cheapest?.tricks else max_budget + 1) {
+      trial.cheapest = Break { attack: played.attack, tricks: defeat.tricks.size }
+    }
   }
 
   state.trials.put(key, trial)
