@@ -44,16 +44,81 @@ pub spec fn State.is_scored_as(self, key: VersionKey, trial: Trial?) -> Bool {
     true
   }
 
-  is_a_failure and every attack: Int {
+  is_a_failure and (trial?.faced else 0) >= 0 and every attack: Int {
     if @defeat(key, attack) is some(defeat) {
       trial is some(Trial { faced, cheapest: some(cheapest), .. })
-        and attack <= faced
+        and 1 <= attack <= faced
         and cheapest.tricks <= defeat.tricks.size
         and (cheapest.tricks < defeat.tricks.size or cheapest.attack <= attack)
     }
   }
 }
 
-pub spec fn State.is_sound(self) -> Bool { @has_true_failures() and @has_true_breaks() }
+// Each version has really faced the attacks that its trial counts.
+pub spec fn State.has_true_counts(self) -> Bool {
+  every key: VersionKey {
+    if @trials.row(key) is some(trial) {
+      @challenges.row(key.0) is not none
+        and @versions.row(key) is not none
+        and every attack in 1..=trial.faced { @has_faced(key, attack) }
+    }
+  }
+}
+
+// The version has faced this attack, and each shortened form of it that beat an earlier version.
+pub spec fn State.has_faced(self, key: VersionKey, attack: Int) -> Bool {
+  @attacks.row((key.0, attack)) is some(row)
+    and @answers_for(key, attack, row.tricks)
+    and every earlier in 1..key.2 {
+      if @defeat((key.0, key.1, earlier), attack) is some(defeat) {
+        @answers_for(key, attack, defeat.tricks)
+      }
+    }
+}
+
+// If the schedule beats this version, it has a failure under that attack with no more tricks.
+pub spec fn State.answers_for(self, key: VersionKey, attack: Int, schedule: Schedule) -> Bool {
+  if @fault_under(key, schedule) is not none {
+    @defeat(key, attack) is some(defeat) and defeat.tricks.size <= schedule.size
+  }
+}
+
+// A challenge's attacks are numbered from 1 with no gaps, so a count of them covers them all.
+pub spec fn State.has_numbered_attacks(self) -> Bool {
+  every key: AttackKey {
+    if @attacks.row(key) is not none { 1 <= key.1 <= @attacks.count_in(:under(key.0)) }
+  }
+}
+
+pub spec fn State.is_sound(self) -> Bool {
+  @has_true_failures() and @has_true_breaks() and @has_true_counts() and @has_numbered_attacks()
+}
 
 pub proof fn a_new_store_is_sound() { claim State {}.is_sound() }
+
+// This is what a place in a ranking means, since `guard_ranking` checks the second `require`. If an
+// attack beat an earlier version, and it or its shortened form still wins, then the revision is
+// ranked as breaking to that many tricks or fewer.
+pub proof fn a_revision_answers_for_its_past(
+  state: State,
+  key: VersionKey,
+  earlier: Int,
+  attack: Int,
+  schedule: Schedule,
+) {
+  require state.is_sound()
+  require state.trials.row(key)?.faced == state.attacks.count_in(:under(key.0))
+  require 1 <= earlier < key.2
+  require state.defeat((key.0, key.1, earlier), attack) is some(defeat)
+    and (schedule == defeat.tricks or state.attacks.row((key.0, attack))?.tricks == schedule)
+  claim if state.fault_under(key, schedule) is not none {
+    state.trials.row(key)?.cheapest is some(cheapest) and cheapest.tricks <= schedule.size
+  }
+
+  earlier_key: VersionKey = (key.0, key.1, earlier)
+  prove state.is_scored_as(earlier_key, state.trials.row(earlier_key))
+  prove state.has_faced(earlier_key, attack)
+  prove state.has_faced(key, attack)
+  prove state.answers_for(key, attack, schedule)
+  prove state.is_scored_as(key, state.trials.row(key))
+}

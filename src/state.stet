@@ -244,6 +244,8 @@ pub State is saved_state.Stored {
     if not tx.skips_proof {
       proved require if before.has_true_failures() { after.has_true_failures() }
       proved require if before.has_true_breaks() { after.has_true_breaks() }
+      proved require if before.has_true_counts() { after.has_true_counts() }
+      proved require if before.has_numbered_attacks() { after.has_numbered_attacks() }
     }
   }
 }

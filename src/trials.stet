@@ -32,8 +32,18 @@ pub type Findings = searched(fresh: FreshTrial, win: Schedule?) | faced(Verdicts
 pub type Verdicts { terms: Terms, written: Written, results: List<(Bout, Defeat?)> }
   claim every (bout, result) in @results { is_verdict(@terms, @written, bout, result) }
 
-spec fn is_verdict(terms: Terms, written: Written, _bout: Bout, result: Defeat?) -> Bool {
-  if result is some(defeat) { fault_of(terms, written, defeat.tricks) == defeat.fault }
+spec fn is_verdict(terms: Terms, written: Written, played: Bout, result: Defeat?) -> Bool {
+  is_true = if result is some(defeat) {
+    fault_of(terms, written, defeat.tricks) == defeat.fault
+  } else {
+    true
+  }
+
+  is_true and every schedule in played.schedules {
+    if fault_of(terms, written, schedule) is not none {
+      result is some(defeat) and defeat.tricks.size <= schedule.size
+    }
+  }
 }
 
 // Returns each design's latest version, which is the one that a night plays.
@@ -67,6 +77,14 @@ fn house_allowance(terms: Terms, cheapest: Break?) -> Budget? {
 }
 
 fn bout(state: State, key: VersionKey, attack: Int) -> Bout {
+  claim result.attack == attack
+  claim state.attacks.row((key.0, attack)) is some(row) and result.schedules.has(row.tricks)
+  claim every earlier in 1..key.2 {
+    if state.defeat((key.0, key.1, earlier), attack) is some(defeat) {
+      result.schedules.has(defeat.tricks)
+    }
+  }
+
   (challenge, designer, version) = key
   var schedules: List<Schedule> = [state.attack(challenge, attack).tricks]
   for earlier in 1..version {
@@ -155,6 +173,10 @@ pub fn record(edit state: State, report: Report) {
 fn record_search(edit state: State, key: VersionKey, fresh: FreshTrial, win: Schedule?) {
   challenge = key.0
   night = state.night(challenge)
+  if not (state.challenges.has(challenge) and state.versions.has(key)) {
+    panic("a report is about a version that was entered")
+  }
+
   if not state.trials.has(key) { state.trials.insert(key, fresh) }
   if win is some(tricks)
       and state.attacks.count_by(it => it.tricks, (challenge, tricks_key(tricks))) == 0 {
@@ -167,28 +189,49 @@ fn record_search(edit state: State, key: VersionKey, fresh: FreshTrial, win: Sch
 fn record_bouts(edit state: State, key: VersionKey, verdicts: Verdicts) {
   claim if (old state).has_true_failures() { state.has_true_failures() }
   claim if (old state).has_true_breaks() { state.has_true_breaks() }
+  claim if (old state).has_true_counts() { state.has_true_counts() }
 
   if verdicts.terms != state.terms(key.0) or verdicts.written != state.version(key).written {
     panic("a report is about the version that it names")
   }
 
+  // A later version has faced only the failures that this one had by then.
+  if state.trials.all().under((key.0, key.1)).keys().any(other => other.2 > key.2) {
+    panic("a version isn't played again once a later one has been")
+  }
+
   for (played, result) in verdicts.results {
+    invariant has_no_later_trial(state, key)
     invariant if (old state).has_true_failures() { state.has_true_failures() }
     invariant if (old state).has_true_breaks() { state.has_true_breaks() }
+    invariant if (old state).has_true_counts() { state.has_true_counts() }
 
     record_bout(edit state, key, played, result)
   }
 }
 
+spec fn has_no_later_trial(state: State, key: VersionKey) -> Bool {
+  every later: Int {
+    if later > key.2 { state.trials.row((key.0, key.1, later)) is none }
+  }
+}
+
 fn record_bout(edit state: State, key: VersionKey, played: Bout, result: Defeat?) {
-  proved require if result is some(defeat) { state.fault_under(key, defeat.tricks) == defeat.fault }
+  proved require has_no_later_trial(state, key)
+  proved require state.challenges.row(key.0) is some(row)
+    and state.versions.row(key) is some(entered)
+    and is_verdict(row.terms, entered.written, played, result)
   claim if (old state).has_true_failures() { state.has_true_failures() }
   claim if (old state).has_true_breaks() { state.has_true_breaks() }
+  claim if (old state).has_true_counts() { state.has_true_counts() }
 
   (challenge, designer, version) = key
   var trial = state.trial(key)
   trial.faced += 1
-  if played.attack != trial.faced { panic("attacks are faced in order, and none is skipped") }
+  if played != bout(state, key, trial.faced) {
+    panic("each attack is faced in turn, in every form")
+  }
+
   if result is some(defeat) {
     night = state.night(challenge).number
     state.failures.insert((challenge, designer, version, played.attack), Failure { defeat, night })
