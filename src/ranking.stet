@@ -3,6 +3,8 @@ import ./state { Credit, Person, Ranking, Standing, State }
 import ./terms { max_budget }
 
 pub fn of_night(state: State, challenge: Str, now: Moment) -> Ranking {
+  claim is_toughest_first(result.designs)
+
   night = state.night(challenge)
   standings = night.entrants.map(entrant => {
     key = entrant.key(challenge)
@@ -27,14 +29,18 @@ pub fn of_night(state: State, challenge: Str, now: Moment) -> Ranking {
 // could sink a design by repeating one attack.
 fn best_first(standings: [Standing]) -> List<Standing> {
   claim is_permutation(result, standings)
-  claim every later in 0..result.size {
-    every earlier in 0..later { not is_tougher(result[later], result[earlier]) }
-  }
+  claim is_toughest_first(result)
 
   standings.sorted_by(it => {
     toughness = it.trial.cheapest?.tricks else max_budget + 1
     (-toughness, it.trial.notes, it.trial.ticks, it.trial.rows, it.submitted_at.micros())
   })
+}
+
+spec fn is_toughest_first(standings: [Standing]) -> Bool {
+  every later in 0..standings.size {
+    every earlier in 0..later { not is_tougher(standings[later], standings[earlier]) }
+  }
 }
 
 spec fn is_tougher(a: Standing, b: Standing) -> Bool {

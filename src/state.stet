@@ -239,6 +239,7 @@ pub State is saved_state.Stored {
 
     guard_quotas(before, after, edit tx)
     guard_ranking(before, after, edit tx)
+    guard_publishing(before, after, edit tx)
 
     // Only the tests that break a rule on purpose skip this.
     if not tx.skips_proof {
@@ -331,4 +332,38 @@ fn guard_ranking(before: State, after: State, edit tx: Tx) {
   })
 
   tx.guard_rule("a version is only ranked once it has faced every attack", all_faced)
+}
+
+// A night's failures show once its calendar has counted it, so that has to come with its ranking.
+fn guard_publishing(before: State, after: State, edit tx: Tx) {
+  is_whole = after.rankings.all_changes(before.rankings, (challenge, _, _) => {
+    publishes_night(before, after, challenge)
+  })
+    and after.playing.all_changes(before.playing, (challenge, _, night) => {
+      night is not none or publishes_night(before, after, challenge)
+    })
+    and after.calendars.all_changes(before.calendars, (challenge, old_row, new_row) => {
+      new_row?.nights == (old_row?.nights else 0) or publishes_night(before, after, challenge)
+    })
+
+  tx.guard_rule("a night is published whole, in the change that ends it", is_whole)
+
+  are_hidden = after.failures.all_changes(before.failures, ((challenge, _, _, _), _, failure) => {
+    after.calendars.get(challenge) is some(calendar) and failure?.night == calendar.nights + 1
+  })
+
+  tx.guard_rule("a failure belongs to the next night to be published", are_hidden)
+}
+
+fn publishes_night(before: State, after: State, challenge: Str) -> Bool {
+  night = before.playing.get(challenge) else return false
+  ranking = after.rankings.get(challenge) else return false
+  ranked = Set.of(ranking.designs.map(standing => standing.entrant))
+  not after.playing.has(challenge)
+    and before.calendars.get(challenge)?.nights == night.number - 1
+    and after.calendars.get(challenge)?.nights == night.number
+    and ranking.night == night.number
+    and night.searched == night.entrants.size
+    and ranking.designs.size == night.entrants.size
+    and night.entrants.all(entrant => ranked.has(entrant))
 }

@@ -193,33 +193,80 @@ const failure = Failure { defeat: Defeat { fault: :missing(1), tricks: [] }, nig
 
 test "a failure is never erased" {
   var before = sample_state()
+  before.calendars.insert("c", Calendar { nights: 0, next_night: none })
   before.failures.insert(("c", "ann", 1, 1), failure)
   expect is_allowed("", state => state.failures.insert(("c", "ann", 1, 2), failure), before)
   expect not is_allowed("", state => state.failures.remove(("c", "ann", 1, 1)), before)
 }
 
-test "a version is only ranked once it has faced every attack" {
-  (faced, shown) = (each(1, 2), each(1, 2))
+test "a new failure doesn't show before its night is published" {
+  nights = each(0, 1, 2)
   var before = sample_state()
-  for _ in 0..2 { before.add_attack("c", attack_by(none)) }
-  trial = Trial { notes: 3, ticks: 1, rows: 2, faced }
-  before.trials.insert(("c", "ann", 1), trial)
+  before.calendars.insert("c", Calendar { nights, next_night: none })
+  late = Failure { ..failure, night: 2 }
+  allowed = is_allowed("", state => state.failures.insert(("c", "ann", 1, 1), late), before)
+  expect allowed == (nights == 1)
+}
 
-  standing = Standing {
-    entrant: Entrant { designer: "ann", version: 1 },
-    trial: Trial { ..trial, faced: shown },
+fn standing(designer: Str, faced: Int = 2) -> Standing {
+  Standing {
+    entrant: Entrant { designer, version: 1 },
+    trial: Trial { notes: 3, ticks: 1, rows: 2, faced },
     failures: 0,
     submitted_at: Moment.epoch(),
   }
+}
 
-  ranking = Ranking {
-    night: 1,
-    published_at: Moment.epoch(),
-    attacks: 2,
-    designs: [standing],
-    opponents: [],
-  }
+// The first night has two attacks, and Ann's and Bo's designs have each faced this many.
+fn end_of_the_night(faced: Int = 2, searched: Size = 2) -> State {
+  var state = sample_state()
+  for _ in 0..2 { state.add_attack("c", attack_by(none)) }
+  standings = [standing("ann", faced), standing("bo", faced)]
+  for it in standings { state.trials.insert(it.entrant.key("c"), it.trial) }
+  entrants = standings.map(it => it.entrant)
+  state.playing.insert("c", Night { number: 1, seed: 0, entrants, searched })
+  state.calendars.insert("c", Calendar { nights: 0, next_night: none })
+  state
+}
 
-  allowed = is_allowed("", state => state.rankings.put("c", ranking), before)
+fn rank(edit state: State, designs: [Standing], night: Int = 1) {
+  ranking = Ranking { night, published_at: Moment.epoch(), attacks: 2, designs, opponents: [] }
+  state.rankings.put("c", ranking)
+}
+
+fn may_publish(designs: [Standing], before: State = end_of_the_night(), night: Int = 1) -> Bool {
+  is_allowed("", state => {
+    rank(edit state, designs, night)
+    state.playing.remove("c")
+    state.calendars.put("c", Calendar { nights: night, next_night: none })
+  }, before)
+}
+
+test "a version is only ranked once it has faced every attack" {
+  (faced, shown) = (each(1, 2), each(1, 2))
+  allowed = may_publish([standing("ann", shown), standing("bo", shown)], end_of_the_night(faced))
   expect allowed == (faced == 2 and shown == 2)
+}
+
+test "a ranking has each of its night's entrants once, after the house has searched them" {
+  (anns_place, bos_place) = (standing("ann"), standing("bo"))
+  expect may_publish([bos_place, anns_place])
+  expect not may_publish([]) and not may_publish([anns_place])
+  expect not may_publish([anns_place, anns_place])
+  expect not may_publish([anns_place, bos_place, anns_place])
+  expect not may_publish([anns_place, bos_place], end_of_the_night(searched: 1))
+  expect not may_publish([anns_place, bos_place], night: 2)
+}
+
+test "a night's ranking, its end and its place in the calendar come together" {
+  (ranks, ends, counts) = (each(false, true), each(false, true), each(false, true))
+  allowed = is_allowed("", state => {
+    if ranks { rank(edit state, [standing("ann"), standing("bo")]) }
+    if ends { state.playing.remove("c") }
+    if counts {
+      state.calendars.put("c", Calendar { nights: 1, next_night: none })
+    }
+  }, end_of_the_night())
+
+  expect allowed == (ranks == ends and ends == counts)
 }
