@@ -5,7 +5,8 @@ import time
 import server/access_test { Customer }
 import server/request_search
 import server/scenarios {
-  Reply, TestClient, anonymous, as_user, day, kill, set_disk_fault, start, wait, wait_for,
+  Reply, TestClient, anonymous, as_user, day, kill, move_clock, set_disk_fault, start, wait,
+  wait_for,
 }
 import server/two_worlds
 import ./samples { alternating_bit, hopeful, rounds }
@@ -263,9 +264,17 @@ test "a revision rises only after a night, and only as far as the old attacks le
   })
 }
 
-fn wait_until_just_before_the_night(member: TestClient, challenge: Str) {
+// This moves the date and doesn't wait. A simulation only tries all of its faults if its runs are
+// cheap, and waiting for hours isn't.
+fn skip_to_just_before_the_night(member: TestClient, challenge: Str) {
   next = time.parse(member.get(challenge).text_at("next_night")) else panic("it's a time")
-  wait(next - Clock.now() - 1s)
+  move_clock(next - Clock.now() - 100ms)
+}
+
+fn wait_for_night(member: TestClient, challenge: Str, number: Int) {
+  wait_for(1h, () => member.get(challenge).int_at("nights_played") >= number)
+  wait(5s)  // A night that was going to be played twice would have begun again by now.
+  expect member.get(challenge).int_at("nights_played") == number
 }
 
 // This runs many times, each with a crash, a power loss or a disk fault at another write.
@@ -277,18 +286,50 @@ test "whatever fails during a night, it's published whole and once" with scenari
     design = enter(ann, challenge, hopeful)
     _ = submit(bo, challenge, rounds(2))
     _ = attack(bo, challenge, ["lose sender 3"])
-    wait_until_just_before_the_night(ann, challenge)
+    skip_to_just_before_the_night(ann, challenge)
     simulate(() => wait(3s))
 
     // The night may be unfinished now, and then none of it shows.
     failures = ann.get("{design}/failures").int_at("items.size")
     expect failures == 0 or (failures == 2 and ranked(ann, challenge).size == 2)
 
-    wait(1h)
+    wait_for_night(ann, challenge, 1)
     expect ranked(ann, challenge) == ["bo v1 breaks at null", "ann v1 breaks at 1"]
-    expect ann.get(challenge).int_at("nights_played") == 1
     expect ann.get("{challenge}/attacks").int_at("items.size") == 2
     expect ann.get("{design}/failures").int_at("items.size") == 2
+  })
+}
+
+// The budget is 1 so that the house doesn't gamble, which would make the counts vary.
+test "whatever fails during a revision's night, the old results stand until the new are whole"
+    with scenarios {
+  set_time_limit(2m)
+  with_server(() => {
+    ann = sign_up("ann")
+    challenge = set_challenge(ann, `{"budget":1}`)
+    _ = submit(ann, challenge, Written { ..hopeful, receiver: [] })
+    _ = attack(ann, challenge, ["lose sender 3"])
+    skip_to_just_before_the_night(ann, challenge)
+    wait_for_night(ann, challenge, 1)
+
+    revision = enter(ann, challenge, hopeful)
+    _ = attack(ann, challenge, ["lose sender 2"])
+    skip_to_just_before_the_night(ann, challenge)
+    simulate(() => wait(3s))
+
+    // The night may end between two reads, so this looks at the ranking on both sides of the list.
+    (earlier, failures) = (ranked(ann, challenge), ann.get("{revision}/failures"))
+    new_ranking: List<Text> = ["ann v2 breaks at 1"]
+    if failures.int_at("items.size") == 0 {
+      expect earlier == ["ann v1 breaks at 0"]
+    } else {
+      expect failures.int_at("items.size") == 3 and ranked(ann, challenge) == new_ranking
+    }
+
+    wait_for_night(ann, challenge, 2)
+    expect ranked(ann, challenge) == new_ranking
+    expect ann.get("{revision}/failures").int_at("items.size") == 3
+    expect ann.get("{challenge}/attacks").int_at("items.size") == 4
   })
 }
 
@@ -327,7 +368,7 @@ test "what's sent while a night is being played waits for the next one" with sce
     challenge = set_challenge(ann, `{"budget":1}`)
     _ = submit(ann, challenge, hopeful)
     _ = submit(bo, challenge, alternating_bit)
-    wait_until_just_before_the_night(ann, challenge)
+    skip_to_just_before_the_night(ann, challenge)
 
     // A slow disk draws the night out.
     set_disk_fault(:slow(1s))
@@ -343,11 +384,12 @@ test "what's sent while a night is being played waits for the next one" with sce
 
     expect ann.get(challenge).int_at("nights_played") == 0
     set_disk_fault(:ok)
-    wait(1h)
+    wait_for_night(ann, challenge, 1)
     expect ranked(ann, challenge) == ["ann v1 breaks at 1", "bo v1 breaks at 1"]
     expect bo.get("{challenge}/attacks/sealed").int_at("items.size") == 1
 
-    wait(day)
+    skip_to_just_before_the_night(ann, challenge)
+    wait_for_night(ann, challenge, 2)
     expect ranked(ann, challenge)
       == ["ann v2 breaks at null", "cy v1 breaks at null", "bo v1 breaks at 1"]
     expect bo.get("{challenge}/attacks/sealed").int_at("items.size") == 0
