@@ -1,8 +1,9 @@
 import random
-import ./drawn { draw_schedule }
+import ./drawn { draw, draw_schedule, draw_tables, Drawn }
+import ./mischief { Harm, Trick }
 import ./samples { alternating_bit, hopeful, rounds, tricks }
 import ./state { Challenge, Person, Version }
-import ./tables { Lines, Written }
+import ./tables { Lines, Side, Written }
 
 const bo = Person { id: "bo", name: "Bo" }
 
@@ -133,4 +134,48 @@ test "an attack costs a revision as much as it costs a newcomer with the same ta
   state.play_night()
   expect state.trial(("c", "cy", 1)).cheapest == Break { attack: 1, tricks: 3 }
   expect state.trial(("c", "ann", 2)).cheapest == Break { attack: 1, tricks: 3 }
+}
+
+// Tries every trick on every note that the postage allows, whether or not it's ever sent.
+fn falls_to_one_trick(terms: Terms, design: Design) -> Bool {
+  var harms: List<Harm> = [:lose]
+  for ticks in 1..=terms.max_delay { harms.extend([:delay(ticks), :repeat(ticks)]) }
+  for side in Side.all {
+    for note in 1..=terms.postage {
+      for harm in harms {
+        if play(terms, design, [Trick { side, note, harm }]).fault is not none { return true }
+      }
+    }
+  }
+
+  false
+}
+
+// The house's search is proved. This follows what it finds into the saved trials, where a win is
+// dropped if it's already an attack, and a design that was played before is searched for less.
+test "after a night, no design looks tougher than it is against one trick or none" (seed: u32) {
+  first = draw(Int(seed))
+  terms = first.terms
+  var state = contest(terms), rng = random.new(Int(seed))
+  for _ in 0..3 {
+    for designer in ["ann", "cy", "di"] {
+      if rng.chance(0.3) { continue }
+      (sender, receiver) = draw_tables(edit rng, terms)
+      state.submit(designer, Drawn { ..first, sender, receiver }.written())
+    }
+
+    state.add_attack("c", Attack { opponent: bo, tricks: draw_schedule(edit rng, terms), night: 1 })
+    state.play_night()
+    for entrant in entrants(state, "c") {
+      design = state.design(entrant.key("c"))
+      cheapest = state.trial(entrant.key("c")).cheapest?.tricks
+      if play(terms, design, []).fault is not none {
+        expect cheapest == 0
+      } else if terms.budget > 0 and falls_to_one_trick(terms, design) {
+        expect cheapest == 1
+      } else {
+        expect cheapest is not some(0 | 1)
+      }
+    }
+  }
 }
