@@ -9,6 +9,8 @@ import ./terms { Parcel, Terms, Ticks }
 pub type Side = sender | receiver
 
 pub fn Side.other(self) -> Side {
+  claim result != self
+
   if self is :sender { :receiver } else { :sender }
 }
 

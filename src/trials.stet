@@ -55,6 +55,8 @@ pub fn entrants(state: State, challenge: Str) -> List<Entrant> {
 
 // Returns none once every entrant has faced every attack.
 pub fn next_task(state: State, challenge: Str) -> Task? {
+  require state.playing.has(challenge)
+
   night = state.night(challenge)
   terms = state.terms(challenge)
   if night.entrants.get(night.searched) is some(entrant) {
