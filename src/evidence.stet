@@ -115,10 +115,8 @@ pub proof fn a_revision_answers_for_its_past(
     state.trials.row(key)?.cheapest is some(cheapest) and cheapest.tricks <= schedule.size
   }
 
+  // The earlier version faced this attack, so it's one of those that the revision's count covers.
   earlier_key: VersionKey = (key.0, key.1, earlier)
   prove state.is_scored_as(earlier_key, state.trials.row(earlier_key))
-  prove state.has_faced(earlier_key, attack)
   prove state.has_faced(key, attack)
-  prove state.answers_for(key, attack, schedule)
-  prove state.is_scored_as(key, state.trials.row(key))
 }

@@ -103,16 +103,8 @@ fn possible_tricks(terms: Terms, outcome: Outcome) -> List<Trick> {
       }
     }
 
-    spec earlier = tricks
     tricks.push(Trick { side, note, harm: :lose })
     for ticks in 1..terms.max_delay + 1 {
-      invariant every trick: Trick {
-        if earlier.has(trick)
-            or (trick.side == side and trick.note == note and trick.lateness() < ticks) {
-          tricks.has(trick)
-        }
-      }
-
       tricks.push(Trick { side, note, harm: :delay(ticks) })
       tricks.push(Trick { side, note, harm: :repeat(ticks) })
     }

@@ -50,7 +50,6 @@ proof fn one_whole_game(
   one_game(terms, design, schedule, short, long)
   if short.size < long.size {
     start_is_fair(terms, design, schedule, long, short.size + 1)
-    prove long[..short.size + 1] == short + [long[short.size]]
     end_is_final(terms, design, schedule, short, long[short.size])
   }
 }
@@ -62,10 +61,6 @@ proof fn idle_trick_keeps_time(terms: Terms, design: Design, trick: Trick, event
 
   if events.last() is some(last) {
     idle_trick_keeps_time(terms, design, trick, events[..events.size - 1])
-    if last.deed is :sent(note) {
-      prove journeys([], note.from, note.number) == [1]
-      prove journeys([trick], note.from, note.number) == [1]
-    }
   }
 }
 
@@ -78,7 +73,6 @@ proof fn one_game(terms: Terms, design: Design, schedule: Schedule, short: [Even
     earlier = short[..short.size - 1]
     one_game(terms, design, schedule, earlier, long)
     start_is_fair(terms, design, schedule, long, short.size)
-    prove short == earlier + [last] and long[..short.size] == earlier + [long[earlier.size]]
     one_next_event(terms, design, schedule, earlier, last, long[earlier.size])
   }
 }
@@ -110,10 +104,7 @@ proof fn one_next_event(
   require is_fair(terms, design, schedule, events + [b])
   claim a == b
 
-  prove (events + [a])[..events.size] == events and (events + [b])[..events.size] == events
-
   one_side_is_busy(terms, design, schedule, events)
-  prove a.tick == b.tick and a.side == b.side
 }
 
 proof fn one_side_is_busy(terms: Terms, design: Design, schedule: Schedule, events: [Event]) {
