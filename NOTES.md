@@ -2,6 +2,7 @@
 
 ## Open questions
 - **Does "face" mean "survive"?** Here it means "be played against". A revision that still loses to an old attack is ranked with that loss, and may rise if it's harder to break than before.
+- **Should a foul fail a design whose parcels all arrived?** Here it does. Rule 2's "as the challenge asks" includes keeping to the postage, and never delivering from a note with no parcel.
 - **Who is in the working group?** The spec doesn't say how members are admitted, so anyone who can reach the server may join.
 - **When does a contest end?** The spec gives no end, so a challenge is played every night for good, and only its latest ranking is kept.
 - **Is an attack aimed at one design?** Here it's aimed at the whole challenge, so that an ignored design, or a copy under a new account, doesn't look unbeaten.
@@ -26,6 +27,7 @@
 - A trick on a note that's never sent does nothing, and still costs 1.
 - Several tricks may aim at one note. A loss beats a delay, the longer of two delays counts, and each repeat's copy arrives whatever happens to the original.
 - A shortened schedule has the same kind of failure, for the same parcel or side. It may aim at earlier notes or be less late than the attack, and a quite different schedule may be shorter still.
+- If both an attack and its old shortened forms beat a revision, one failure is published. It comes from the attack itself, unless the shortest of those forms shortens to fewer tricks.
 - Opponents with the same points share a place.
 - A member may set 100 challenges, and make 200 attacks and 100 versions in each challenge. A challenge takes 200 designs, and 5,000 attacks a night. Past those, a request gets 409.
 - A table has at most 100 rows of 200 bytes, a row at most 8 actions, and a name 1 to 24 letters, digits or underscores. A timer runs for 1 to 300 ticks. A title has at most 200 bytes, and a brief 4,000.

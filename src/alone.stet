@@ -1,5 +1,5 @@
 // What it means for a side to act alone, in README.md's words. Nothing here runs. `game.play` is
-// proved to keep to it, so it mustn't share any code with the game.
+// proved to keep to it, so it mustn't call the code that follows a table.
 //
 // A Player is worked out from one side's table and its own events. The other side, the schedule and
 // the post are out of its sight.
