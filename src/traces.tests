@@ -28,3 +28,15 @@ test "a trace shows losses, delays, timers and ignored notes" {
   expect trace.events.has("tick 4: receiver sends #1 got_odd (DELAYED to tick 7)")
   expect trace.events.has("tick 8: sender gets #2 got_odd (ignored in two)")
 }
+
+fn first_send(phrases: [Str]) -> Text {
+  of(Terms {}, parsed(alternating_bit), tricks(phrases)).events[1]
+}
+
+test "a trace names both things that happened to one note" {
+  sends = "tick 0: sender sends #1 odd with 1"
+  expect first_send(["lose sender 1", "repeat sender 1 after 2"])
+    == "{sends} (LOST and REPEATED, due at tick 3)"
+  expect first_send(["delay sender 1 by 1", "repeat sender 1 after 2"])
+    == "{sends} (DELAYED and REPEATED, due at ticks 2, 3)"
+}
