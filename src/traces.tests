@@ -1,3 +1,4 @@
+import ./drawn { draw }
 import ./samples { alternating_bit, parsed, tricks }
 
 test "a trace tells each step up to the failure" {
@@ -39,4 +40,20 @@ test "a trace names both things that happened to one note" {
     == "{sends} (LOST and REPEATED, due at tick 3)"
   expect first_send(["delay sender 1 by 1", "repeat sender 1 after 2"])
     == "{sends} (DELAYED and REPEATED, due at ticks 2, 3)"
+}
+
+// Drawn schedules mostly aim at a side's first four notes, so tricks often share one.
+test "a trace says just what the tricks did to each note" (seed: u32) {
+  for round in 0..20 {
+    drawn = draw(Int(seed) * 20 + round)
+    trace = of(drawn.terms, parsed(drawn.written(), drawn.terms), drawn.schedule)
+    for line in trace.events {
+      ["tick", _, side, "sends", number, ..] = line.words().list() else continue
+      aimed = drawn.schedule.filter(it => it.side.name == side and "#{it.note}" == number)
+      is_lost = aimed.any(it => it.harm is :lose)
+      expect line.contains("LOST") == is_lost
+      expect line.contains("DELAYED") == (not is_lost and aimed.any(it => it.harm is :delay(_)))
+      expect line.contains("REPEATED") == aimed.any(it => it.harm is :repeat(_))
+    }
+  }
 }
