@@ -66,11 +66,19 @@ fn tell_note(note: Note, design: Design) -> Text {
   "#{note.number} {design.note_types[note.kind]}{load}"
 }
 
+// This names the tricks, since the arrivals alone can't tell a delay from a loss and a repeat.
 fn tell_fate(note: Note, sent_at: Int, tricks: Schedule) -> Text {
-  match journeys(tricks, note.from, note.number) {
-    [1] => ""
-    [] => " (LOST)"
-    [ticks] => " (DELAYED to tick {sent_at + ticks})"
-    copies => " (REPEATED, due at ticks {copies.map(ticks => "{sent_at + ticks}").join(", ")})"
+  aimed = tricks.filter(trick => trick.side == note.from and trick.note == note.number)
+  if aimed.is_empty() { return "" }
+
+  is_lost = aimed.any(trick => trick.harm is :lose)
+  is_delayed = aimed.any(trick => trick.harm is :delay(_))
+  due = journeys(tricks, note.from, note.number).map(ticks => "{sent_at + ticks}")
+  when = "{if due.size == 1 { "tick" } else { "ticks" }} {due.join(", ")}"
+  if not aimed.any(trick => trick.harm is :repeat(_)) {
+    return if is_lost { " (LOST)" } else { " (DELAYED to {when})" }
   }
+
+  original = if is_lost { "LOST and " } else if is_delayed { "DELAYED and " } else { "" }
+  " ({original}REPEATED, due at {when})"
 }
