@@ -9,7 +9,7 @@ import server/scenarios {
   wait_for,
 }
 import server/two_worlds
-import ./samples { alternating_bit, hopeful, rounds }
+import ./samples { alternating_bit, hopeful, largest, rounds }
 import ./tables { Written }
 
 fn with_server(scene: fn()) { scenarios.run(main, scene) }
@@ -119,6 +119,24 @@ test "revisions that are sent at once get different numbers" with scenarios {
     challenge = set_challenge(ann)
     replies = simulate(only: [], () => tasks.map_index(3, _ => submit(ann, challenge, hopeful)))
     expect replies.map(reply => reply.int_at("version")).sorted() == [1, 2, 3]
+  })
+}
+
+test "one member can't fill the server with versions, by spreading them over challenges"
+    with scenarios {
+  with_server(() => {
+    (ann, bo) = (sign_up("ann"), sign_up("bo"))
+    (first, second) = (set_challenge(ann, `{"states":32}`), set_challenge(bo, `{"states":32}`))
+
+    // The largest design still has room for all of its versions.
+    for _ in 0..100 { expect submit(ann, first, largest).status() == 201 }
+    for _ in 0..25 { expect submit(ann, second, largest).status() == 201 }
+    expect submit(ann, second, largest).status() == 409
+
+    expect submit(bo, second, largest).status() == 201
+    expect attack(ann, second, ["lose sender 1"]).status() == 201
+    wait(day)
+    expect ranked(ann, second) == ["ann v25 breaks at 0", "bo v1 breaks at 0"]
   })
 }
 

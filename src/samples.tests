@@ -1,6 +1,6 @@
 // Designs and helpers that several modules' tests share. The designs are for the default terms.
 import ./mischief { Schedule, Trick }
-import ./tables { Design, Written }
+import ./tables { Design, Lines, Written }
 import ./terms { Terms }
 
 pub fn tricks(phrases: [Str]) -> Schedule {
@@ -51,3 +51,8 @@ pub fn rounds(count: Int) -> Written {
     ],
   }
 }
+
+// As many rows as a table can have, each as long as it can be. They do nothing, and need 26 states.
+const longest_table: Lines = List.filled_by(100, i => "s{i / 4} | get n{i % 4} | |".pad_end(200))
+
+pub const largest = Written { sender: longest_table, receiver: longest_table }
