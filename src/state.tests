@@ -1,5 +1,6 @@
 // These tests break each rule in `State.rules` on purpose. The routes never do, so nothing else
 // would notice if a rule were weakened or removed.
+import random
 import ./samples { hopeful, tricks }
 
 const ann = Person { id: "ann", name: "Ann" }
@@ -68,6 +69,36 @@ test "only its designer adds to a design" {
 test "a design has at most 100 versions" {
   expect is_allowed("ann", state => for n in 2..=100 { add_version(edit state, "ann", n) })
   expect not is_allowed("ann", state => for n in 2..=101 { add_version(edit state, "ann", n) })
+}
+
+// Returns tables whose rows have this many bytes in all. The rules don't read them.
+fn of_size(bytes: Int) -> Written {
+  rows: List<tables.Line> =
+    List.filled_by(bytes.ceil_div(200), i => " ".repeat(min(bytes - i * 200, 200)))
+  half = rows.size / 2
+  Written { sender: copy rows[..half], receiver: copy rows[half..] }
+}
+
+test "a member's versions take at most 5,000 KB, however they're sized and spread" (seed: u32) {
+  var rng = random.new(Int(seed)), state = State {}, kilobytes = 0, refusals = 0
+  while refusals < 10 {
+    sizes = [0, 1_000, 1_001, 40_000, 40_000, rng.between(1, 40_000)]
+    bytes = sizes[rng.below(6)]
+    challenge = "{rng.below(100)}"
+    key: VersionKey = (challenge, "ann", state.latest_version(challenge, "ann") + 1)
+    version = Version { written: of_size(bytes), submitted_at: Moment.epoch() }
+    cost = max(bytes.ceil_div(1_000), 1)
+    fits = kilobytes + cost <= 5_000
+    expect is_allowed("ann", after => after.versions.insert(key, version), state) == fits
+    if fits {
+      state.versions.insert(key, version)
+      kilobytes += cost
+    } else {
+      refusals += 1
+    }
+  }
+
+  expect is_allowed("bo", after => add_version(edit after, "bo", 1), state)
 }
 
 test "a challenge has at most 200 designs" {
