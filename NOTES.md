@@ -29,5 +29,5 @@
 - A shortened schedule has the same kind of failure, for the same parcel or side. It may aim at earlier notes or be less late than the attack, and a quite different schedule may be shorter still.
 - If both an attack and its old shortened forms beat a revision, one failure is published. It comes from the attack itself, unless the shortest of those forms shortens to fewer tricks.
 - Opponents with the same points share a place.
-- A member may set 100 challenges, and make 200 attacks and 100 versions in each challenge. A challenge takes 200 designs, and 5,000 attacks a night. Past those, a request gets 409.
+- A member may set 100 challenges, and make 200 attacks and 100 versions in each challenge. The rows of all their versions, in all challenges, may take 5,000 KB, with each version rounded up to a whole KB and costing at least one. A challenge takes 200 designs, and 5,000 attacks a night. Past those, a request gets 409.
 - A table has at most 100 rows of 200 bytes, a row at most 8 actions, and a name 1 to 24 letters, digits or underscores. A timer runs for 1 to 300 ticks. A title has at most 200 bytes, and a brief 4,000.

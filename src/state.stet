@@ -37,6 +37,17 @@ pub ChallengeIndexes is store.Indexes<ChallengeId, Challenge> {
 // A design's versions are numbered from 1.
 pub type VersionKey = (ChallengeId, MemberId, Int)
 pub data Version { written: Written, submitted_at: Moment }
+pub data VersionIndexes { kilobytes: store.Index<(MemberId, Int)> }
+
+// A version has an entry for each kilobyte of its rows, and at least one. So counting a member's
+// entries adds up their versions' sizes, without reading any.
+pub VersionIndexes is store.Indexes<VersionKey, Version> {
+  fn add_keys(edit self, key: VersionKey, version: Version) {
+    Written { sender, receiver } = version.written
+    bytes = sender.sum(row => row.size) + receiver.sum(row => row.size)
+    for kilobyte in 0..max(bytes.ceil_div(1_000), 1) { @kilobytes.add((key.1, kilobyte)) }
+  }
+}
 
 // An attack that's waiting for the next night. Its key's second part is an id, and those are in the
 // order that the attacks came.
@@ -114,7 +125,7 @@ pub data Credit { opponent: Text, points: Size }
 pub data State {
   challenges: store.Table<ChallengeId, Challenge, store.InMemory, ChallengeIndexes> = store.Table(),
   designers: store.Table<(ChallengeId, MemberId), Text> = store.Table(),  // their names
-  versions: store.Table<VersionKey, Version> = store.Table(),
+  versions: store.Table<VersionKey, Version, store.InMemory, VersionIndexes> = store.Table(),
   sealed: store.Table<SealedKey, Private<Sealed>, store.InMemory, SealedIndexes> = store.Table(),
   attacks: store.Table<AttackKey, Attack, store.InMemory, AttackIndexes> = store.Table(),
   calendars: store.Table<ChallengeId, Calendar, store.InMemory, CalendarIndexes> = store.Table(),
@@ -294,6 +305,15 @@ fn guard_quotas(before: State, after: State, edit tx: Tx) {
     "a design has at most 100 versions",
     after.versions.all_changes(before.versions, ((_, _, number), _, _) => number <= 100),
     message: "A design can have at most 100 versions.",
+  )
+
+  // A member can enter any number of challenges, so a quota for each doesn't bound their total.
+  tx.guard_rule(
+    "a member's versions take at most 5,000 KB",
+    after.versions.all_changes(before.versions, ((_, designer, _), _, _) => {
+      after.versions.all_by(it => it.kilobytes).under(designer).count() <= 5_000
+    }),
+    message: "Your versions in all challenges can take at most 5,000 KB.",
   )
 
   tx.guard_rule(
