@@ -207,6 +207,22 @@ test "nights that were missed are made up for by one" with scenarios {
   })
 }
 
+test "nights go on after a wrong clock is put right" with scenarios {
+  with_server(() => {
+    challenge = set_challenge(sign_up("ann"))
+    move_clock(day * 3_650)
+    wait(1m)
+    move_clock(day * -3_650)
+    wait(2m)
+
+    bo = sign_up("bo")
+    expect bo.get(challenge).text_at("next_night") == "2027-03-02T00:00:00.000Z"
+    _ = submit(bo, challenge, hopeful)
+    wait(day)
+    expect ranked(bo, challenge) == ["bo v1 breaks at 1"]
+  })
+}
+
 // Submits a design, and returns the path of that version.
 fn enter(designer: TestClient, challenge: Str, written: Written) -> Text {
   reply = submit(designer, challenge, written)
