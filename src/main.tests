@@ -223,6 +223,40 @@ test "nights go on after a wrong clock is put right" with scenarios {
   })
 }
 
+type Upset = move_days(i16) | move_seconds(i16) | restart(Period)
+
+table Period | length: Duration {
+  hourly     | 1h
+  daily      | 24h
+  weekly     | 168h
+}
+
+test "whatever happened to the clock and NIGHT_EVERY, a challenge misses one night at most" (
+  upsets: [Upset; 3],
+) with scenarios {
+  with_server(() => {
+    challenge = set_challenge(sign_up("ann"))
+    var period = 24h
+    for upset in upsets {
+      match upset {
+        :move_days(days) => move_clock(day * (Int(days) / 10))
+        :move_seconds(seconds) => move_clock(1s * Int(seconds))
+        :restart(rhythm) => {
+          period = rhythm.length
+          start(["NIGHT_EVERY={period.seconds()}s"])
+        }
+      }
+
+      wait(2m)
+    }
+
+    bo = sign_up("bo")
+    nights = bo.get(challenge).int_at("nights_played")
+    wait(period * 2 + 1m)
+    expect 1 <= bo.get(challenge).int_at("nights_played") - nights <= 3
+  })
+}
+
 // Submits a design, and returns the path of that version.
 fn enter(designer: TestClient, challenge: Str, written: Written) -> Text {
   reply = submit(designer, challenge, written)
