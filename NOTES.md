@@ -20,6 +20,7 @@
 - A member has one design in each challenge. Nothing can be withdrawn, and an account can't be renamed or deleted.
 - If a design is revised several times in a day, only the last version is played.
 - Whatever is sent once a night has begun waits for the next. After an outage there's one night, however many were missed.
+- If the clock is set back, or `NIGHT_EVERY` is shortened, a challenge misses one night at most. One whose `next_night` is later than that is moved to the coming night, within a minute.
 - A night's attacks become public as it begins. Its failures and rankings appear together when it ends.
 - Anyone may attack, including a challenge's setter and its designers. An attack is played against its author's own design too.
 - A design that fails with no tricks is accepted, is ranked below the others, and earns nobody a point.

@@ -223,6 +223,18 @@ test "nights go on after a wrong clock is put right" with scenarios {
   })
 }
 
+test "setting the clock back across midnight doesn't play that night again" with scenarios {
+  with_server(() => {
+    ann = sign_up("ann")
+    challenge = set_challenge(ann)
+    skip_to_just_before_the_night(ann, challenge)
+    wait_for_night(ann, challenge, 1)
+    move_clock(1m * -5)
+    wait(10m)
+    expect ann.get(challenge).int_at("nights_played") == 1
+  })
+}
+
 type Upset = move_days(i16) | move_seconds(i16) | restart(Period)
 
 table Period | length: Duration {

@@ -7,14 +7,16 @@ import tasks
 import server/http
 import server/jobs
 import server/private_rows
+import server/rules
 import server/saved_state { Tx }
 import ./ranking
-import ./state { Attack, Calendar, database, Night, Person, State }
+import ./state { Attack, Calendar, ChallengeId, database, Night, Person, State }
 import ./trials { Report }
 
 pub fn add_work(edit router: http.Router<Text>) {
   router.background(() => jobs.when_due(database, s => s.calendars.times(it => it.due), begin))
   router.background(() => NightWork {}.run(database, :exact, work, save, work_options))
+  router.background(() => mend_calendars())
 }
 
 // A job holds its challenge's id, and a challenge has one job at a time.
@@ -49,6 +51,33 @@ fn night_after(now: Moment) -> Moment {
 
 pub fn add_calendar(edit state: State, challenge: Str, now: Moment) {
   state.calendars.insert(challenge, Calendar { nights: 0, next_night: night_after(now) })
+}
+
+// A saved date is too far off once a fast clock has been put right, or NIGHT_EVERY has been
+// shortened. This isn't a job, since a job's own saved date would have the same trouble.
+fn mend_calendars() {
+  loop {
+    if not far_off(database.state(), Clock.now()).is_empty() {
+      database.change(rules.no_caller(), (state, tx) => {
+        for challenge in far_off(state, tx.now) {
+          next_night = night_after(tx.now)
+          state.calendars.put(challenge, Calendar { ..state.calendar(challenge), next_night })
+        }
+      })
+    }
+
+    if tasks.sleep(1m) is not :woke { return }
+  }
+}
+
+// Returns as many as one change should mend. A challenge may be one night ahead, so that setting
+// the clock back across midnight doesn't play that night twice.
+fn far_off(state: State, now: Moment) -> List<ChallengeId> {
+  state.calendars
+    .all_by(it => it.due.index)
+    .after(night_after(night_after(now)))
+    .limit(5_000)
+    .keys()
 }
 
 // Fixes who and what tonight will play. Whatever is submitted from now on waits for the next night.
