@@ -1,4 +1,6 @@
 import random
+import sim
+import tasks
 import ./drawn { draw, draw_schedule, draw_tables, Drawn }
 import ./mischief { Harm, Trick }
 import ./samples { alternating_bit, hopeful, rounds, tricks }
@@ -24,8 +26,12 @@ fn State.attack_with(edit self, phrases: [Str]) {
   @add_attack("c", Attack { opponent: bo, tricks: tricks(phrases), night: 1 })
 }
 
-fn State.play_night(edit self) {
+fn State.begin_night(edit self) {
   @playing.put("c", Night { number: 1, seed: 0, entrants: entrants(self, "c") })
+}
+
+fn State.play_night(edit self) {
+  @begin_night()
   while next_task(self, "c") is some(task) { record(edit self, task.carry_out()) }
 }
 
@@ -178,4 +184,29 @@ test "after a night, no design looks tougher than it is against one trick or non
       }
     }
   }
+}
+
+fn State.next_report(self) -> Report {
+  next_task(self, "c")?.carry_out() else panic("there's work")
+}
+
+fn State.refuses(self, report: Report) -> Bool {
+  sim.allow_panics(1)
+  tasks.isolated(() => {
+    var after = copy self
+    record(edit after, report)
+  }) catch _ {
+    return true
+  }
+
+  false
+}
+
+test "one design's search doesn't count as the next design's" {
+  var state = contest()
+  for designer in ["ann", "cy"] { state.submit(designer, hopeful) }
+  state.begin_night()
+  anns = state.next_report()
+  record(edit state, anns)
+  expect state.refuses(anns)
 }
