@@ -210,3 +210,26 @@ test "one design's search doesn't count as the next design's" {
   record(edit state, anns)
   expect state.refuses(anns)
 }
+
+test "a night records no report twice, and none about a version that it isn't playing" {
+  var state = contest(), out_of_turn = List<Report>()
+  for designer in ["ann", "cy"] { state.submit(designer, hopeful) }
+  state.play_night()
+
+  // These would have been due, if Ann hadn't revised her design.
+  state.attack_with(["lose sender 2"])
+  var unrevised = copy state
+  unrevised.begin_night()
+  while next_task(unrevised, "c") is some(task) {
+    if task.key.1 == "ann" { out_of_turn.push(task.carry_out()) }
+    record(edit unrevised, task.carry_out())
+  }
+
+  state.submit("ann", rounds(2))
+  state.begin_night()
+  while next_task(state, "c") is some(task) {
+    for report in out_of_turn { expect state.refuses(report) }
+    out_of_turn.push(task.carry_out())
+    record(edit state, task.carry_out())
+  }
+}
