@@ -172,11 +172,17 @@ pub fn record(edit state: State, report: Report) {
   }
 }
 
+fn entrant_of(key: VersionKey) -> Entrant { Entrant { designer: key.1, version: key.2 } }
+
 fn record_search(edit state: State, key: VersionKey, fresh: FreshTrial, win: Schedule?) {
   challenge = key.0
   night = state.night(challenge)
   if not (state.challenges.has(challenge) and state.versions.has(key)) {
     panic("a report is about a version that was entered")
+  }
+
+  if night.entrants.get(night.searched) != entrant_of(key) {
+    panic("each entrant is searched in turn")
   }
 
   if not state.trials.has(key) { state.trials.insert(key, fresh) }
@@ -196,6 +202,8 @@ fn record_bouts(edit state: State, key: VersionKey, verdicts: Verdicts) {
   if verdicts.terms != state.terms(key.0) or verdicts.written != state.version(key).written {
     panic("a report is about the version that it names")
   }
+
+  if not state.night(key.0).entrants.has(entrant_of(key)) { panic("a night plays its entrants") }
 
   // A later version has faced only the failures that this one had by then.
   if state.trials.all().under((key.0, key.1)).keys().any(other => other.2 > key.2) {
