@@ -23,13 +23,25 @@ pub spec fn State.defeat(self, key: VersionKey, attack: Int) -> Defeat? {
   @failures.row((key.0, key.1, key.2, attack))?.defeat
 }
 
-// Each failure's shortened tricks produce that very failure, in the version that it's saved under.
+// Each failure is one that its attack causes, in the version that it's saved under, and its
+// shortened tricks produce that very failure.
 pub spec fn State.has_true_failures(self) -> Bool {
   every key: VersionKey {
     every attack: Int {
-      if @defeat(key, attack) is some(defeat) { @fault_under(key, defeat.tricks) == defeat.fault }
+      if @defeat(key, attack) is some(defeat) {
+        @fault_under(key, defeat.tricks) == defeat.fault and @causes(key, attack, defeat.fault)
+      }
     }
   }
+}
+
+// The attack causes this fault, either itself or as it was shortened for an earlier version.
+pub spec fn State.causes(self, key: VersionKey, attack: Int, fault: Fault) -> Bool {
+  (@attacks.row((key.0, attack)) is some(row) and @fault_under(key, row.tricks) == fault)
+    or any earlier in 1..key.2 {
+      @defeat((key.0, key.1, earlier), attack) is some(past)
+        and @fault_under(key, past.tricks) == fault
+    }
 }
 
 // Each trial's cheapest break is the first of its version's failures that has the fewest tricks.

@@ -35,6 +35,7 @@ pub type Verdicts { terms: Terms, written: Written, results: List<(Bout, Defeat?
 spec fn is_verdict(terms: Terms, written: Written, played: Bout, result: Defeat?) -> Bool {
   is_true = if result is some(defeat) {
     fault_of(terms, written, defeat.tricks) == defeat.fault
+      and any schedule in played.schedules { fault_of(terms, written, schedule) == defeat.fault }
   } else {
     true
   }
@@ -84,6 +85,12 @@ fn bout(state: State, key: VersionKey, attack: Int) -> Bout {
   claim every earlier in 1..key.2 {
     if state.defeat((key.0, key.1, earlier), attack) is some(defeat) {
       result.schedules.has(defeat.tricks)
+    }
+  }
+
+  claim every schedule in result.schedules {
+    state.attacks.row((key.0, attack))?.tricks == schedule or any earlier in 1..key.2 {
+      state.defeat((key.0, key.1, earlier), attack)?.tricks == schedule
     }
   }
 
@@ -143,6 +150,13 @@ fn fight(terms: Terms, design: Design, schedules: [Schedule]) -> Defeat? {
       and play(terms, design, defeat.tricks).fault == some(defeat.fault)
   }
 
+  claim if result is some(defeat) {
+    any schedule in schedules {
+      play(terms, design, schedule) returns _
+        and play(terms, design, schedule).fault == some(defeat.fault)
+    }
+  }
+
   direct = defeat_by(terms, design, schedules[0])
   old_form = shortest_winner(terms, design, schedules[1..]) else return direct
   again = defeat_by(terms, design, old_form) else panic("it has just won")
@@ -155,6 +169,8 @@ fn shortest_winner(terms: Terms, design: Design, schedules: [Schedule]) -> Sched
       result is some(best) and best.size <= schedule.size
     }
   }
+
+  claim if result is some(best) { schedules.has(best) }
 
   var shortest: Schedule? = none
   for schedule in schedules {
