@@ -78,8 +78,21 @@ pub fn journeys(schedule: [Trick], side: Side, note: Int) -> List<Int> {
     ticks == 1 or any harm in harms { harm is :delay(late) | :repeat(late) and ticks == 1 + late }
   }
 
+  // Each trick does what it says: there's a copy for each repeat, and the original unless it's
+  // lost.
+  claim every due: Int {
+    result.count(it => it == due)
+      == repeats(schedule, side, note, due - 1)
+        + if not harms.has(:lose) and due == 1 + delay_of(schedule, side, note) { 1 } else { 0 }
+  }
+
   var ticks = List<Int>(), is_lost = false, delay = 0
-  for trick in schedule {
+  for done, trick in schedule {
+    invariant delay == delay_of(schedule[..done], side, note)
+    invariant every due: Int {
+      ticks.count(it => it == due) == repeats(schedule[..done], side, note, due - 1)
+    }
+
     if trick.side != side or trick.note != note { continue }
     match trick.harm {
       :lose => is_lost = true
@@ -91,4 +104,22 @@ pub fn journeys(schedule: [Trick], side: Side, note: Int) -> List<Int> {
   if not is_lost { ticks.push(1 + delay) }
   ticks.sort()
   ticks
+}
+
+// Counts the tricks that repeat this note after just this many ticks.
+spec fn repeats(schedule: [Trick], side: Side, note: Int, after: Int) -> Int {
+  schedule.count(
+    it => it.side == side and it.note == note and it.harm is :repeat(late) and late == after
+  )
+}
+
+// Returns this note's longest delay, or 0 if it has none.
+spec fn delay_of(schedule: [Trick], side: Side, note: Int) -> Int {
+  last = schedule.last() else return 0
+  earlier = delay_of(schedule[..schedule.size - 1], side, note)
+  if last.side == side and last.note == note and last.harm is :delay(late) {
+    max(earlier, late)
+  } else {
+    earlier
+  }
 }

@@ -21,11 +21,25 @@ pub fn defeat_by(terms: Terms, design: Design, schedule: Schedule) -> Defeat? {
       and play(terms, design, defeat.tricks).fault == some(defeat.fault)
   }
 
+  claim if result is some(defeat) {
+    needs_every_trick(terms, design, defeat.fault, defeat.tricks)
+  }
+
   fault = try play(terms, design, schedule).fault
   var tricks: Schedule = copy schedule
   loop { tricks = simplify(terms, design, fault, tricks) else break }
 
   Defeat { fault, tricks }
+}
+
+// With any one of the tricks left out, the game no longer ends in this fault.
+spec fn needs_every_trick(terms: Terms, design: Design, fault: Fault, tricks: Schedule) -> Bool {
+  every at in 0..tricks.size {
+    if is_within_budget(terms, tricks.without(at))
+        and play(terms, design, tricks.without(at)) returns outcome {
+      outcome.fault != some(fault)
+    }
+  }
 }
 
 // Returns a schedule that's one step simpler, and has exactly the same fault.
@@ -36,6 +50,8 @@ fn simplify(terms: Terms, design: Design, fault: Fault, tricks: Schedule) -> Sch
       and play(terms, design, simpler) returns _
       and play(terms, design, simpler).fault == some(fault)
   }
+
+  claim if result is none { needs_every_trick(terms, design, fault, tricks) }
 
   for candidate in with_fewer_tricks(tricks) + with_less_lateness(tricks) {
     if play(terms, design, candidate).fault == some(fault) { return candidate }
@@ -48,6 +64,7 @@ fn simplify(terms: Terms, design: Design, fault: Fault, tricks: Schedule) -> Sch
 // tricks aim at have lower numbers, so this tries those too.
 fn with_fewer_tricks(tricks: Schedule) -> List<Schedule> {
   claim every candidate in result { candidate.size < tricks.size }
+  claim every at in 0..tricks.size { result.has(tricks.without(at)) }
 
   var candidates = List<Schedule>()
   for at in 0..tricks.size {
