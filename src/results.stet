@@ -97,6 +97,8 @@ fn published(
   attack: Int,
   failure: Failure,
 ) -> FailureView? {
+  require state.challenges.has(challenge)
+
   if failure.night > state.calendar(challenge).nights { return none }
 
   // It was true when it was saved, but a release may have changed the rules of the game since.
