@@ -476,6 +476,27 @@ test "what's sent while a night is being played waits for the next one" with sce
   })
 }
 
+// This is shorter than the last test, so more orders are tried.
+test "what's sent just as a night begins is played in it, or else waits whole for the next"
+    with scenarios {
+  set_time_limit(2m)
+  with_server(() => {
+    ann = sign_up("ann")
+    challenge = set_challenge(ann, `{"budget":1}`)
+    _ = submit(ann, challenge, hopeful)
+    skip_to_just_before_the_night(ann, challenge)
+    wait(100ms)
+    replies = simulate(only: [], () => tasks.map_index(2, i => send_entry(ann, challenge, i)))
+    expect replies.all(reply => reply.status() == 201)
+
+    wait_for_night(ann, challenge, 1)
+    is_sealed = ann.get("{challenge}/attacks/sealed").int_at("items.size") == 1
+    first = ann.get("{challenge}/attacks").json_at("items.0.opponent")
+    expect first == if is_sealed { "null" } else { `"ann"` }
+    expect ann.get("{challenge}/ranking").int_at("designs.0.failures") == 1
+  })
+}
+
 // The next two tests find each route by themselves. This sends the requests that they can't guess.
 fn set_up_member(name: Str) -> Customer {
   member = sign_up(name)
