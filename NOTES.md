@@ -2,14 +2,16 @@
 
 ## Open questions
 - **Does "face" mean "survive"?** Here it means "be played against". A revision that still loses to an old attack is ranked with that loss, and may rise if it's harder to break than before.
-- **Should a foul fail a design whose parcels all arrived?** Here it does. Rule 2's "as the challenge asks" includes keeping to the postage, and never delivering from a note with no parcel.
-- **Who is in the working group?** The spec doesn't say how members are admitted, so anyone who can reach the server may join.
-- **When does a contest end?** The spec gives no end, so a challenge is played every night for good, and only its latest ranking is kept.
-- **Is an attack aimed at one design?** Here it's aimed at the whole challenge, so that an ignored design, or a copy under a new account, doesn't look unbeaten.
+- **Should a foul fail a design whose parcels all arrived?** Here it does, so a sender that never stops resending fails when its postage runs out. The alternative is to drop the notes that it can't pay for, and judge only the deliveries.
+- **Who is in the working group?** The spec doesn't say how members are admitted, so anyone who can reach the server may join, 600 times an hour from one address. Quotas are for each account, so one person with many can fill the store, take a challenge's 200 places, or earn points from their own weak designs. They can also take a name that only looks like another's, such as "ann" with a Cyrillic first letter. Invitations would close all of these.
+- **When does a contest end?** The spec gives no end, so a challenge is played every night for good, and only its latest ranking is kept. Every failure stays in memory, at about 35 MB for each million, which is what 200 weak versions make against 5,000 attacks. Once memory is short, designs are refused and no night is published until the server is given more. The alternatives are to close old challenges, or to keep failures on disk.
+- **Is an attack aimed at one design?** Here it's aimed at the whole challenge, so an ignored design, or a copy under a new account, faces it too.
+- **Should a copy face the original's shortened traces?** Here only that designer's own revisions do. So if a revision survives an old attack but not its shortened form, the same tables from another account can rank above it, as unbroken. Anyone can submit that form as an attack to even them up. The alternative is for the house to do so, which would make it compete for the opponents' points.
+- **Should results be worked out again when a release changes how games are judged?** Here they stand. A version keeps the break that an earlier release gave it, until a cheaper one is found or it's resubmitted.
 
 ## What must always hold
 1. Each side of my design acts only on its own state, its own timers and the notes that reach it.
-2. My design passes only if the parcels really arrived as the challenge asks, and fails only if they didn't.
+2. My design passes only if the parcels really arrived as the challenge asks, and fails only if they didn't or it committed a foul.
 3. No schedule that's played against me goes over the challenge's mischief budget, not even the service's own.
 4. A shortened trace still produces the failure that it's published for.
 5. Nobody's revised design takes a place in the ranking until it has faced every attack that beat its earlier versions.
@@ -21,14 +23,15 @@
 - If a design is revised several times in a day, only the last version is played.
 - Whatever is sent once a night has begun waits for the next. After an outage there's one night, however many were missed.
 - If the clock is set back, or `NIGHT_EVERY` is shortened, a challenge misses one night at most. One whose `next_night` is later than that is moved to the coming night, within a minute.
-- A night's attacks become public as it begins. Its failures and rankings appear together when it ends.
+- Members' attacks become public as their night begins, even if there's no design to play, and the house's as it finds them. A night's failures and rankings appear together when it ends.
 - Anyone may attack, including a challenge's setter and its designers. An attack is played against its author's own design too.
 - A design that fails with no tricks is accepted, is ranked below the others, and earns nobody a point.
 - A game stops at the deadline, so a copy that's still in the post then does no harm.
 - A trick on a note that's never sent does nothing, and still costs 1.
 - Several tricks may aim at one note. A loss beats a delay, the longer of two delays counts, and each repeat's copy arrives whatever happens to the original.
-- A shortened schedule has the same kind of failure, for the same parcel or side. It may aim at earlier notes or be less late than the attack, and a quite different schedule may be shorter still.
+- A shortened schedule has the same kind of failure, for the same parcel or side. It may aim at earlier notes or be less late than the attack, and a quite different schedule may be shorter still. A break costs as many tricks as that schedule has, even if fewer of them would cause a different failure.
 - If both an attack and its old shortened forms beat a revision, one failure is published. It comes from the attack itself, unless the shortest of those forms shortens to fewer tricks.
+- Challenges take turns at night, a short task at a time, so slow designs in one make the others' rankings later.
 - Opponents with the same points share a place.
 - A member may set 100 challenges, and make 200 attacks and 100 versions in each challenge. The rows of all their versions, in all challenges, may take 5,000 KB, with each version rounded up to a whole KB and costing at least one. A challenge takes 200 designs, and 5,000 attacks a night. Past those, a request gets 409.
-- A table has at most 100 rows of 200 bytes, a row at most 8 actions, and a name 1 to 24 letters, digits or underscores. A timer runs for 1 to 300 ticks. A title has at most 200 bytes, and a brief 4,000.
+- A table has at most 100 rows of 200 bytes, a row at most 8 actions, and a name 1 to 24 letters, digits or underscores. A timer runs for 1 to 300 ticks. A title has at most 200 bytes, and a brief 4,000. A request's body has at most 64 KiB.
