@@ -9,7 +9,7 @@ import server/scenarios {
   wait_for,
 }
 import server/two_worlds
-import ./samples { alternating_bit, hopeful, largest, rounds }
+import ./samples { alternating_bit, hasty, hopeful, largest, napping, rounds }
 import ./tables { Written }
 
 fn with_server(scene: fn()) { scenarios.run(main, scene) }
@@ -341,6 +341,47 @@ test "a revision rises only after a night, and only as far as the old attacks le
     wait(day)
     expect ranked(cy, challenge) == ["ann v3 breaks at null", "bo v1 breaks at 4"]
     expect cy.get("{challenge}/ranking").int_at("night") == 3
+  })
+}
+
+fn eight_delays(ticks: Int) -> List<Text> {
+  List.filled_by(8, i => "delay sender {i + 1} by {ticks}")
+}
+
+// Plays a night in which Bob's long delays break Ann's design, and are shortened to the shortest.
+// Ann then revises it to survive the attack, but not its shortened form. Returns the challenge.
+fn revise_past_an_attack(ann: TestClient, bob: TestClient) -> Text {
+  challenge = set_challenge(ann, `{"goal":"at_least_once","parcels":1,"budget":8,"max_delay":20}`)
+  _ = submit(ann, challenge, hasty)
+  _ = attack(bob, challenge, eight_delays(20))
+  wait(day)
+  _ = submit(ann, challenge, napping)
+  challenge
+}
+
+test "a copy breaks to the shortened form that breaks its original" with scenarios {
+  with_server(() => {
+    (ann, bob, cyd) = (sign_up("ann"), sign_up("bob"), sign_up("cyd"))
+    challenge = revise_past_an_attack(ann, bob)
+    _ = submit(cyd, challenge, napping)
+    wait(day)
+    expect ranked(bob, challenge) == ["ann v2 breaks at 8", "cyd v1 breaks at 8"]
+
+    ranking = bob.get("{challenge}/ranking")
+    expect ranking.int_at("attacks") == 2
+    expect ranking.int_at("designs.0.broken_by_attack") == 1
+    expect ranking.int_at("designs.0.failures") == 2
+    expect ranking.int_at("designs.1.broken_by_attack") == 2
+    expect ranking.int_at("designs.1.failures") == 1
+    expect ranking.json_at("opponents") == `[{"place":1,"opponent":"bob","points":1}]`
+
+    open = bob.get("{challenge}/attacks")
+    expect open.json_at("items.1.opponent") == "null" and open.int_at("items.1.night") == 2
+    expect open.json_at("items.1.tricks") == json.encode(eight_delays(1))
+
+    wait(day)
+    expect bob.get("{challenge}/ranking").int_at("night") == 3
+    expect bob.get("{challenge}/attacks").int_at("items.size") == 2
   })
 }
 

@@ -52,6 +52,24 @@ pub fn rounds(count: Int) -> Written {
   }
 }
 
+// The next two are for one parcel, which they send eight times. This one only listens in tick 1.
+pub const hasty = Written {
+  sender: ["idle | start | {List.filled(8, "send box with 1").join(", ")} |"],
+  receiver: ["idle | start | set t 1 |", "idle | get box | deliver |", "idle | ring t | | deaf"],
+}
+
+// This listens again after tick 4, so it survives long delays but not short ones.
+pub const napping = Written {
+  ..hasty,
+  receiver: [
+    "idle  | start   | set t 1 |",
+    "idle  | get box | deliver |",
+    "idle  | ring t  | set t 3 | deaf",
+    "deaf  | ring t  |         | awake",
+    "awake | get box | deliver |",
+  ],
+}
+
 // As many rows as a table can have, each as long as it can be. They do nothing, and need 26 states.
 const longest_table: Lines = List.filled_by(100, i => "s{i / 4} | get n{i % 4} | |".pad_end(200))
 
