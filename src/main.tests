@@ -1,5 +1,6 @@
 // These tests run the real server on a simulated network, disk and clock.
 import json
+import random
 import tasks
 import time
 import server/access_test { Customer }
@@ -9,7 +10,7 @@ import server/scenarios {
   wait_for,
 }
 import server/two_worlds
-import ./samples { alternating_bit, hasty, hopeful, largest, napping, rounds }
+import ./samples { alternating_bit, delays, hopeful, largest, rounds, sleepy, sleepy_terms }
 import ./tables { Written }
 
 fn with_server(scene: fn()) { scenarios.run(main, scene) }
@@ -344,18 +345,14 @@ test "a revision rises only after a night, and only as far as the old attacks le
   })
 }
 
-fn eight_delays(ticks: Int) -> List<Text> {
-  List.filled_by(8, i => "delay sender {i + 1} by {ticks}")
-}
-
 // Plays a night in which Bob's long delays break Ann's design, and are shortened to the shortest.
 // Ann then revises it to survive the attack, but not its shortened form. Returns the challenge.
 fn revise_past_an_attack(ann: TestClient, bob: TestClient) -> Text {
-  challenge = set_challenge(ann, `{"goal":"at_least_once","parcels":1,"budget":8,"max_delay":20}`)
-  _ = submit(ann, challenge, hasty)
-  _ = attack(bob, challenge, eight_delays(20))
+  challenge = set_challenge(ann, json.encode(sleepy_terms))
+  _ = submit(ann, challenge, sleepy(8))
+  _ = attack(bob, challenge, delays(8, 20))
   wait(day)
-  _ = submit(ann, challenge, napping)
+  _ = submit(ann, challenge, sleepy(8, nap: 3))
   challenge
 }
 
@@ -363,7 +360,7 @@ test "a copy breaks to the shortened form that breaks its original" with scenari
   with_server(() => {
     (ann, bob, cyd) = (sign_up("ann"), sign_up("bob"), sign_up("cyd"))
     challenge = revise_past_an_attack(ann, bob)
-    _ = submit(cyd, challenge, napping)
+    _ = submit(cyd, challenge, sleepy(8, nap: 3))
     wait(day)
     expect ranked(bob, challenge) == ["ann v2 breaks at 8", "cyd v1 breaks at 8"]
 
@@ -377,7 +374,7 @@ test "a copy breaks to the shortened form that breaks its original" with scenari
 
     open = bob.get("{challenge}/attacks")
     expect open.json_at("items.1.opponent") == "null" and open.int_at("items.1.night") == 2
-    expect open.json_at("items.1.tricks") == json.encode(eight_delays(1))
+    expect open.json_at("items.1.tricks") == json.encode(delays(8, 1))
 
     wait(day)
     expect bob.get("{challenge}/ranking").int_at("night") == 3
@@ -396,6 +393,51 @@ fn wait_for_night(member: TestClient, challenge: Str, number: Int) {
   wait_for(1h, () => member.get(challenge).int_at("nights_played") >= number)
   wait(5s)  // A night that was going to be played twice would have begun again by now.
   expect member.get(challenge).int_at("nights_played") == number
+}
+
+// The designs come from a small pool, so that members often have the same tables and different
+// pasts. Many of them survive an attack, but not the form that it was shortened to for another.
+test "the same tables break alike, whoever entered them and whatever they entered before" (
+  seed: u32,
+) with scenarios {
+  set_time_limit(2m)
+  with_server(() => {
+    var rng = random.new(Int(seed)), entered = Map<Text, Written>()
+    names: List<Text> = ["ann", "bob", "cyd", "dee"]
+    designers = names.map(name => sign_up(name))
+    reader = designers[0]
+    challenge = set_challenge(reader, json.encode(sleepy_terms))
+    for night in 1..=4 {
+      pool = List.filled_by(2, _ => {
+        copies = if rng.chance(0.7) { 8 } else { rng.between(1, 8) }
+        sleepy(copies, if night == 1 or rng.chance(0.2) { none } else { rng.between(1, 12) })
+      })
+
+      for i, name in names {
+        if rng.chance(0.4) { continue }
+        entered[name] = pool[rng.below(2)]
+        _ = submit(designers[i], challenge, entered[name])
+      }
+
+      if night == 1 or rng.chance(0.3) {
+        tricks = delays(8, rng.between(10, 20))
+        _ = attack(designers[rng.below(4)], challenge, tricks)
+      }
+
+      skip_to_just_before_the_night(reader, challenge)
+      wait_for_night(reader, challenge, night)
+      ranking = reader.get("{challenge}/ranking")
+      expect ranking.int_at("designs.size") == entered.size
+      for a in 0..entered.size {
+        for b in 0..a {
+          of_a = entered[ranking.text_at("designs.{a}.designer")]
+          if of_a != entered[ranking.text_at("designs.{b}.designer")] { continue }
+          expect ranking.json_at("designs.{a}.tricks_to_break")
+            == ranking.json_at("designs.{b}.tricks_to_break")
+        }
+      }
+    }
+  })
 }
 
 // This runs many times, each with a crash, a power loss or a disk fault at another write.

@@ -52,22 +52,29 @@ pub fn rounds(count: Int) -> Written {
   }
 }
 
-// The next two are for one parcel, which they send eight times. This one only listens in tick 1.
-pub const hasty = Written {
-  sender: ["idle | start | {List.filled(8, "send box with 1").join(", ")} |"],
-  receiver: ["idle | start | set t 1 |", "idle | get box | deliver |", "idle | ring t | | deaf"],
+// For one parcel. This sends several copies at once, and listens in tick 1. It's then deaf for
+// good, or for `nap` ticks, in which case it survives long delays but not short ones.
+pub fn sleepy(copies: Int, nap: Int? = none) -> Written {
+  sends = List.filled(copies, "send box with 1").join(", ")
+  sleep: Lines = if nap is some(ticks) {
+    [
+      "idle | ring t | set t {ticks} | deaf",
+      "deaf | ring t | | awake",
+      "awake | get box | deliver |",
+    ]
+  } else {
+    ["idle | ring t | | deaf"]
+  }
+
+  listen: Lines = ["idle | start | set t 1 |", "idle | get box | deliver |"]
+  Written { sender: ["idle | start | {sends} |"], receiver: listen + sleep }
 }
 
-// This listens again after tick 4, so it survives long delays but not short ones.
-pub const napping = Written {
-  ..hasty,
-  receiver: [
-    "idle  | start   | set t 1 |",
-    "idle  | get box | deliver |",
-    "idle  | ring t  | set t 3 | deaf",
-    "deaf  | ring t  |         | awake",
-    "awake | get box | deliver |",
-  ],
+pub const sleepy_terms = Terms { goal: :at_least_once, parcels: 1, budget: 8, max_delay: 20 }
+
+// Delays each of the sender's first notes by the same number of ticks.
+pub fn delays(notes: Int, ticks: Int) -> List<Text> {
+  List.filled_by(notes, i => "delay sender {i + 1} by {ticks}")
 }
 
 // As many rows as a table can have, each as long as it can be. They do nothing, and need 26 states.
