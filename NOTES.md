@@ -6,7 +6,6 @@
 - **Who is in the working group?** The spec doesn't say how members are admitted, so anyone who can reach the server may join, 600 times an hour from one address. Quotas are for each account, so one person with many can fill the store, take a challenge's 200 places, or earn points from their own weak designs. They can also take a name that only looks like another's, such as "ann" with a Cyrillic first letter. The alternative is to admit only those who are invited.
 - **When does a contest end?** The spec gives no end, so a challenge is played every night for good, and only its latest ranking is kept. Every failure stays in memory, at about 35 MB for each million, which is what 200 weak versions make against 5,000 attacks. Once memory is short, designs are refused and no night is published until the server is given more. The alternatives are to close old challenges, or to keep failures on disk.
 - **Is an attack aimed at one design?** Here it's aimed at the whole challenge, so an ignored design, or a copy under a new account, faces it too.
-- **Should a copy face the original's shortened traces?** Here only that designer's own revisions do. So if a revision survives an old attack but not its shortened form, the same tables from another account can rank above it, as unbroken. Anyone can submit that form as an attack to even them up. The alternative is for the house to do so, which would make it compete for the opponents' points.
 - **Should results be worked out again when a release changes how games are judged?** Here they stand. A version keeps the break that an earlier release gave it, until a cheaper one is found or it's resubmitted.
 
 ## What must always hold
@@ -17,6 +16,7 @@
 5. Nobody's revised design takes a place in the ranking until it has faced every attack that beat its earlier versions.
 6. Nobody sees my attack before the night that it's played, and nobody can submit, change or erase anything in my name.
 7. A crash loses nothing that I submitted, and never leaves half a ranking published.
+8. Two designs with the same tables have the same `tricks_to_break` in every new ranking, whoever entered them and whatever they entered before.
 
 ## Other rules
 - A member has one design in each challenge. Nothing can be withdrawn, and an account can't be renamed or deleted.
@@ -31,6 +31,7 @@
 - Several tricks may aim at one note. A loss beats a delay, the longer of two delays counts, and each repeat's copy arrives whatever happens to the original.
 - A shortened schedule has the same kind of failure, for the same parcel or side. It may aim at earlier notes or be less late than the attack, and a quite different schedule may be shorter still. A break costs as many tricks as that schedule has, even if fewer of them would cause a different failure.
 - If both an attack and its old shortened forms beat a revision, one failure is published. It comes from the attack itself, unless the shortest of those forms shortens to fewer tricks.
+- Old forms join the attacks one at a time, the fewest tricks first, and every design faces each before the next is chosen. One doesn't join if an earlier one has given its revision a cheaper break, or if its version was revised again before the night. An open attack with the same tricks in another order counts as having them.
 - Challenges take turns at night, a short task at a time, so slow designs in one make the others' rankings later.
 - Opponents with the same points share a place.
 - A member may set 100 challenges, and make 200 attacks and 100 versions in each challenge. The rows of all their versions, in all challenges, may take 5,000 KB, with each version rounded up to a whole KB and costing at least one. A challenge takes 200 designs, and 5,000 attacks a night. Past those, a request gets 409.

@@ -12,6 +12,7 @@ import server/scenarios {
 import server/two_worlds
 import ./samples { alternating_bit, delays, hopeful, largest, rounds, sleepy, sleepy_terms }
 import ./tables { Written }
+import ./terms { Terms }
 
 fn with_server(scene: fn()) { scenarios.run(main, scene) }
 
@@ -395,6 +396,37 @@ fn wait_for_night(member: TestClient, challenge: Str, number: Int) {
   expect member.get(challenge).int_at("nights_played") == number
 }
 
+test "an old form is opened though nobody has copied the revision yet" with scenarios {
+  with_server(() => {
+    (ann, bob, cyd) = (sign_up("ann"), sign_up("bob"), sign_up("cyd"))
+    challenge = revise_past_an_attack(ann, bob)
+    wait(day)
+    expect bob.get("{challenge}/ranking").int_at("attacks") == 2
+
+    _ = submit(cyd, challenge, sleepy(8, nap: 3))
+    wait(day)
+    expect ranked(bob, challenge) == ["ann v2 breaks at 8", "cyd v1 breaks at 8"]
+    expect bob.get("{challenge}/ranking").int_at("attacks") == 2
+  })
+}
+
+test "an opponent who sends an old form, in any order, keeps it from the house" with scenarios {
+  tricks = each(delays(8, 1), delays(8, 1).reversed())
+  with_server(() => {
+    (ann, bob, cyd) = (sign_up("ann"), sign_up("bob"), sign_up("cyd"))
+    challenge = revise_past_an_attack(ann, bob)
+    _ = submit(cyd, challenge, sleepy(8, nap: 3))
+    _ = attack(bob, challenge, tricks)
+    wait(day)
+    expect ranked(bob, challenge) == ["ann v2 breaks at 8", "cyd v1 breaks at 8"]
+
+    ranking = bob.get("{challenge}/ranking")
+    expect ranking.int_at("attacks") == 2
+    expect ranking.json_at("opponents") == `[{"place":1,"opponent":"bob","points":2}]`
+    expect bob.get("{challenge}/attacks").text_at("items.1.opponent") == "bob"
+  })
+}
+
 // The designs come from a small pool, so that members often have the same tables and different
 // pasts. Many of them survive an attack, but not the form that it was shortened to for another.
 test "the same tables break alike, whoever entered them and whatever they entered before" (
@@ -493,6 +525,29 @@ test "whatever fails during a revision's night, the old results stand until the 
     expect ranked(ann, challenge) == new_ranking
     expect ann.get("{revision}/failures").int_at("items.size") == 3
     expect ann.get("{challenge}/attacks").int_at("items.size") == 4
+  })
+}
+
+test "whatever fails, an old form is opened once, and faced before the ranking" with scenarios {
+  set_time_limit(2m)
+  with_server(() => {
+    ann = sign_up("ann")
+    challenge = set_challenge(ann, json.encode(Terms { ..sleepy_terms, budget: 1 }))
+    _ = submit(ann, challenge, sleepy(1))
+    _ = attack(ann, challenge, delays(1, 20))
+    skip_to_just_before_the_night(ann, challenge)
+    wait_for_night(ann, challenge, 1)
+
+    _ = submit(ann, challenge, sleepy(1, nap: 3))
+    skip_to_just_before_the_night(ann, challenge)
+    simulate(() => wait(3s))
+
+    // Attack 2 is the house's own find.
+    wait_for_night(ann, challenge, 2)
+    open = ann.get("{challenge}/attacks")
+    expect open.int_at("items.size") == 3
+    expect open.json_at("items.2.tricks") == json.encode(delays(1, 1))
+    expect ann.get("{challenge}/ranking").int_at("designs.0.failures") == 3
   })
 }
 

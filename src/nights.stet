@@ -9,6 +9,8 @@ import server/jobs
 import server/private_rows
 import server/rules
 import server/saved_state { Tx }
+import ./mischief { Schedule }
+import ./old_forms
 import ./ranking
 import ./state { Attack, Calendar, ChallengeId, database, Night, Person, State }
 import ./trials { Report }
@@ -116,19 +118,32 @@ pub fn open_attacks(edit state: State, challenge: Str, night: Int) {
   }
 }
 
-// Does the night's next task, or returns none if there are no more.
-fn work(job: jobs.Job<Text>) -> Report? {
-  task = try trials.next_task(database.state(), job.value)
-  cores.compute(() => task.carry_out()) else fail error.unavailable("the task was cut short")
+// What one job of a night has to save.
+type Step = record(Report) | open_old_form(Schedule) | publish
+
+// Does the night's next task. Once there are none, it looks for an old form to open, which gives
+// every entrant another.
+fn work(job: jobs.Job<Text>) -> Step {
+  step = if trials.next_task(database.state(), job.value) is some(task) {
+    cores.compute(() => Step.record(task.carry_out()))
+  } else {
+    review = old_forms.review(database.state(), job.value)
+    cores.compute(
+      () => review.next_to_open().map(tricks => Step.open_old_form(tricks)) else :publish
+    )
+  }
+
+  step else fail error.unavailable("the task was cut short")
 }
 
-fn save(edit state: State, edit tx: Tx, challenge: Text, report: Report?) {
-  if report is some(done) {
-    trials.record(edit state, done)
-    NightWork {}.add(edit tx, challenge, challenge)
-  } else {
-    publish(edit state, challenge, tx.now)
+fn save(edit state: State, edit tx: Tx, challenge: Text, step: Step) {
+  match step {
+    :record(report) => trials.record(edit state, report)
+    :open_old_form(tricks) => state.add_house_attack(challenge, tricks)
+    :publish => return publish(edit state, challenge, tx.now)
   }
+
+  NightWork {}.add(edit tx, challenge, challenge)
 }
 
 // All that a night found becomes visible in this one change.

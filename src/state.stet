@@ -183,6 +183,17 @@ pub fn State.add_attack(edit self, challenge: Str, take attack: Attack) {
   @attacks.insert((challenge, @attack_count(challenge) + 1), attack)
 }
 
+// Returns whether an open attack has just these tricks, in any order.
+pub fn State.has_attack(self, challenge: Str, tricks: Schedule) -> Bool {
+  @attacks.count_by(it => it.tricks, (challenge, tricks_key(tricks))) > 0
+}
+
+// Opens an attack of the house's in the night that's being played, unless it's open already.
+pub fn State.add_house_attack(edit self, challenge: Str, tricks: Schedule) {
+  if @has_attack(challenge, tricks) { return }
+  @add_attack(challenge, Attack { opponent: none, tricks, night: @night(challenge).number })
+}
+
 // Counts a member's attacks, whether they're sealed or open.
 fn State.attacks_by(self, challenge: Str, opponent: Str) -> Int {
   @sealed.count_by(it => it.opponent, (challenge, opponent))

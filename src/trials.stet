@@ -1,15 +1,14 @@
 // The work of a night, cut into short tasks. First the house looks for a weakness in each entrant,
 // and what it finds joins the challenge's attacks. Then every entrant faces each of those attacks
-// that it hasn't yet. A game always ends the same way, so none has to be played twice.
+// that it hasn't yet, including any that ./old_forms adds. A game always ends the same way, so none
+// has to be played twice.
 //
 // A task is read from the State, carried out away from it, and then recorded.
 import ./game { play }
 import ./house
 import ./mischief { is_within_budget, Schedule }
 import ./shorten { Defeat, defeat_by }
-import ./state {
-  Attack, Break, Entrant, Failure, fault_of, Night, State, tricks_key, Trial, VersionKey,
-}
+import ./state { Break, Entrant, Failure, fault_of, Night, State, Trial, VersionKey }
 import ./tables { Design, Written }
 import ./terms { Budget, max_budget, Terms }
 
@@ -202,11 +201,7 @@ fn record_search(edit state: State, key: VersionKey, fresh: FreshTrial, win: Sch
   }
 
   if not state.trials.has(key) { state.trials.insert(key, fresh) }
-  if win is some(tricks)
-      and state.attacks.count_by(it => it.tricks, (challenge, tricks_key(tricks))) == 0 {
-    state.add_attack(challenge, Attack { opponent: none, tricks, night: night.number })
-  }
-
+  if win is some(tricks) { state.add_house_attack(challenge, tricks) }
   state.playing.put(challenge, Night { ..night, searched: night.searched + 1 })
 }
 

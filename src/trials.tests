@@ -3,8 +3,9 @@ import sim
 import tasks
 import ./drawn { draw, draw_schedule, draw_tables, Drawn }
 import ./mischief { Harm, Trick }
-import ./samples { alternating_bit, hopeful, rounds, tricks }
-import ./state { Challenge, Person, Version }
+import ./old_forms
+import ./samples { alternating_bit, delays, hopeful, rounds, sleepy, sleepy_terms, tricks }
+import ./state { Attack, Challenge, Person, Version }
 import ./tables { Lines, Side, Written }
 
 const bo = Person { id: "bo", name: "Bo" }
@@ -22,17 +23,26 @@ fn State.submit(edit self, designer: Str, written: Written) {
   @versions.insert(key, Version { written, submitted_at: Moment.epoch() })
 }
 
-fn State.attack_with(edit self, phrases: [Str]) {
-  @add_attack("c", Attack { opponent: bo, tricks: tricks(phrases), night: 1 })
+fn schedule_of(phrases: [Text]) -> Schedule { tricks(phrases.map(phrase => phrase[..])) }
+
+fn State.attack_with(edit self, phrases: [Text]) {
+  @add_attack("c", Attack { opponent: bo, tricks: schedule_of(phrases), night: 1 })
 }
 
 fn State.begin_night(edit self) {
   @playing.put("c", Night { number: 1, seed: 0, entrants: entrants(self, "c") })
 }
 
+fn State.finish_tasks(edit self) {
+  while next_task(self, "c") is some(task) { record(edit self, task.carry_out()) }
+}
+
 fn State.play_night(edit self) {
   @begin_night()
-  while next_task(self, "c") is some(task) { record(edit self, task.carry_out()) }
+  loop {
+    @finish_tasks()
+    @add_house_attack("c", old_forms.review(self, "c").next_to_open() else break)
+  }
 }
 
 test "every design faces every attack, however many tasks that takes" {
@@ -132,7 +142,7 @@ test "an attack costs a revision as much as it costs a newcomer with the same ta
   var state = contest(Terms { goal: :at_least_once, parcels: 2, budget: 7 })
   state.submit("ann", burst([1, 1, 1, 1, 2, 2, 2, 2]))
   losses = List.filled_by(7, i => "lose sender {i + 1}")
-  state.attack_with(losses.map(phrase => phrase[..]))
+  state.attack_with(losses)
   state.play_night()
 
   // The first four tricks still beat this, but now the last three do too.
@@ -140,6 +150,111 @@ test "an attack costs a revision as much as it costs a newcomer with the same ta
   state.play_night()
   expect state.trial(("c", "cy", 1)).cheapest == Break { attack: 1, tricks: 3 }
   expect state.trial(("c", "ann", 2)).cheapest == Break { attack: 1, tricks: 3 }
+}
+
+fn State.house_attacks(self) -> List<Schedule> {
+  @attacks.all().values().filter(it => it.opponent is none).map(it => it.tricks)
+}
+
+// Ann's first design has been played, and Bo's long delays were shortened to the shortest.
+fn after_long_delays() -> State {
+  var state = contest(sleepy_terms)
+  state.submit("ann", sleepy(8))
+  state.attack_with(delays(8, 20))
+  state.play_night()
+  state
+}
+
+test "a shortened form isn't opened if its attack breaks the revision as cheaply" {
+  var state = after_long_delays()
+  state.submit("ann", sleepy(each(7, 8)))
+  state.play_night()
+  expect state.trial(("c", "ann", 2)).cheapest?.attack == 1 and state.house_attacks() == []
+}
+
+test "an old form is opened as it was shortened for the revision, once for all who share it" {
+  var state = after_long_delays()
+  for designer in ["cy", "di"] { state.submit(designer, sleepy(8)) }
+  state.play_night()
+
+  state.submit("ann", sleepy(8, nap: 3))
+  for designer in ["cy", "di"] { state.submit(designer, sleepy(7, nap: 3)) }
+  state.play_night()
+  expect state.house_attacks() == [schedule_of(delays(7, 1)), schedule_of(delays(8, 1))]
+}
+
+test "a break that an earlier release saved is opened on the next night, if it's still ranked" {
+  is_revised_again = each(false, true)
+  var state = after_long_delays()
+  state.submit("ann", sleepy(8, nap: 3))
+  state.begin_night()
+  state.finish_tasks()
+  expect state.trial(("c", "ann", 2)).cheapest == Break { attack: 1, tricks: 8 }
+
+  if is_revised_again { state.submit("ann", sleepy(8)) }
+  state.play_night()
+  expected: List<Schedule> = if is_revised_again { [] } else { [schedule_of(delays(8, 1))] }
+  expect state.house_attacks() == expected
+}
+
+test "an old form is opened if its attack breaks the revision too, but with more tricks" {
+  var state = contest(Terms { goal: :at_least_once, parcels: 2, budget: 8 })
+  state.submit("ann", burst([1, 1, 1, 2, 2, 2, 2, 2]))
+  losses = List.filled_by(8, i => "lose sender {i + 1}")
+  state.attack_with(losses)
+  state.play_night()
+
+  // The attack is shortened to its last five tricks now, and its old form has the first three.
+  state.submit("ann", burst([2, 2, 2, 1, 1, 1, 1, 1]))
+  state.play_night()
+  expect state.trial(("c", "ann", 2)).cheapest == Break { attack: 1, tricks: 3 }
+  expect state.house_attacks().last() == schedule_of(losses[..3])
+}
+
+// Sends parcel 1 in notes 1 to 7, and then parcel 2 in this many more, to a receiver that stops
+// listening after tick 2.
+fn two_bursts(copies: Int, nap: Int? = none) -> Written {
+  Written {
+    sender: [
+      "idle | start | {"send box with 1, ".repeat(7)} set t 1 |",
+      "idle | ring t | {List.filled(copies, "send box with 2").join(", ")} |",
+    ],
+    receiver: sleepy(1, nap).receiver.map(row => row.replace("start | set t 1", "start | set t 2")),
+  }
+}
+
+const two_parcels = Terms { ..sleepy_terms, parcels: 2 }
+
+// Delays six notes that have parcel 2.
+fn second_burst_delays(ticks: Int) -> List<Text> { copy delays(13, ticks)[7..] }
+
+test "an old form isn't opened if a later attack breaks the revision more cheaply" {
+  var state = contest(two_parcels)
+  state.submit("ann", two_bursts(8))
+  state.attack_with(delays(7, 20))
+  state.play_night()
+
+  state.submit("ann", two_bursts(6, nap: 3))
+  for _ in 0..attacks_per_task { state.attack_with([]) }
+  state.attack_with(second_burst_delays(2))
+  state.play_night()
+  expect state.failures.get(("c", "ann", 2, 1))?.defeat.tricks.size == 7
+  expect state.trial(("c", "ann", 2)).cheapest?.tricks == 6 and state.house_attacks() == []
+}
+
+test "an old form isn't opened if another design's breaks the revision more cheaply" {
+  var state = contest(two_parcels)
+  state.submit("ann", two_bursts(8))
+  state.submit("cy", two_bursts(6))
+  state.attack_with(delays(7, 20))
+  state.attack_with(second_burst_delays(20))
+  state.play_night()
+
+  for designer in ["ann", "cy"] { state.submit(designer, two_bursts(6, nap: 3)) }
+  state.play_night()
+  expect state.house_attacks() == [schedule_of(second_burst_delays(1))]
+  expect state.trial(("c", "ann", 2)).cheapest == Break { attack: 3, tricks: 6 }
+  expect state.trial(("c", "cy", 2)).cheapest == Break { attack: 2, tricks: 6 }
 }
 
 // Tries every trick on every note that the postage allows, whether or not it's ever sent.
