@@ -20,6 +20,31 @@ fn sign_up(name: Str) -> TestClient {
   as_user(name).with_login(anonymous().post("/join", "name={name}&password={name}+password", :form))
 }
 
+const password = "a long password"
+
+fn join_as(name: Str) -> Reply {
+  anonymous().post("/join", json.object().put("name", name).put("password", password).finish())
+}
+
+fn log_in_as(name: Str) -> Reply {
+  anonymous().post("/login", json.object().put("name", name).put("password", password).finish())
+}
+
+test "a stranger can't take a name that looks like a member's" with scenarios {
+  with_server(() => {
+    expect join_as("ann").status() == 200
+    for name in ["\u{430}nn", "\u{ff41}nn", "José"] {
+      refusal = join_as(name)
+      expect refusal.status() == 400 and refusal.text_at("error") == "bad_name"
+      expect log_in_as(name).status() == 401
+    }
+
+    for name in ["o'neil", "Ann Lee", "bill", "biII"] {
+      expect join_as(name).text_at("name") == name
+    }
+  })
+}
+
 test "a member sets a challenge, whose terms have defaults and bounds" with scenarios {
   with_server(() => {
     ann = sign_up("ann")
