@@ -23,6 +23,11 @@ import ./state { database }
 claim never uses private_rows.read_as except [attacks.reader_for, nights.open_attacks]
 claim never uses private_rows.Private.read_for_index
 
+// A new member's name is in printable ASCII. package.stet leaves no other way to add or rename one.
+claim before members.sign_up_and_log_in(_, login, _, _) {
+  every byte in login.name.bytes { 0x20 <= byte <= 0x7e }
+}
+
 fn add_routes(edit router: http.Router<Text>) {
   accounts.add_routes(edit router)
   challenges.add_routes(edit router)

@@ -45,6 +45,21 @@ test "a stranger can't take a name that looks like a member's" with scenarios {
   })
 }
 
+// A slash was never allowed.
+test "a name may have any printable ASCII character, and no other" (others: [Char; 8])
+    with scenarios {
+  with_server(() => {
+    for i, char in List.filled_by(128, code => Char(u8(code))) + others {
+      reply = join_as("a{char}{i}")
+      if char is ' '..='~' and char != '/' {
+        expect reply.status() == 200
+      } else {
+        expect reply.status() == 400 and reply.text_at("error") == "bad_name"
+      }
+    }
+  })
+}
+
 test "a member sets a challenge, whose terms have defaults and bounds" with scenarios {
   with_server(() => {
     ann = sign_up("ann")
