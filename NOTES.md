@@ -3,7 +3,7 @@
 ## Open questions
 - **Does "face" mean "survive"?** Here it means "be played against". A revision that still loses to an old attack is ranked with that loss, and may rise if it's harder to break than before.
 - **Should a foul fail a design whose parcels all arrived?** Here it does, so a sender that never stops resending fails when its postage runs out. The alternative is to drop the notes that it can't pay for, and judge only the deliveries.
-- **Who is in the working group?** The spec doesn't say how members are admitted, so anyone who can reach the server may join, 600 times an hour from one address. Quotas are for each account, so one person with many can fill the store, take a challenge's 200 places, or earn points from their own weak designs. They can also take a name that only looks like another's, such as "ann" with a Cyrillic first letter. The alternative is to admit only those who are invited.
+- **Who is in the working group?** The spec doesn't say how members are admitted, so anyone who can reach the server may join, 600 times an hour from one address. Quotas are for each account, so one person with many can fill the store, take a challenge's 200 places, or earn points from their own weak designs. The alternative is to admit only those who are invited.
 - **When does a contest end?** The spec gives no end, so a challenge is played every night for good, and only its latest ranking is kept. Every failure stays in memory, at about 35 MB for each million, which is what 200 weak versions make against 5,000 attacks. Once memory is short, designs are refused and no night is published until the server is given more. The alternatives are to close old challenges, or to keep failures on disk.
 - **Is an attack aimed at one design?** Here it's aimed at the whole challenge, so an ignored design, or a copy under a new account, faces it too.
 - **Should results be worked out again when a release changes how games are judged?** Here they stand. A version keeps the break that an earlier release gave it, until a cheaper one is found or it's resubmitted.

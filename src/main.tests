@@ -5,6 +5,7 @@ import tasks
 import time
 import server/access_test { Customer }
 import server/request_search
+import server/rules
 import server/scenarios {
   Reply, TestClient, anonymous, as_user, day, kill, move_clock, set_disk_fault, start, wait,
   wait_for,
@@ -45,7 +46,34 @@ test "a stranger can't take a name that looks like a member's" with scenarios {
   })
 }
 
-// A slash was never allowed.
+// This program adds a member as an earlier release could.
+fn add_jose(_program: Str) -> u8 {
+  {
+    with saved_state.Store = database.open() {
+      hash = members.hash_password(password, database)
+      database.change(
+        rules.no_caller(),
+        (_, tx) => _ = members.add_account(edit tx, "José", hash, database),
+      )
+    }
+  } catch _ {
+    return 1
+  }
+
+  0
+}
+
+test "a member who already has such a name keeps it" with scenarios {
+  scenarios.run(main, autostart: false, other_programs: add_jose, () => {
+    expect scenarios.run_command("", program: "add_jose").exit_code == 0
+    start([])
+    expect join_as("José").status() == 400
+    jose = as_user("José").with_login(log_in_as("José"))
+    expect jose.get(set_challenge(jose)).text_at("setter") == "José"
+  })
+}
+
+// The library refuses a slash.
 test "a name may have any printable ASCII character, and no other" (others: [Char; 8])
     with scenarios {
   with_server(() => {
