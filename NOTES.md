@@ -1,12 +1,8 @@
 # Notes
 
 ## Open questions
-- **Does "face" mean "survive"?** Here it means "be played against". A revision that still loses to an old attack is ranked with that loss, and may rise if it's harder to break than before.
-- **Should a foul fail a design whose parcels all arrived?** Here it does, so a sender that never stops resending fails when its postage runs out. The alternative is to drop the notes that it can't pay for, and judge only the deliveries.
-- **Who is in the working group?** The spec doesn't say how members are admitted, so anyone who can reach the server may join, 600 times an hour from one address. Quotas are for each account, so one person with many can fill the store, take a challenge's 200 places, or earn points from their own weak designs. The alternative is to admit only those who are invited.
-- **When does a contest end?** The spec gives no end, so a challenge is played every night for good, and only its latest ranking is kept. Every failure stays in memory, at about 35 MB for each million, which is what 200 weak versions make against 5,000 attacks. Once memory is short, designs are refused and no night is published until the server is given more. The alternatives are to close old challenges, or to keep failures on disk.
-- **Is an attack aimed at one design?** Here it's aimed at the whole challenge, so an ignored design, or a copy under a new account, faces it too.
-- **Should results be worked out again when a release changes how games are judged?** Here they stand. A version keeps the break that an earlier release gave it, until a cheaper one is found or it's resubmitted.
+- **What if an old result and rule 8 disagree?** The old result stands. An early release shortened only an attack's old form for a revision, and not the attack too, so a version that it played may keep "4 tricks" while a copy breaks at 3. That lasts until a cheaper break is found or the version is resubmitted. The alternative is for the house to open the copy's shortened tricks too.
+- **Should wrong guesses at the group's code be limited?** Here they aren't, so the code has to be hard to guess, and not just long.
 
 ## What must always hold
 1. Each side of my design acts only on its own state, its own timers and the notes that reach it.
@@ -17,8 +13,19 @@
 6. Nobody sees my attack before the night that it's played, and nobody can submit, change or erase anything in my name.
 7. A crash loses nothing that I submitted, and never leaves half a ranking published.
 8. Two designs with the same tables have the same `tricks_to_break` in every new ranking, whoever entered them and whatever they entered before.
+9. While the group has a code, nobody becomes a member without it.
 
 ## Other rules
+The owner has decided these:
+- The group is those who have its code, or anyone if there's no `JOIN_CODE`. One address may make 600 accounts an hour, and quotas are for each account.
+- To "face" an attack is to be played against it. A revision that still loses to an old attack is ranked with that loss, and may rise if it's harder to break than before.
+- A foul fails a design whose parcels all arrived, so a sender that never stops resending fails when its postage runs out.
+- An attack is aimed at the whole challenge, so an ignored design, or a copy under a new account, faces it too.
+- Results from an earlier release stand. A version keeps the break that it was given, until a cheaper one is found or it's resubmitted.
+- A challenge has no end for now. It's played every night, and only its latest ranking is kept. Every failure stays in memory, at about 35 MB for each million. Once memory is short, designs are refused and no night is published until the server is given more.
+
+And the rest:
+- The group's code is checked before the name and the password. A `code` that isn't text counts as wrong, and one that's sent when the group has none is ignored.
 - A member has one design in each challenge. Nothing can be withdrawn, and an account can't be renamed or deleted.
 - If a design is revised several times in a day, only the last version is played.
 - Whatever is sent once a night has begun waits for the next. After an outage there's one night, however many were missed.
