@@ -28,6 +28,9 @@ claim before members.sign_up_and_log_in(_, login, _, _) {
   every byte in login.name.bytes { 0x20 <= byte <= 0x7e }
 }
 
+// Only `join` adds a member, so its claim about the group's code covers them all.
+claim never uses members.sign_up_and_log_in except [accounts.join]
+
 fn add_routes(edit router: http.Router<Text>) {
   accounts.add_routes(edit router)
   challenges.add_routes(edit router)
@@ -43,18 +46,21 @@ fn sign_in(request: http.SignInRequest) -> auth.SignIn<Text> {
   members.identify_caller(request, database.members())
 }
 
-// HOSTS lists the names that the server answers to, DATA is the folder for its data, and
-// NIGHT_EVERY is the time between nights.
+// HOSTS lists the names that the server answers to, DATA is the folder for its data, NIGHT_EVERY
+// is the time between nights, and JOIN_CODE is what a new member has to know.
 fn main() {
   system.private_file_modes()  // so that this machine's other users can't read what it saves
   host = settings.host("HOST") else "127.0.0.1"
   port = settings.port("PORT") else 8080
   rhythm = nights.read_rhythm()
+  admission = accounts.read_admission()
   http_config = http.Config { max_body: 65_536, logged_params: ["challenge"] }
 
   // Check the settings first, since opening the data may upgrade it, and that can't be undone.
   http_config.validate(host)
-  with saved_state.Store = database.open(), settings.Given = settings.give(rhythm) {
+  with saved_state.Store = database.open(),
+      settings.Given = settings.give(rhythm),
+      settings.Given = settings.give(admission) {
     cores.each(config.core_count(port), _ => {
       http.serve(
         host,

@@ -7,8 +7,8 @@ import server/access_test { Customer }
 import server/request_search
 import server/rules
 import server/scenarios {
-  Reply, TestClient, anonymous, as_user, day, kill, move_clock, set_disk_fault, start, wait,
-  wait_for,
+  Reply, TestClient, anonymous, as_user, checkpoint, day, kill, move_clock, set_disk_fault, start,
+  wait, wait_for,
 }
 import server/two_worlds
 import ./samples { alternating_bit, delays, hopeful, largest, rounds, sleepy, sleepy_terms }
@@ -85,6 +85,107 @@ test "a name may have any printable ASCII character, and no other" (others: [Cha
         expect reply.status() == 400 and reply.text_at("error") == "bad_name"
       }
     }
+  })
+}
+
+const group_code = "three-parcels-2027"
+
+fn with_group_code(scene: fn()) {
+  scenarios.run(main, settings: ["JOIN_CODE={group_code}"], scene)
+}
+
+fn join_with(name: Str, code: Str) -> Reply {
+  body = json.object().put("name", name).put("password", password).put("code", code)
+  anonymous().post("/join", body.finish())
+}
+
+test "while the group has a code, joining takes it" with scenarios {
+  with_group_code(() => {
+    expect join_with("ann", group_code).status() == 200
+    expect join_as("bob").status() == 403
+    expect join_with("bob", "Three-parcels-2027").status() == 403
+    expect log_in_as("bob").status() == 401
+
+    expect join_with("ann", "wrong").status() == 403
+    expect join_with("ann", group_code).status() == 409
+    expect join_with("José", "wrong").status() == 403
+    expect join_with("José", group_code).text_at("error") == "bad_name"
+
+    form = "name=cyd&password=cyd+password&code={group_code}"
+    expect anonymous().post("/join", form, :form).status() == 200
+  })
+}
+
+test "nothing but the very code lets anyone in" with scenarios {
+  with_group_code(() => {
+    quoted = json.quote(group_code)
+    near = [
+      "",
+      group_code[..17],
+      "{group_code}7",
+      "{group_code} ",
+      " {group_code}",
+      "{group_code}\0",
+    ]
+    for sent in near.map(code => json.quote(code)) + ["null", "true", "2027", "[{quoted}]"] {
+      body = `{"name":"bob","password":"a long password","code":` + sent + "}"
+      expect anonymous().post("/join", body).status() == 403
+    }
+
+    expect anonymous().post("/join", "\{}").status() == 403
+    expect log_in_as("bob").status() == 401
+  })
+}
+
+test "with no code, anyone may join, whatever code they send" with scenarios {
+  with_server(() => { expect join_with("ann", "wrong").status() == 200 })
+}
+
+test "a new code only affects those who have yet to join" with scenarios {
+  with_group_code(() => {
+    ann = as_user("ann").with_login(join_with("ann", group_code))
+    start(["JOIN_CODE=four-parcels-2028"])
+    expect ann.get("/challenges").status() == 200 and log_in_as("ann").status() == 200
+    expect join_with("bob", group_code).status() == 403
+    expect join_with("bob", "four-parcels-2028").status() == 200
+  })
+}
+
+test "the server doesn't start with a code of under 16 bytes, and doesn't repeat it"
+    with scenarios {
+  code = each("", "short", "fifteen-bytes-x")
+  scenarios.run(main, autostart: false, () => {
+    since = checkpoint()
+    expect scenarios.run_command("JOIN_CODE={code}").exit_code == 2
+    expect since.was_logged("JOIN_CODE: it has to be at least 16 bytes")
+    expect code.is_empty() or not since.was_logged(code)
+  })
+}
+
+test "a code of 16 bytes will do, whatever its characters" with scenarios {
+  code = each("sixteen-bytes-xx", "éééééééé", " spaces at ends ")
+  scenarios.run(main, settings: ["JOIN_CODE={code}"], () => {
+    expect join_as("ann").status() == 403 and join_with("ann", code).status() == 200
+  })
+}
+
+test "the code is in no reply, log or file" with scenarios {
+  scenarios.run(main, autostart: false, () => {
+    since = checkpoint()
+    start(["JOIN_CODE={group_code}"])
+    replies = [
+      join_with("ann", group_code),
+      join_with("ann", group_code),
+      join_with("José", group_code),
+      join_with("bob", "{group_code}7"),
+      join_as("bob"),
+      log_in_as("ann"),
+    ]
+
+    wait(1m)
+    expect not replies.any(reply => reply.contains(group_code))
+    expect since.places_reached(group_code) == []
+    expect scenarios.count_writes_containing(group_code) == 0
   })
 }
 
