@@ -480,6 +480,27 @@ fn ranked(member: TestClient, challenge: Str) -> List<Text> {
   })
 }
 
+test "a tie goes to the earlier last delivery, whichever began first" with scenarios {
+  with_server(() => {
+    (cyd, dee) = (sign_up("cyd"), sign_up("dee"))
+    challenge = set_challenge(cyd, `{"goal":"at_least_once","parcels":2,"budget":0}`)
+    _ = submit(cyd, challenge, Written {
+      ..hopeful,
+      sender: ["idle | start | send box with 1, set t 5 |", "idle | ring t | send box with 2 |"],
+    })
+
+    _ = submit(dee, challenge, Written {
+      ..hopeful,
+      sender: ["idle | start | set t 2 |", "idle | ring t | send box with 1, send box with 2 |"],
+    })
+
+    wait(day)
+    expect ranked(cyd, challenge) == ["dee v1 breaks at null", "cyd v1 breaks at null"]
+    ranking = cyd.get("{challenge}/ranking")
+    expect ranking.int_at("designs.0.ticks") == 3 and ranking.int_at("designs.1.ticks") == 6
+  })
+}
+
 // The house is very unlikely to find these four tricks against four rounds.
 const deep_attack: List<Text> = [
   "lose sender 3", "lose sender 6", "lose sender 9", "lose sender 12",
