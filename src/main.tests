@@ -501,6 +501,20 @@ test "a tie goes to the earlier last delivery, whichever began first" with scena
   })
 }
 
+test "opponents with the same points share a place" with scenarios {
+  with_server(() => {
+    (ann, bob, cyd, dee) = (sign_up("ann"), sign_up("bob"), sign_up("cyd"), sign_up("dee"))
+    challenge = set_challenge(ann, `{"goal":"at_least_once","parcels":1,"budget":8}`)
+    _ = submit(ann, challenge, Written { ..hopeful, sender: sleepy(2).sender })
+    _ = submit(dee, challenge, Written { ..hopeful, sender: sleepy(3).sender })
+    _ = attack(bob, challenge, ["lose sender 1", "lose sender 2"])
+    _ = attack(cyd, challenge, ["lose sender 1", "lose sender 2", "lose sender 3"])
+    wait(day)
+    expect ann.get("{challenge}/ranking").json_at("opponents")
+      == `[{"place":1,"opponent":"bob","points":1},{"place":1,"opponent":"cyd","points":1}]`
+  })
+}
+
 // The house is very unlikely to find these four tricks against four rounds.
 const deep_attack: List<Text> = [
   "lose sender 3", "lose sender 6", "lose sender 9", "lose sender 12",
