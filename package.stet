@@ -7,5 +7,5 @@ limits src/main.stet
   // `including` lets an operator link a subfolder to another disk, which they name in MORE_DATA.
   may edit ($DATA or data) including $MORE_DATA
   nobody may use saved_state.Tx.skip_proof
-  // The claims in src/main.stet say who may sign up, so nothing else may add or rename a member.
+  // Claims about sign_up_and_log_in say who may join, so nothing else may add or rename a member.
   nobody may use server/members except members.sign_up_and_log_in, members.log_in_by_name, members.log_out, members.identify_caller, members.Members.get, members.login_in, members.NewMember.to_member, members.Member.to_response
