@@ -19,6 +19,8 @@ data RevisionBreak { written: Written, attack: Schedule, shortened: Schedule }
 // Returns the breaks of tonight's revisions whose tricks aren't yet an open attack. Every entrant
 // has to have faced every attack, or a break that's cheapest now may not be when it's ranked.
 pub fn review(state: State, challenge: Str) -> Review {
+  require state.playing.has(challenge)
+
   revisions = state.night(challenge).entrants.filter(entrant => entrant.version > 1)
   breaks = revisions.filter_map(entrant => {
     key = entrant.key(challenge)

@@ -190,6 +190,8 @@ pub fn State.has_attack(self, challenge: Str, tricks: Schedule) -> Bool {
 
 // Opens an attack of the house's in the night that's being played, unless it's open already.
 pub fn State.add_house_attack(edit self, challenge: Str, tricks: Schedule) {
+  require @playing.has(challenge)
+
   if @has_attack(challenge, tricks) { return }
   @add_attack(challenge, Attack { opponent: none, tricks, night: @night(challenge).number })
 }
