@@ -21,7 +21,7 @@ data SealedView is Json { id: Text, tricks: Schedule }
 
 fn submit(caller: SignedIn<Text>, request: Request, challenge: Str, new: NewAttack) -> Response {
   database.write(request, caller, (state, tx) => {
-    inputs.check_budget(error.found(state.challenges.get(challenge)).terms, new.tricks)
+    inputs.check_budget(inputs.open_terms(state, challenge), new.tricks)
     id = tx.new_id()
     sealed = Sealed { opponent: author(tx).name, tricks: new.tricks }
     state.sealed.insert((challenge, id), Private(tx.user_id, sealed))

@@ -5,7 +5,7 @@ import server/http { Created, Reply, Request, Response, SignedIn }
 import server/verbs { Verbs }
 import ./nights
 import ./pages { Page, Wanted }
-import ./state { author, Brief, Challenge, database, State, Title }
+import ./state { author, Brief, Challenge, database, NightNumber, State, Status, Title }
 import ./terms { Terms }
 
 pub fn add_routes(edit router: http.Router<Text>) {
@@ -14,7 +14,7 @@ pub fn add_routes(edit router: http.Router<Text>) {
   router.read("GET /challenges/:challenge", show)
 }
 
-// `next_night` is null while a night is being played.
+// `next_night` is null while a night is being played, and after the last.
 data ChallengeView {
   id: Text,
   title: Text,
@@ -24,6 +24,8 @@ data ChallengeView {
   terms: Terms,
   nights_played: Int,
   next_night: Moment?,
+  last_night: Int?,
+  status: Status,
 }
 
 ChallengeView is Json { writes_null = true }
@@ -40,18 +42,25 @@ fn view(state: State, id: Str) -> ChallengeView {
     terms,
     nights_played: calendar.nights,
     next_night: calendar.next_night,
+    last_night: calendar.last_night,
+    status: calendar.status(),
   }
 }
 
-data NewChallenge is Json { title: Title, brief: Brief = "", terms: Terms = Terms {} }
+data NewChallenge is Json {
+  title: Title,
+  brief: Brief = "",
+  terms: Terms = Terms {},
+  last_night: NightNumber? = none,
+}
 
 fn set(caller: SignedIn<Text>, request: Request, new: NewChallenge) -> Response {
   database.write(request, caller, (state, tx) => {
-    NewChallenge { title, brief, terms } = new
+    NewChallenge { title, brief, terms, last_night } = new
     id = tx.new_id()
     challenge = Challenge { setter: author(tx), title, brief, terms, set_at: tx.now }
     state.challenges.insert(id, challenge)
-    nights.add_calendar(edit state, id, tx.now)
+    nights.add_calendar(edit state, id, last_night, tx.now)
     Created(view(state, id)).respond()
   })
 }

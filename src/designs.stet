@@ -39,7 +39,7 @@ fn view(state: State, key: VersionKey) -> VersionView {
 
 fn submit(caller: SignedIn<Text>, request: Request, challenge: Str, written: Written) -> Response {
   database.write(request, caller, (state, tx) => {
-    _ = inputs.design(error.found(state.challenges.get(challenge)).terms, written)
+    _ = inputs.design(inputs.open_terms(state, challenge), written)
     number = state.latest_version(challenge, tx.user_id) + 1
     if number == 1 {
       state.designers.insert((challenge, tx.user_id), author(tx).name)

@@ -1,8 +1,19 @@
-// Holds what a member sends to a challenge's terms, and fails with 400 if it doesn't meet them.
+// Holds what a member sends to a challenge's terms, and fails with a 4xx if it can't be taken.
 import error
 import ./mischief { is_within_budget, Schedule }
+import ./state { State }
 import ./tables { Design, Written }
 import ./terms { Terms }
+
+// Returns the terms of a challenge that still takes designs and attacks.
+pub fn open_terms(state: State, challenge: Str) -> Terms {
+  terms = error.found(state.challenges.get(challenge)).terms
+  if state.calendar(challenge).status() is not :open {
+    fail error.conflict("this challenge's last night has begun", code: "closed")
+  }
+
+  terms
+}
 
 pub fn design(terms: Terms, written: Written) -> Design {
   tables.parse(terms, written) catch mistake {

@@ -11,7 +11,7 @@ import server/scenarios {
   wait, wait_for,
 }
 import server/two_worlds
-import ./samples { alternating_bit, delays, hopeful, largest, rounds, sleepy, sleepy_terms }
+import ./samples { alternating_bit, delays, hopeful, largest, rest, rounds, sleepy, sleepy_terms }
 import ./tables { Written }
 import ./terms { Terms }
 
@@ -836,6 +836,148 @@ test "what's sent just as a night begins is played in it, or else waits whole fo
     first = ann.get("{challenge}/attacks").json_at("items.0.opponent")
     expect first == if is_sealed { "null" } else { `"ann"` }
     expect ann.get("{challenge}/ranking").int_at("designs.0.failures") == 1
+  })
+}
+
+// Sets a challenge that has a last night, and returns its path.
+fn set_ending(setter: TestClient, last_night: Int, terms: Str = "\{}") -> Text {
+  body = `{"title":"Three parcels","last_night":` + "{last_night}" + `,"terms":` + terms + "}"
+  "/challenges/{setter.post("/challenges", body).text_at("id")}"
+}
+
+fn play_night(member: TestClient, challenge: Str, number: Int) {
+  skip_to_just_before_the_night(member, challenge)
+  wait_for_night(member, challenge, number)
+}
+
+fn is_refused_as_closed(reply: Reply) -> Bool {
+  reply.status() == 409 and reply.text_at("error") == "closed"
+}
+
+const bad_nights: List<Text> = [
+  "0",
+  "-1",
+  "1.5",
+  `"soon"`,
+  `"3"`,
+  "true",
+  "[3]",
+  "99999999999999999999",
+]
+
+test "a challenge may be set with a last night, which is a number from 1" with scenarios {
+  with_server(() => {
+    ann = sign_up("ann")
+    endless = ann.get(set_challenge(ann))
+    expect endless.json_at("last_night") == "null" and endless.text_at("status") == "open"
+    for night in [1, Int.max_value()] {
+      ending = ann.get(set_ending(ann, night))
+      expect ending.int_at("last_night") == night and ending.text_at("status") == "open"
+    }
+
+    for night in bad_nights {
+      refusal = ann.post("/challenges", `{"title":"Soon","last_night":` + night + "}")
+      expect refusal.status() == 400 and refusal.text_at("field") == "last_night"
+    }
+  })
+}
+
+test "a closed challenge takes nothing new, and reads the same whatever happens" with scenarios {
+  with_server(() => {
+    (ann, bob) = (sign_up("ann"), sign_up("bob"))
+    challenge = set_ending(ann, 1)
+    design = enter(ann, challenge, rest(4))
+    _ = attack(bob, challenge, ["delay sender 1 by 2", "delay sender 2 by 6"])
+    expect ann.get("{challenge}/ranking").json_at("final") == "false"
+    play_night(ann, challenge, 1)
+    expect ann.get("{challenge}/ranking").json_at("final") == "true"
+
+    paths: List<Text> = [
+      challenge,
+      "{challenge}/ranking",
+      "{challenge}/attacks",
+      "{design}/failures",
+    ]
+    published = paths.map(path => bob.get(path).body)
+    for clock_moves_by in [0s, day * -5, day * 6] {
+      move_clock(clock_moves_by)
+      expect is_refused_as_closed(submit(ann, challenge, rest(5)))
+      expect is_refused_as_closed(submit(bob, challenge, rest(5)))
+      expect is_refused_as_closed(attack(bob, challenge, ["lose sender 1"]))
+      expect practice(bob, challenge, rest(5), []).status() == 200
+
+      wait(day * 3, jumps: 10)
+      start([])
+      wait(2m)
+      expect paths.map(path => bob.get(path).body) == published
+    }
+
+    closed = bob.get(challenge)
+    expect closed.text_at("status") == "closed" and closed.int_at("nights_played") == 1
+    expect closed.json_at("next_night") == "null"
+  })
+}
+
+test "a challenge is open until its last night begins, and is judging during it" with scenarios {
+  with_server(() => {
+    ann = sign_up("ann")
+    challenge = set_ending(ann, 2, `{"budget":1}`)
+    _ = submit(ann, challenge, hopeful)
+    for night in 1..=2 {
+      skip_to_just_before_the_night(ann, challenge)
+      set_disk_fault(:slow(1s))
+      wait_for(1m, () => ann.get(challenge).json_at("next_night") == "null")
+      expect ann.get(challenge).text_at("status") == if night == 1 { "open" } else { "judging" }
+      replies = tasks.map_index(2, i => {
+        if i == 0 { submit(ann, challenge, rounds(2)) } else { attack(ann, challenge, []) }
+      })
+
+      expect replies.all(it => if night == 1 {
+        it.status() == 201
+      } else {
+        is_refused_as_closed(it)
+      })
+
+      expect ann.get("{challenge}/ranking").json_at("final") == "false"
+      set_disk_fault(:ok)
+      wait_for_night(ann, challenge, night)
+    }
+
+    expect ranked(ann, challenge) == ["ann v2 breaks at null"]
+  })
+}
+
+test "what's sent just as the last night begins is in the final ranking, or else is refused"
+    with scenarios {
+  set_time_limit(2m)
+  with_server(() => {
+    ann = sign_up("ann")
+    challenge = set_ending(ann, 1, `{"budget":1}`)
+    _ = submit(ann, challenge, rounds(2))
+    skip_to_just_before_the_night(ann, challenge)
+    wait(100ms)
+    replies = simulate(only: [], () => tasks.map_index(2, i => send_entry(ann, challenge, i)))
+    expect replies.all(reply => reply.status() == 201 or is_refused_as_closed(reply))
+
+    wait_for_night(ann, challenge, 1)
+    (is_revised, is_attacked) = (replies[0].status() == 201, replies[1].status() == 201)
+    expect ranked(ann, challenge)
+      == [if is_revised { "ann v2 breaks at 1" } else { "ann v1 breaks at null" }]
+    expect ann.get("{challenge}/attacks").contains(`"opponent":"ann"`) == is_attacked
+    expect ann.get("{challenge}/attacks/sealed").int_at("items.size") == 0
+  })
+}
+
+test "a challenge with no designs closes too, and its attacks become public" with scenarios {
+  with_server(() => {
+    (ann, bob) = (sign_up("ann"), sign_up("bob"))
+    challenge = set_ending(ann, 1)
+    _ = attack(bob, challenge, ["lose sender 1"])
+    play_night(ann, challenge, 1)
+    ranking = ann.get("{challenge}/ranking")
+    expect ann.get(challenge).text_at("status") == "closed" and ranking.json_at("final") == "true"
+    expect ranking.json_at("designs") == "[]" and ranking.json_at("opponents") == "[]"
+    expect ann.get("{challenge}/attacks").text_at("items.0.opponent") == "bob"
   })
 }
 

@@ -12,7 +12,7 @@ import server/saved_state { Tx }
 import ./mischief { Schedule }
 import ./old_forms
 import ./ranking
-import ./state { Attack, Calendar, ChallengeId, database, Night, Person, State }
+import ./state { Attack, Calendar, ChallengeId, database, Night, NightNumber, Person, State }
 import ./trials { Report }
 
 pub fn add_work(edit router: http.Router<Text>) {
@@ -51,8 +51,12 @@ fn night_after(now: Moment) -> Moment {
   now.round_down(period) + period
 }
 
-pub fn add_calendar(edit state: State, challenge: Str, now: Moment) {
-  state.calendars.insert(challenge, Calendar { nights: 0, next_night: night_after(now) })
+pub fn add_calendar(edit state: State, challenge: Str, last_night: NightNumber?, now: Moment) {
+  state.calendars.insert(challenge, Calendar {
+    nights: 0,
+    next_night: night_after(now),
+    last_night,
+  })
 }
 
 // A saved date is too far off once a fast clock has been put right, or NIGHT_EVERY has been
@@ -82,8 +86,8 @@ fn far_off(state: State, now: Moment) -> List<ChallengeId> {
     .keys()
 }
 
-// Fixes who and what tonight will play. Whatever is submitted from now on waits for the next night.
-// After an outage there's one night, however many were missed.
+// Fixes who and what tonight will play. Whatever is submitted from now on waits for the next night,
+// or is refused if there's none. After an outage there's one night, however many were missed.
 fn begin(edit state: State, edit tx: Tx, challenge: Str) {
   calendar = state.calendar(challenge)
   if not (calendar.next_night is some(due) and due <= tx.now) {
@@ -94,7 +98,7 @@ fn begin(edit state: State, edit tx: Tx, challenge: Str) {
   open_attacks(edit state, challenge, number)
   entrants = trials.entrants(state, challenge)
   state.playing.insert(challenge, Night { number, seed: Random.below(1 << 53), entrants })
-  state.calendars.put(challenge, Calendar { nights: number - 1, next_night: none })
+  state.calendars.put(challenge, Calendar { ..calendar, next_night: none })
   NightWork {}.add(edit tx, challenge, challenge)
 }
 
@@ -151,5 +155,8 @@ fn publish(edit state: State, challenge: Str, now: Moment) {
   night = state.night(challenge)
   state.rankings.put(challenge, ranking.of_night(state, challenge, now))
   state.playing.remove(challenge)
-  state.calendars.put(challenge, Calendar { nights: night.number, next_night: night_after(now) })
+
+  calendar = state.calendar(challenge)
+  next_night: Moment? = if calendar.status() is :open { night_after(now) } else { none }
+  state.calendars.put(challenge, Calendar { ..calendar, nights: night.number, next_night })
 }

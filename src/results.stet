@@ -23,6 +23,7 @@ pub fn add_routes(edit router: http.Router<Text>) {
 // Before the first night, `night` is 0 and nobody is ranked.
 data RankingView {
   night: Int = 0,
+  final: Bool = false,
   published_at: Moment? = none,
   attacks: Int = 0,
   designs: List<StandingView> = [],
@@ -53,6 +54,7 @@ fn show_ranking(_: SignedIn<Text>, request: Request, challenge: Str) -> RankingV
     ranking = state.rankings.get(challenge) else return RankingView {}
     RankingView {
       night: ranking.night,
+      final: state.calendar(challenge).status() is :closed,
       published_at: ranking.published_at,
       attacks: ranking.attacks,
       designs: List.filled_by(ranking.designs.size, at => {

@@ -36,6 +36,24 @@ pub const alternating_bit = Written {
   ],
 }
 
+// The alternating bit, with a rest of this many ticks before each new parcel.
+pub fn rest(ticks: Int) -> Written {
+  Written {
+    ..alternating_bit,
+    sender: [
+      "idle  | start        | send odd with 1, set t 3  | one",
+      "one   | ring t       | send odd with 1, set t 3  |",
+      "one   | get got_odd  | set t {ticks}             | rest1",
+      "rest1 | ring t       | send even with 2, set t 3 | two",
+      "two   | ring t       | send even with 2, set t 3 |",
+      "two   | get got_even | set t {ticks}             | rest2",
+      "rest2 | ring t       | send odd with 3, set t 3  | three",
+      "three | ring t       | send odd with 3, set t 3  |",
+      "three | get got_odd  | stop t                    | done",
+    ],
+  }
+}
+
 // Sends `count` rounds of all three parcels, each in its own type of note, so it takes `count`
 // tricks to break.
 pub fn rounds(count: Int) -> Written {

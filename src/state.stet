@@ -80,12 +80,24 @@ pub AttackIndexes is store.Indexes<AttackKey, Attack> {
   }
 }
 
-// `nights` counts the nights that are over. There's no `next_night` while one is being played.
-pub data Calendar { nights: Int, next_night: Moment? }
+pub type NightNumber = Int where it >= 1
+
+// `nights` counts the nights that are over. There's no `next_night` while one is being played, or
+// after the last.
+pub data Calendar { nights: Int, next_night: Moment?, last_night: NightNumber? = none }
 pub data CalendarIndexes { due: store.Due }
 
 pub CalendarIndexes is store.Indexes<ChallengeId, Calendar> {
   fn add_keys(edit self, _id: ChallengeId, calendar: Calendar) { @due.add(calendar.next_night) }
+}
+
+pub type Status = open | judging | closed
+
+// This goes by the nights that were saved, so no clock can reopen a challenge.
+pub fn Calendar.status(self) -> Status {
+  last = @last_night else return :open
+  if @nights >= last { return :closed }
+  if @nights == last - 1 and @next_night is none { :judging } else { :open }
 }
 
 // A night that's being played. The house has had its turn at the first `searched` entrants.
@@ -261,9 +273,17 @@ pub State is saved_state.Stored {
 
     proved require kept_as_sealed
 
+    kept_in_time = tx.keeps_rule(
+      "only an open challenge takes designs and attacks",
+      submits_in_time(before, after),
+    )
+
+    proved require kept_in_time
+
     guard_quotas(before, after, edit tx)
     guard_ranking(before, after, edit tx)
     guard_publishing(before, after, edit tx)
+    guard_ending(before, after, edit tx)
 
     // Only the tests that break a rule on purpose skip this.
     if not tx.skips_proof {
@@ -305,6 +325,20 @@ fn opens_as_sealed(before: State, after: State, challenge: Str) -> Bool {
 pub fn Attack.was_sealed_as(self, stored: Private<Sealed>) -> Bool {
   opponent = @opponent else return false
   stored == Private(opponent.id, Sealed { opponent: opponent.name, tricks: @tricks })
+}
+
+inline fn submits_in_time(before: State, after: State) -> Bool {
+  after.designers.all_changes(before.designers, ((id, _), _, _) => is_open(before, id))
+    and after.versions.all_changes(before.versions, ((id, _, _), _, _) => is_open(before, id))
+    and after.sealed.all_changes(before.sealed, ((id, _), _, _) => is_open(before, id))
+}
+
+fn is_open(state: State, challenge: Str) -> Bool {
+  state.calendars.get(challenge)?.status() is not some(:judging | :closed)
+}
+
+fn is_closed(state: State, challenge: Str) -> Bool {
+  state.calendars.get(challenge)?.status() is some(:closed)
 }
 
 fn guard_quotas(before: State, after: State, edit tx: Tx) {
@@ -399,4 +433,44 @@ fn publishes_night(before: State, after: State, challenge: Str) -> Bool {
     and night.searched == night.entrants.size
     and ranking.designs.size == night.entrants.size
     and night.entrants.all(entrant => ranked.has(entrant))
+}
+
+fn guard_ending(before: State, after: State, edit tx: Tx) {
+  is_fixed = after.calendars.all_changes(before.calendars, (_, old_row, new_row) => {
+    old_row?.last_night is none or new_row?.last_night == old_row?.last_night
+  })
+
+  tx.guard_rule("a last night never changes", is_fixed)
+
+  is_complete = after.rankings.all_changes(before.rankings, (challenge, _, ranking) => {
+    not is_closed(after, challenge)
+      or leaves_nothing_out(after, challenge, ranking else return false)
+  })
+
+  tx.guard_rule("a final ranking leaves out nothing that was accepted", is_complete)
+
+  // Other rules cover the challenge's own row, and what members submit.
+  is_left_alone = after.calendars.all_changes(
+    before.calendars,
+    (id, _, _) => not is_closed(before, id),
+  )
+    and after.playing.all_changes(before.playing, (id, _, _) => not is_closed(before, id))
+    and after.rankings.all_changes(before.rankings, (id, _, _) => not is_closed(before, id))
+    and after.attacks.all_changes(before.attacks, ((id, _), _, _) => not is_closed(before, id))
+    and after.trials.all_changes(before.trials, ((id, _, _), _, _) => not is_closed(before, id))
+    and after.failures.all_changes(
+      before.failures,
+      ((id, _, _, _), _, _) => not is_closed(before, id),
+    )
+
+  tx.guard_rule("nothing in a closed challenge changes", is_left_alone)
+}
+
+// `guard_ranking` checks that these versions have faced every open attack.
+fn leaves_nothing_out(state: State, challenge: Str, ranking: Ranking) -> Bool {
+  ranked = Set.of(ranking.designs.map(standing => standing.entrant))
+  state.sealed.count_under(challenge) == 0
+    and state.designers.all().under(challenge).keys().all(((_, designer)) => {
+      ranked.has(Entrant { designer, version: state.latest_version(challenge, designer) })
+    })
 }

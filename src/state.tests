@@ -274,7 +274,7 @@ fn may_publish(designs: [Standing], before: State = end_of_the_night(), night: I
   is_allowed("", state => {
     rank(edit state, designs, night)
     state.playing.remove("c")
-    state.calendars.put("c", Calendar { nights: night, next_night: none })
+    state.calendars.put("c", Calendar { ..state.calendar("c"), nights: night })
   }, before)
 }
 
@@ -305,4 +305,76 @@ test "a night's ranking, its end and its place in the calendar come together" {
   }, end_of_the_night())
 
   expect allowed == (ranks == ends and ends == counts)
+}
+
+fn with_status(status: Status) -> State {
+  var state = sample_state()
+  state.calendars.insert("c", Calendar {
+    nights: if status is :closed { 1 } else { 0 },
+    next_night: if status is :open { Moment.epoch() } else { none },
+    last_night: 1,
+  })
+
+  state
+}
+
+test "only an open challenge takes designs and attacks" {
+  status = each(Status.all)
+  (before, is_taken) = (with_status(status), status is :open)
+  expect is_allowed("ann", state => add_version(edit state, "ann", 2), before) == is_taken
+  expect is_allowed("bo", state => state.designers.insert(("c", "bo"), "Bo"), before) == is_taken
+  expect is_allowed("bo", state => seal(edit state, "bo", "1"), before) == is_taken
+}
+
+test "a last night never changes" {
+  night: NightNumber? = each(none, some(1), some(2))
+  allowed = is_allowed(
+    "ann",
+    state => _ = state.calendars.update("c", it => it.last_night = night),
+    with_status(:open),
+  )
+
+  expect allowed == (night == 1)
+}
+
+test "nothing in a closed challenge changes" {
+  (status, change) = (each(Status.judging, Status.closed), each(0..5))
+  before = with_status(status)
+  next = Failure { ..failure, night: before.calendar("c").nights + 1 }
+  allowed = is_allowed(
+    "",
+    state => match change {
+      0 => state.add_attack("c", attack_by(none))
+      1 => state.trials.insert(("c", "ann", 1), standing("ann").trial)
+      2 => state.failures.insert(("c", "ann", 1, 1), next)
+      3 => state.playing.insert("c", Night { number: 2, seed: 0, entrants: [] })
+      else => _ = state.calendars.update("c", it => it.next_night = Moment.epoch())
+    },
+    before,
+  )
+
+  expect allowed == (status is :judging)
+}
+
+fn end_of_the_last_night() -> State {
+  var state = end_of_the_night()
+  _ = state.calendars.update("c", it => it.last_night = 1)
+  state
+}
+
+test "a final ranking leaves out no design, revision or attack" {
+  designs = [standing("ann"), standing("bo")]
+  var before = end_of_the_last_night()
+  expect may_publish(designs, before)
+
+  match each(0..3) {
+    0 => add_version(edit before, "ann", 2)
+    1 => {
+      before.designers.insert(("c", "cy"), "Cy")
+      add_version(edit before, "cy", 1)
+    }
+    else => seal(edit before, "bo", "1")
+  }
+
+  expect not may_publish(designs, before)
 }
