@@ -1,15 +1,16 @@
-// The routes by which members set each other challenges.
+// The routes by which members set each other challenges, and end them.
 import error
 import json { Json }
-import server/http { Created, Reply, Request, Response, SignedIn }
+import server/http { Created, Later, Reply, Request, Response, SignedIn }
 import server/verbs { Verbs }
 import ./nights
 import ./pages { Page, Wanted }
-import ./state { author, Brief, Challenge, database, NightNumber, State, Status, Title }
+import ./state { author, Brief, Calendar, Challenge, database, NightNumber, State, Status, Title }
 import ./terms { Terms }
 
 pub fn add_routes(edit router: http.Router<Text>) {
   router.write("POST /challenges", set)
+  router.write("POST /challenges/:challenge/close", close)
   router.read("GET /challenges", list)
   router.read("GET /challenges/:challenge", show)
 }
@@ -63,6 +64,38 @@ fn set(caller: SignedIn<Text>, request: Request, new: NewChallenge) -> Response 
     nights.add_calendar(edit state, id, last_night, tx.now)
     Created(view(state, id)).respond()
   })
+}
+
+data Ending is Json { last_night: NightNumber }
+
+fn close(
+  caller: SignedIn<Text>,
+  request: Request,
+  challenge: Str,
+  ending: Later<Ending>,
+) -> Response {
+  database.write(request, caller, (state, tx) => {
+    if error.found(state.challenges.get(challenge)).setter.id != tx.user_id {
+      fail error.forbidden("only its setter can end a challenge")
+    }
+
+    set_last_night(edit state, challenge, ending.read().last_night)
+    http.json_of(200, view(state, challenge))
+  })
+}
+
+fn set_last_night(edit state: State, challenge: Str, last_night: NightNumber) {
+  calendar = state.calendar(challenge)
+  if calendar.last_night == last_night { return }
+  if calendar.last_night is not none {
+    fail error.conflict("this challenge already has another last night", code: "already_set")
+  }
+
+  if last_night < calendar.nights_begun() + 2 {
+    fail error.conflict("another night has to begin before the last", code: "too_soon")
+  }
+
+  state.calendars.put(challenge, Calendar { ..calendar, last_night })
 }
 
 // The newest come first.

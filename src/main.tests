@@ -981,6 +981,76 @@ test "a challenge with no designs closes too, and its attacks become public" wit
   })
 }
 
+fn close(member: TestClient, challenge: Str, last_night: Str) -> Reply {
+  member.post("{challenge}/close", `{"last_night":` + last_night + "}")
+}
+
+test "its setter can end a challenge later, with notice and only once" with scenarios {
+  with_server(() => {
+    (ann, bob) = (sign_up("ann"), sign_up("bob"))
+    challenge = set_challenge(ann, `{"budget":1}`)
+    expect close(ann, challenge, "1").status() == 409
+    play_night(ann, challenge, 1)
+
+    expect close(ann, "/challenges/nothing", "3").status() == 404
+    expect close(bob, challenge, "3").status() == 403 and close(bob, challenge, "0").status() == 403
+    bad = bad_nights.map(night => close(ann, challenge, night))
+      + [close(ann, challenge, "null"), ann.post("{challenge}/close", "\{}")]
+    expect bad.all(reply => reply.status() == 400 and reply.text_at("field") == "last_night")
+    early = close(ann, challenge, "2")
+    expect early.status() == 409 and early.text_at("error") == "too_soon"
+
+    ended = close(ann, challenge, "3")
+    expect ended.status() == 200 and ended.body == ann.get(challenge).body
+    expect ended.int_at("last_night") == 3 and ended.text_at("status") == "open"
+    other = close(ann, challenge, "4")
+    expect other.status() == 409 and other.text_at("error") == "already_set"
+
+    play_night(ann, challenge, 2)
+    expect ann.get("{challenge}/ranking").json_at("final") == "false"
+    expect close(ann, challenge, "3").status() == 200
+    _ = submit(ann, challenge, hopeful)
+    _ = attack(bob, challenge, ["lose sender 2"])
+
+    play_night(ann, challenge, 3)
+    ranking = ann.get("{challenge}/ranking")
+    expect ranking.json_at("final") == "true" and ranked(ann, challenge) == ["ann v1 breaks at 1"]
+    expect ranking.text_at("opponents.0.opponent") == "bob"
+    expect close(ann, challenge, "3").status() == 200 and close(ann, challenge, "9").status() == 409
+    expect close(bob, challenge, "3").status() == 403
+  })
+}
+
+test "a night that's being played counts as begun, and keeps a last night that's set during it"
+    with scenarios {
+  with_server(() => {
+    ann = sign_up("ann")
+    challenge = set_challenge(ann, `{"budget":1}`)
+    _ = submit(ann, challenge, hopeful)
+    skip_to_just_before_the_night(ann, challenge)
+    set_disk_fault(:slow(1s))
+    wait_for(1m, () => ann.get(challenge).json_at("next_night") == "null")
+    expect close(ann, challenge, "2").status() == 409
+    expect close(ann, challenge, "3").int_at("nights_played") == 0
+
+    set_disk_fault(:ok)
+    wait_for_night(ann, challenge, 1)
+    expect ann.get(challenge).int_at("last_night") == 3
+  })
+}
+
+test "of several last nights that are sent at once, one is kept" with scenarios {
+  with_server(() => {
+    ann = sign_up("ann")
+    challenge = set_challenge(ann)
+    replies = simulate(only: [], () => tasks.map_index(3, i => close(ann, challenge, "{i + 2}")))
+    kept = ann.get(challenge).int_at("last_night")
+    for i, reply in replies {
+      expect reply.status() == if i + 2 == kept { 200 } else { 409 }
+    }
+  })
+}
+
 // The next two tests find each route by themselves. This sends the requests that they can't guess.
 fn set_up_member(name: Str) -> Customer {
   member = sign_up(name)
@@ -991,6 +1061,7 @@ fn set_up_member(name: Str) -> Customer {
   wait(day)
   _ = member.get("{design}/failures/1")
   _ = attack(member, challenge, ["lose sender 2"])
+  _ = close(member, challenge, "9")
   Customer { people: [member] }
 }
 

@@ -100,6 +100,10 @@ pub fn Calendar.status(self) -> Status {
   if @nights == last - 1 and @next_night is none { :judging } else { :open }
 }
 
+pub fn Calendar.nights_begun(self) -> Int {
+  if @next_night is none and @status() is not :closed { @nights + 1 } else { @nights }
+}
+
 // A night that's being played. The house has had its turn at the first `searched` entrants.
 pub data Night { number: Int, seed: Int, entrants: List<Entrant>, searched: Size = 0 }
 pub data Entrant { designer: MemberId, version: Int }
@@ -441,6 +445,16 @@ fn guard_ending(before: State, after: State, edit tx: Tx) {
   })
 
   tx.guard_rule("a last night never changes", is_fixed)
+
+  is_announced = after.calendars.all_changes(before.calendars, (challenge, old_row, new_row) => {
+    earlier = old_row else return true
+    last = new_row?.last_night else return true
+    earlier.last_night is not none
+      or (after.challenges.get(challenge)?.setter.id == tx.user_id
+        and last - 2 >= earlier.nights_begun())
+  })
+
+  tx.guard_rule("only its setter ends a challenge, and with notice", is_announced)
 
   is_complete = after.rankings.all_changes(before.rankings, (challenge, _, ranking) => {
     not is_closed(after, challenge)

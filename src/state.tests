@@ -337,6 +337,16 @@ test "a last night never changes" {
   expect allowed == (night == 1)
 }
 
+test "only its setter ends a challenge, and another night has to begin first" {
+  (user, is_playing, last_night) = (each("ann", "bo"), each(false, true), each(1..6))
+  next_night: Moment? = if is_playing { none } else { Moment.epoch() }
+  var before = sample_state()
+  before.calendars.insert("c", Calendar { nights: 2, next_night })
+  ended = Calendar { nights: 2, next_night, last_night }
+  expect is_allowed(user, state => state.calendars.put("c", ended), before)
+    == (user == "ann" and last_night >= if is_playing { 5 } else { 4 })
+}
+
 test "nothing in a closed challenge changes" {
   (status, change) = (each(Status.judging, Status.closed), each(0..5))
   before = with_status(status)
