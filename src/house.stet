@@ -113,7 +113,8 @@ fn possible_tricks(terms: Terms, outcome: Outcome) -> List<Trick> {
   tricks
 }
 
-fn notes_in(outcome: Outcome) -> List<(Side, Int)> {
+// Returns the notes in the order that they were sent.
+pub fn notes_in(outcome: Outcome) -> List<(Side, Int)> {
   claim every side: Side {
     every note: Int {
       if sends(outcome.events, side, note) { result.has((side, note)) }

@@ -99,3 +99,28 @@ pub fn delays(notes: Int, ticks: Int) -> List<Text> {
 const longest_table: Lines = List.filled_by(100, i => "s{i / 4} | get n{i % 4} | |".pad_end(200))
 
 pub const largest = Written { sender: longest_table, receiver: longest_table }
+
+// For one parcel, which it resends until it's acknowledged. There's time for four tries.
+pub const persistent = Written {
+  sender: [
+    "idle | start  | send box with 1, set t 3 |",
+    "idle | ring t | send box with 1, set t 3 |",
+    "idle | get ok | stop t                   |",
+  ],
+  receiver: ["idle | get box | deliver, send ok |"],
+}
+
+pub const persistent_terms = Terms { goal: :at_least_once, parcels: 1, deadline: 10, max_delay: 1 }
+
+// Its only break within its terms is to repeat the first note twice.
+pub const third_time_unlucky = Written {
+  sender: ["idle | start | send a with 1, send b with 1, send b with 1 |"],
+  receiver: [
+    "idle | get a | deliver | one",
+    "idle | get b | deliver | done",
+    "one  | get a |         | two",
+    "two  | get a | deliver |",
+  ],
+}
+
+pub const third_time_terms = Terms { goal: :exactly_once, parcels: 1, budget: 2, max_delay: 1 }
