@@ -11,7 +11,10 @@ import server/scenarios {
   wait, wait_for,
 }
 import server/two_worlds
-import ./samples { alternating_bit, delays, hopeful, largest, rest, rounds, sleepy, sleepy_terms }
+import ./samples {
+  alternating_bit, delays, hopeful, largest, persistent, persistent_terms, rest, rounds, sleepy,
+  sleepy_terms, third_time_terms, third_time_unlucky,
+}
 import ./tables { Written }
 import ./terms { Terms }
 
@@ -1048,6 +1051,89 @@ test "of several last nights that are sent at once, one is kept" with scenarios 
     for i, reply in replies {
       expect reply.status() == if i + 2 == kept { 200 } else { 409 }
     }
+  })
+}
+
+// Returns the ranked designs, best first, each with its `tricks_to_break` and `safe_up_to`.
+fn examined(member: TestClient, challenge: Str) -> List<Text> {
+  reply = member.get("{challenge}/ranking")
+  List.filled_by(reply.int_at("designs.size"), i => {
+    (name, breaks) =
+      (reply.text_at("designs.{i}.designer"), reply.json_at("designs.{i}.tricks_to_break"))
+    "{name} ({breaks}, {reply.json_at("designs.{i}.safe_up_to")})"
+  })
+}
+
+test "the last night finds each design's cheapest break" with scenarios {
+  with_server(() => {
+    ann = sign_up("ann")
+    challenge = set_ending(ann, 1)
+    design = enter(ann, challenge, rest(4))
+    for (name, ticks) in [("cyd", 5), ("dee", 30), ("eve", 3)] {
+      _ = submit(sign_up(name), challenge, rest(ticks))
+    }
+
+    play_night(ann, challenge, 1)
+    expect examined(ann, challenge)
+      == ["cyd (null, 3)", "ann (2, 1)", "eve (1, 0)", "dee (0, null)"]
+
+    cheapest = ann.get("{challenge}/ranking").int_at("designs.1.broken_by_attack")
+    trace = ann.get("{design}/failures/{cheapest}")
+    expect trace.json_at("opponent") == "null" and trace.int_at("tricks.size") == 2
+  })
+}
+
+test "the examination goes up to the budget, by every kind of schedule" with scenarios {
+  with_server(() => {
+    ann = sign_up("ann")
+    cases = [
+      (persistent, Terms { ..persistent_terms, budget: 4 }, "ann (4, 3)"),
+      (persistent, Terms { ..persistent_terms, budget: 3 }, "ann (null, 3)"),
+      (persistent, Terms { ..persistent_terms, budget: 0 }, "ann (null, 0)"),
+      (third_time_unlucky, third_time_terms, "ann (2, 1)"),
+    ]
+
+    for (written, terms, expected) in cases {
+      challenge = set_ending(ann, 1, json.encode(terms))
+      _ = submit(ann, challenge, written)
+      play_night(ann, challenge, 1)
+      expect examined(ann, challenge) == [expected]
+    }
+  })
+}
+
+// The house's random schedules find REST 4's two tricks on about a quarter of nights, and then they
+// do take Bob's point. So this plays the same contest several times.
+test "the examination takes no points away, and earlier nights have none" with scenarios {
+  with_server(() => {
+    (ann, bob) = (sign_up("ann"), sign_up("bob"))
+    challenges = List.filled_by(12, _ => set_ending(ann, 2))
+    for challenge in challenges {
+      _ = submit(ann, challenge, rest(4))
+      _ = attack(bob, challenge, [
+        "delay sender 1 by 1",
+        "delay receiver 1 by 1",
+        "delay sender 2 by 6",
+      ])
+    }
+
+    has_point = `[{"place":1,"opponent":"bob","points":1}]`
+    play_night(ann, challenges[0], 1)
+    missed = challenges.filter(it => ann.get("{it}/ranking").int_at("attacks") == 1)
+    for challenge in missed {
+      ranking = ann.get("{challenge}/ranking")
+      expect examined(ann, challenge) == ["ann (3, null)"]
+      expect ranking.json_at("final") == "false" and ranking.json_at("opponents") == has_point
+    }
+
+    play_night(ann, challenges[0], 2)
+    for challenge in missed {
+      expect examined(ann, challenge) == ["ann (2, 1)"]
+      expect ann.get("{challenge}/ranking").int_at("designs.0.broken_by_attack") == 2
+      expect ann.get("{challenge}/attacks").json_at("items.1.opponent") == "null"
+    }
+
+    expect missed.any(it => ann.get("{it}/ranking").json_at("opponents") == has_point)
   })
 }
 

@@ -9,6 +9,7 @@ import server/jobs
 import server/private_rows
 import server/rules
 import server/saved_state { Tx }
+import ./finals
 import ./mischief { Schedule }
 import ./old_forms
 import ./ranking
@@ -18,12 +19,19 @@ import ./trials { Report }
 pub fn add_work(edit router: http.Router<Text>) {
   router.background(() => jobs.when_due(database, s => s.calendars.times(it => it.due), begin))
   router.background(() => NightWork {}.run(database, :exact, work, save, work_options))
+  router.background(
+    () => ExaminationWork {}.run(database, :exact, examine, save_examined, work_options)
+  )
   router.background(() => mend_calendars())
 }
 
 // A job holds its challenge's id, and a challenge has one job at a time.
 data NightWork {}
 NightWork is jobs.Queue { name = "night" }
+
+// An examination can take hours, so it has a queue of its own, where it holds up no other night.
+data ExaminationWork {}
+ExaminationWork is jobs.Queue { name = "examination" }
 
 // Giving up would stop a challenge for good. The limits leave room for the slowest designs.
 const work_options = jobs.Options {
@@ -123,7 +131,7 @@ pub fn open_attacks(edit state: State, challenge: Str, night: Int) {
 }
 
 // What one job of a night has to save.
-type Step = record(Report) | open_old_form(Schedule) | publish
+type Step = record(Report) | open_old_form(Schedule) | finish
 
 // Does the night's next task. Once there are none, it looks for an old form to open, which gives
 // every entrant another.
@@ -133,7 +141,7 @@ fn work(job: jobs.Job<Text>) -> Step {
   } else {
     review = old_forms.review(database.state(), job.value)
     cores.compute(
-      () => review.next_to_open().map(tricks => Step.open_old_form(tricks)) else :publish
+      () => review.next_to_open().map(tricks => Step.open_old_form(tricks)) else :finish
     )
   }
 
@@ -144,10 +152,32 @@ fn save(edit state: State, edit tx: Tx, challenge: Text, step: Step) {
   match step {
     :record(report) => trials.record(edit state, report)
     :open_old_form(tricks) => state.add_house_attack(challenge, tricks)
-    :publish => return publish(edit state, challenge, tx.now)
+    :finish if finals.is_due(state, challenge) => {
+      finals.begin(edit state, challenge)
+      return ExaminationWork {}.add(edit tx, challenge, challenge)
+    }
+    :finish => return publish(edit state, challenge, tx.now)
   }
 
   NightWork {}.add(edit tx, challenge, challenge)
+}
+
+// Returns none once every entrant has been examined.
+fn examine(job: jobs.Job<Text>) -> finals.Report? {
+  task = try finals.next_task(database.state(), job.value)
+  report =
+    cores.compute(() => task.carry_out()) else fail error.unavailable("the task was cut short")
+  report
+}
+
+// After the examination the night's own work goes on, so that every entrant faces what was found.
+fn save_examined(edit state: State, edit tx: Tx, challenge: Text, report: finals.Report?) {
+  if report is some(examined) {
+    finals.record(edit state, examined)
+    ExaminationWork {}.add(edit tx, challenge, challenge)
+  } else {
+    NightWork {}.add(edit tx, challenge, challenge)
+  }
 }
 
 // All that a night found becomes visible in this one change.

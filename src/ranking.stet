@@ -21,7 +21,7 @@ pub fn of_night(state: State, challenge: Str, now: Moment) -> Ranking {
     published_at: now,
     attacks: state.attack_count(challenge),
     designs: best_first(standings),
-    opponents: credits(state, challenge),
+    opponents: night.points else credits(state, challenge),
   }
 }
 
@@ -53,7 +53,7 @@ spec fn is_tougher(a: Standing, b: Standing) -> Bool {
 
 // An opponent has a point for each of the others' designs in which they hold the cheapest break of
 // any version. So a revision takes no points away, and resubmitting a weak design gives none.
-fn credits(state: State, challenge: Str) -> List<Credit> {
+pub fn credits(state: State, challenge: Str) -> List<Credit> {
   var broken = Map<Person, Set<Text>>()
   for ((_, designer, _), trial) in state.trials.all().under(challenge).to_list() {
     cheapest = trial.cheapest else continue

@@ -31,6 +31,7 @@ data RankingView {
 }
 
 // `tricks_to_break` and `broken_by_attack` are null for a design that nothing has beaten.
+// Only a last night examines a design, so `safe_up_to` is null until the final ranking.
 data StandingView {
   place: Int,
   designer: Text,
@@ -38,6 +39,7 @@ data StandingView {
   version: Int,
   tricks_to_break: Int?,
   broken_by_attack: Int?,
+  safe_up_to: Int?,
   failures: Int,
   notes: Int,
   ticks: Int,
@@ -52,13 +54,14 @@ fn show_ranking(_: SignedIn<Text>, request: Request, challenge: Str) -> RankingV
   database.read(request, state => {
     _ = error.found(state.challenges.get(challenge))
     ranking = state.rankings.get(challenge) else return RankingView {}
+    final = state.calendar(challenge).status() is :closed
     RankingView {
       night: ranking.night,
-      final: state.calendar(challenge).status() is :closed,
+      final,
       published_at: ranking.published_at,
       attacks: ranking.attacks,
       designs: List.filled_by(ranking.designs.size, at => {
-        standing_view(state, challenge, at + 1, ranking.designs[at])
+        standing_view(state, challenge, at + 1, ranking.designs[at], final)
       }),
       // Opponents with the same points share a place.
       opponents: ranking.opponents.map(credit => {
@@ -69,7 +72,13 @@ fn show_ranking(_: SignedIn<Text>, request: Request, challenge: Str) -> RankingV
   })
 }
 
-fn standing_view(state: State, challenge: Str, place: Int, standing: Standing) -> StandingView {
+fn standing_view(
+  state: State,
+  challenge: Str,
+  place: Int,
+  standing: Standing,
+  is_final: Bool,
+) -> StandingView {
   Standing { entrant, trial, failures, .. } = standing
   StandingView {
     place,
@@ -78,6 +87,11 @@ fn standing_view(state: State, challenge: Str, place: Int, standing: Standing) -
     version: entrant.version,
     tricks_to_break: trial.cheapest?.tricks,
     broken_by_attack: trial.cheapest?.attack,
+    safe_up_to: if is_final {
+      state.examination(entrant.key(challenge)).safe_up_to()
+    } else {
+      none
+    },
     failures,
     notes: trial.notes,
     ticks: trial.ticks,

@@ -4,6 +4,7 @@ part evidence
 import server/private_rows { Private }
 import server/saved_state { Tx }
 import server/store
+import ./examination { Examination }
 import ./game { play }
 import ./mischief { is_within_budget, Schedule }
 import ./referee { Fault }
@@ -105,7 +106,14 @@ pub fn Calendar.nights_begun(self) -> Int {
 }
 
 // A night that's being played. The house has had its turn at the first `searched` entrants.
-pub data Night { number: Int, seed: Int, entrants: List<Entrant>, searched: Size = 0 }
+pub data Night {
+  number: Int,
+  seed: Int,
+  entrants: List<Entrant>,
+  searched: Size = 0,
+  points: List<Credit>? = none,  // as they stood when the last night's examination began
+}
+
 pub data Entrant { designer: MemberId, version: Int }
 
 pub fn Entrant.key(self, challenge: Str) -> VersionKey { (challenge, @designer, @version) }
@@ -149,6 +157,7 @@ pub data State {
   trials: store.Table<VersionKey, Trial> = store.Table(),
   failures: store.Table<FailureKey, Failure> = store.Table(),
   rankings: store.Table<ChallengeId, Ranking> = store.Table(),
+  examinations: store.Table<VersionKey, Examination> = store.Table(),
 }
 
 pub State is store.Tables
@@ -183,6 +192,10 @@ pub fn State.night(self, challenge: Str) -> Night {
 
 pub fn State.trial(self, key: VersionKey) -> Trial {
   @trials.get(key) else panic("an entrant has a trial once the house has searched it")
+}
+
+pub fn State.examination(self, key: VersionKey) -> Examination {
+  @examinations.get(key) else Examination {}
 }
 
 pub fn State.attack(self, challenge: Str, number: Int) -> Attack {
@@ -237,6 +250,7 @@ pub State is saved_state.Stored {
       trials: _,
       failures: _,
       rankings: _,
+      examinations: _,
     } = after
 
     only_grows = after.challenges.all_old_rows(before.challenges, _ => false)
@@ -463,6 +477,14 @@ fn guard_ending(before: State, after: State, edit tx: Tx) {
 
   tx.guard_rule("a final ranking leaves out nothing that was accepted", is_complete)
 
+  are_examined = after.rankings.all_changes(before.rankings, (challenge, _, ranking) => {
+    not is_closed(after, challenge) or (ranking else return false).designs.all(standing => {
+      after.examination(standing.entrant.key(challenge)).is_over
+    })
+  })
+
+  tx.guard_rule("a final ranking waits for every design's examination", are_examined)
+
   // Other rules cover the challenge's own row, and what members submit.
   is_left_alone = after.calendars.all_changes(
     before.calendars,
@@ -475,6 +497,10 @@ fn guard_ending(before: State, after: State, edit tx: Tx) {
     and after.failures.all_changes(
       before.failures,
       ((id, _, _, _), _, _) => not is_closed(before, id),
+    )
+    and after.examinations.all_changes(
+      before.examinations,
+      ((id, _, _), _, _) => not is_closed(before, id),
     )
 
   tx.guard_rule("nothing in a closed challenge changes", is_left_alone)

@@ -348,7 +348,7 @@ test "only its setter ends a challenge, and another night has to begin first" {
 }
 
 test "nothing in a closed challenge changes" {
-  (status, change) = (each(Status.judging, Status.closed), each(0..5))
+  (status, change) = (each(Status.judging, Status.closed), each(0..6))
   before = with_status(status)
   next = Failure { ..failure, night: before.calendar("c").nights + 1 }
   allowed = is_allowed(
@@ -358,6 +358,7 @@ test "nothing in a closed challenge changes" {
       1 => state.trials.insert(("c", "ann", 1), standing("ann").trial)
       2 => state.failures.insert(("c", "ann", 1, 1), next)
       3 => state.playing.insert("c", Night { number: 2, seed: 0, entrants: [] })
+      4 => state.examinations.insert(("c", "ann", 1), Examination {})
       else => _ = state.calendars.update("c", it => it.next_night = Moment.epoch())
     },
     before,
@@ -369,7 +370,21 @@ test "nothing in a closed challenge changes" {
 fn end_of_the_last_night() -> State {
   var state = end_of_the_night()
   _ = state.calendars.update("c", it => it.last_night = 1)
+  for designer in ["ann", "bo"] {
+    state.examinations.insert(("c", designer, 1), Examination { is_over: true })
+  }
+
   state
+}
+
+test "a final ranking waits for every design's examination" {
+  var before = end_of_the_last_night()
+  before.examinations.remove(("c", "bo", 1))
+  if each(false, true) {
+    before.examinations.insert(("c", "bo", 1), Examination { size: 2 })
+  }
+
+  expect not may_publish([standing("ann"), standing("bo")], before)
 }
 
 test "a final ranking leaves out no design, revision or attack" {

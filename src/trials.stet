@@ -74,7 +74,7 @@ pub fn next_task(state: State, challenge: Str) -> Task? {
 }
 
 // The house only looks for a cheaper win than the best that's known, so it can't flood a challenge.
-fn house_allowance(terms: Terms, cheapest: Break?) -> Budget? {
+pub fn house_allowance(terms: Terms, cheapest: Break?) -> Budget? {
   if cheapest is some(known) { Budget.of(known.tricks - 1) } else { terms.budget }
 }
 

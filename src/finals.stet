@@ -1,0 +1,69 @@
+// The last night's examination of each entrant, cut into short tasks. It comes after the usual
+// night's work, and its wins join the attacks, which ./trials then has every entrant face.
+//
+// Like a trial's task, each is read from the State, carried out away from it, and then recorded.
+import ./examination { Examination }
+import ./mischief { Schedule }
+import ./ranking
+import ./state { Night, State, VersionKey }
+import ./tables { Written }
+import ./terms { Budget, Terms }
+import ./trials { house_allowance }
+
+const games_per_task = 5_000
+
+pub data Task {
+  key: VersionKey,
+  terms: Terms,
+  written: Written,
+  allowance: Budget?,
+  so_far: Examination,
+}
+
+pub type Report { task: Task, reached: Examination, win: Schedule? }
+
+// Returns whether this is a last night whose examination hasn't begun.
+pub fn is_due(state: State, challenge: Str) -> Bool {
+  state.calendar(challenge).status() is :judging and state.night(challenge).points is none
+}
+
+// The opponents' points are settled first, so that the house's wins can't take any away.
+pub fn begin(edit state: State, challenge: Str) {
+  points = ranking.credits(state, challenge)
+  state.playing.put(challenge, Night { ..state.night(challenge), points })
+}
+
+// Returns none once every entrant has been examined.
+pub fn next_task(state: State, challenge: Str) -> Task? {
+  entrants = state.night(challenge).entrants
+  key = (try entrants.first_where(it => not state.examination(it.key(challenge)).is_over)).key(
+    challenge
+  )
+  terms = state.terms(challenge)
+  Task {
+    key,
+    terms,
+    written: state.version(key).written,
+    allowance: house_allowance(terms, state.trial(key).cheapest),
+    so_far: state.examination(key),
+  }
+}
+
+pub fn Task.carry_out(self) -> Report {
+  design = tables.parse(@terms, @written) catch _ { panic("it was checked when it came") }
+  var reached = @so_far
+  win = reached.carry_on(@terms, design, @allowance, games_per_task)
+  Report { task: self, reached, win }
+}
+
+pub fn record(edit state: State, report: Report) {
+  Task { key, terms, written, so_far, .. } = report.task
+  if terms != state.terms(key.0) or written != state.version(key).written {
+    panic("a report is about the version that it names")
+  }
+
+  if so_far != state.examination(key) { panic("an examination carries on from where it was") }
+
+  state.examinations.put(key, report.reached)
+  if report.win is some(tricks) { state.add_house_attack(key.0, tricks) }
+}
