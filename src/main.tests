@@ -1137,6 +1137,51 @@ test "the examination takes no points away, and earlier nights have none" with s
   })
 }
 
+// The budget is 1 so that the house doesn't gamble, and so each of the night's writes is known.
+test "whatever fails during a last night, it's examined, published and closed once" with scenarios {
+  set_time_limit(2m)
+  with_server(() => {
+    ann = sign_up("ann")
+    challenge = set_ending(ann, 1, `{"budget":1}`)
+    _ = submit(ann, challenge, rounds(2))
+    _ = attack(ann, challenge, ["lose sender 3"])
+    skip_to_just_before_the_night(ann, challenge)
+    simulate(() => wait(3s))
+
+    expect examined(ann, challenge) is [] | ["ann (null, 1)"]
+    wait_for_night(ann, challenge, 1)
+    expect examined(ann, challenge) == ["ann (null, 1)"]
+    expect ann.get("{challenge}/ranking").int_at("attacks") == 1
+    expect ann.get(challenge).text_at("status") == "closed"
+  })
+}
+
+// On this disk the server saves a few tasks between two crashes, and Cyd's design takes dozens.
+test "an examination carries on after each crash" with scenarios {
+  set_time_limit(2m)
+  with_server(() => {
+    (ann, cyd) = (sign_up("ann"), sign_up("cyd"))
+    challenge = set_ending(ann, 1)
+    _ = submit(ann, challenge, rest(4))
+    _ = submit(cyd, challenge, rest(5))
+    skip_to_just_before_the_night(ann, challenge)
+
+    set_disk_fault(:slow(1s))
+    var crashes = 0
+    while ann.get(challenge).text_at("status") != "closed" {
+      expect crashes < 40 and ranked(ann, challenge) == []
+      wait(6s)
+      scenarios.power_loss()
+      crashes += 1
+      start([])
+    }
+
+    expect crashes > 3
+    expect examined(ann, challenge) == ["cyd (null, 3)", "ann (2, 1)"]
+    expect ann.get("{challenge}/ranking").int_at("attacks") == 1
+  })
+}
+
 // The next two tests find each route by themselves. This sends the requests that they can't guess.
 fn set_up_member(name: Str) -> Customer {
   member = sign_up(name)
