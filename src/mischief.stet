@@ -3,6 +3,8 @@
 //     lose sender 1
 //     delay receiver 2 by 5
 //     repeat sender 3 after 4
+part proofs/mischief
+
 import ./tables { Side }
 import ./terms { Delay, longest_delay, max_budget, max_postage, Terms }
 
@@ -68,6 +70,7 @@ pub fn journeys(schedule: [Trick], side: Side, note: Int) -> List<Int> {
   require schedule.size <= max_budget
   claim never panics
   claim every ticks in result { 1 <= ticks <= 1 + longest_delay }
+  claim result.is_sorted()
 
   // A note is only missing, late or doubled if a trick on that very note says so.
   spec harms =

@@ -4,7 +4,7 @@ part proofs/timetable
 
 import ./alone { follows_table, player_after }
 import ./game { deliveries, Event, Note, play, Reaction }
-import ./mischief { is_within_budget, journeys, Schedule, Trick }
+import ./mischief { is_within_budget, journeys, same_journeys, Schedule, Trick }
 import ./referee { breach_is_final }
 import ./tables { Cue, Design, Side }
 import ./terms { Terms }

@@ -20,14 +20,36 @@ pub proof fn idle_trick_is_harmless(terms: Terms, design: Design, trick: Trick) 
   require not sends(play(terms, design, []).events, trick.side, trick.note)
   claim if play(terms, design, [trick]) returns tricked { tricked.fault is none }
 
-  calm = play(terms, design, []).events
-  idle_trick_keeps_time(terms, design, trick, calm)
-  if play(terms, design, [trick]) returns tricked {
-    one_whole_game(terms, design, [trick], calm, tricked.events)
-    deliveries_only_grow(calm, tricked.events.size)
-    if tricked.fault is some(fault) and fault is :twice(_) | :out_of_order(_) {
-      breach_is_final(terms, tricked.delivered, deliveries(calm), fault)
+  only_sent_notes_matter(terms, design, [], [trick])
+}
+
+// If a design passes one schedule, it passes any other that has the same tricks on the notes that
+// are sent in that game.
+pub proof fn only_sent_notes_matter(
+  terms: Terms,
+  design: Design,
+  passed: Schedule,
+  other: Schedule,
+) {
+  require is_within_budget(terms, passed), is_within_budget(terms, other)
+  require play(terms, design, passed).fault is none
+  require agree_on(play(terms, design, passed).events, passed, other)
+  claim if play(terms, design, other) returns outcome { outcome.fault is none }
+
+  events = play(terms, design, passed).events
+  agreement_keeps_time(terms, design, passed, other, events)
+  if play(terms, design, other) returns outcome {
+    one_whole_game(terms, design, other, events, outcome.events)
+    deliveries_only_grow(events, outcome.events.size)
+    if outcome.fault is some(fault) and fault is :twice(_) | :out_of_order(_) {
+      breach_is_final(terms, outcome.delivered, deliveries(events), fault)
     }
+  }
+}
+
+pub spec fn agree_on(events: [Event], a: Schedule, b: Schedule) -> Bool {
+  every trick: Trick {
+    if sends(events, trick.side, trick.note) { a.count_of(trick) == b.count_of(trick) }
   }
 }
 
@@ -54,13 +76,20 @@ proof fn one_whole_game(
   }
 }
 
-proof fn idle_trick_keeps_time(terms: Terms, design: Design, trick: Trick, events: [Event]) {
-  require not sends(events, trick.side, trick.note)
-  claim in_post([trick], events) == in_post([], events)
-  claim is_on_time(terms, design, [trick], events) == is_on_time(terms, design, [], events)
+proof fn agreement_keeps_time(
+  terms: Terms,
+  design: Design,
+  a: Schedule,
+  b: Schedule,
+  events: [Event],
+) {
+  require agree_on(events, a, b)
+  claim in_post(a, events) == in_post(b, events)
+  claim is_on_time(terms, design, a, events) == is_on_time(terms, design, b, events)
 
   if events.last() is some(last) {
-    idle_trick_keeps_time(terms, design, trick, events[..events.size - 1])
+    agreement_keeps_time(terms, design, a, b, events[..events.size - 1])
+    if last.deed is :sent(note) { same_journeys(a, b, note.from, note.number) }
   }
 }
 
