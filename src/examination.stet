@@ -4,11 +4,14 @@
 // A trick on a note that's never sent does nothing, and no trick affects what was sent before its
 // own note. So a schedule is built in the order that its notes are sent, and each trick is aimed at
 // a note that's sent under the ones before. That reaches each schedule that matters just once.
+part proofs/examination
+
 import ./game { play }
 import ./house { notes_in }
-import ./mischief { Harm, Schedule, Trick }
+import ./mischief { Harm, is_within_budget, Schedule, Trick }
 import ./tables { Design, Side }
 import ./terms { Budget, Terms }
+import ./timetable { only_sent_notes_matter, sends }
 
 pub const max_games = 1_000_000
 
@@ -30,6 +33,21 @@ pub data Choice { at: Size = 0, harm: Harm = :lose }
 // Returns none if not even the game with no tricks has been passed.
 pub fn Examination.safe_up_to(self) -> Budget? { Budget.of(@size - 1) }
 
+pub spec fn beats(terms: Terms, design: Design, schedule: Schedule) -> Bool {
+  if is_within_budget(terms, schedule) and play(terms, design, schedule) returns outcome {
+    return outcome.fault is not none
+  }
+
+  false
+}
+
+// No smaller schedule beats the design, and the branches still lead to any of this size that does.
+pub spec fn Examination.is_sound(self, terms: Terms, design: Design) -> Bool {
+  (@branches.is_empty() or cover(@branches, terms, design, @size)) and every schedule: Schedule {
+    if beats(terms, design, schedule) { schedule.size >= @size }
+  }
+}
+
 // Plays up to `games` more games, and returns the schedule that beat the design, if one did. It's
 // over at a win, at `limit` games in all, or once no schedule within the allowance is left.
 pub fn Examination.carry_on(
@@ -41,10 +59,24 @@ pub fn Examination.carry_on(
   limit: Size = max_games,
 ) -> Schedule? {
   require (allowance else 0) <= terms.budget
+  claim if (old self).is_sound(terms, design) { @is_sound(terms, design) }
+  claim if result is some(win) { beats(terms, design, win) }
+  claim @games <= max(old @games, limit)
+
+  // It gives up for no other reason.
+  claim if @is_over {
+    result is not none or @games >= limit or @size > (allowance else -1) or old @is_over
+  } else {
+    result is none and @games == old @games + games
+  }
 
   pause_at = @games + games
   var win: Schedule? = none
   while win is none and allowance is some(most) and @size <= most and @games < limit {
+    invariant if (old self).is_sound(terms, design) { @is_sound(terms, design) }
+    invariant if win is some(schedule) { beats(terms, design, schedule) }
+    invariant @games <= max(old @games, limit)
+
     if @games == pause_at { return none }
     win = @try_next(terms, design)
   }
@@ -55,32 +87,98 @@ pub fn Examination.carry_on(
 
 // Plays one game, and returns its schedule if that beats the design.
 fn Examination.try_next(edit self, terms: Terms, design: Design) -> Schedule? {
+  claim @games == old @games + 1
+  claim if (old self).is_sound(terms, design) { @is_sound(terms, design) }
+  claim if result is some(win) { beats(terms, design, win) }
+
   tricks: Schedule = @branches.last()?.next_schedule() else []
   outcome = play(terms, design, tricks)
   @games += 1
   if outcome.fault is not none { return tricks }
 
-  // The same choice may be made again, since two identical repeats send two copies.
-  choice = @branches.last()?.next else Choice {}
-  if edit @branches.last() is some(branch) { branch.next = choice.following(terms) }
-  if tricks.size < @size {
-    @branches.push(Branch { tricks, notes: notes_in(outcome), next: choice })
+  notes = notes_in(outcome)
+  if not @branches.is_empty() {
+    step_past(edit @branches, terms, design, @size, tricks, notes)
+  } else if @size > 0 {
+    @branches.push(Branch { tricks, notes, next: Choice {} })
+    proof root_leads_everywhere(terms, design, @branches, @size)
   }
 
-  while @branches.last() is some(branch) and branch.next.at >= branch.notes.size {
-    _ = @branches.pop()
-  }
-
+  drop_finished(edit @branches, terms, design, @size)
   if @branches.is_empty() { @size += 1 }
   none
 }
 
+// The last branch's next schedule has been passed. If that's still too short, it starts a branch.
+fn step_past(
+  edit branches: List<Branch>,
+  terms: Terms,
+  design: Design,
+  size: Size,
+  tricks: Schedule,
+  notes: List<(Side, Int)>,
+) {
+  proved require branches.last() is some(last) and last.goes_on_to(tricks)
+  proved require is_passed(terms, design, tricks, notes)
+  claim if cover(old branches, terms, design, size) { cover(branches, terms, design, size) }
+
+  top = branches.size - 1
+  spec parent = (old branches)[top]
+  choice = branches[top].next
+  branches[top].next = choice.following(terms)
+  if tricks.size < size {
+    if notes.first_items(choice.at + 1) != branches[top].notes[..choice.at + 1] {
+      panic("a trick doesn't affect what was sent up to its own note")
+    }
+
+    // The same choice may be made again, since two identical repeats send two copies.
+    branches.push(Branch { tricks, notes, next: choice })
+  }
+
+  prove every schedule: Schedule {
+    if beats(terms, design, schedule) and schedule.size == size and parent.leads_to(schedule) {
+      branches[top].leads_to(schedule)
+        or (tricks.size < size and branches[top + 1].leads_to(schedule))
+    }
+  } by {
+    one_choice_is_spent(terms, parent, branches[top], tricks, schedule)
+    if includes(schedule, tricks) {
+      if tricks.size < size {
+        child_leads_to(parent, branches[top + 1], schedule)
+      } else {
+        whole_schedule_is_passed(terms, design, tricks, notes, schedule)
+      }
+    }
+  }
+}
+
+fn drop_finished(edit branches: List<Branch>, terms: Terms, design: Design, size: Size) {
+  claim if cover(old branches, terms, design, size) { cover(branches, terms, design, size) }
+
+  while branches.last() is some(branch) and branch.next.at >= branch.notes.size {
+    invariant if cover(old branches, terms, design, size) { cover(branches, terms, design, size) }
+
+    proof finished_branch_is_safe(terms, design, branch)
+    _ = branches.pop()
+  }
+}
+
 fn Branch.next_schedule(self) -> Schedule {
+  claim @goes_on_to(result)
+
   (side, note) = @notes[@next.at]
   @tricks + [Trick { side, note, harm: @next.harm }]
 }
 
 fn Choice.following(self, terms: Terms) -> Choice {
+  claim every at: Int {
+    every harm: Harm {
+      if result.is_after(at, harm) and is_allowed(terms, harm) {
+        @is_after(at, harm) or (at == @at and harm == @harm)
+      }
+    }
+  }
+
   match @harm {
     :lose => Choice { ..self, harm: :delay(1) }
     :delay(ticks) => Choice { ..self, harm: :repeat(ticks) }
