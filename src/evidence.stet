@@ -1,5 +1,5 @@
-// What the saved trials and failures mean. Nothing here runs. `State.rules` proves that every route
-// and job keeps it true, which is far too slow to check at each change.
+// What the saved trials, failures and examinations mean. Nothing here runs. `State.rules` proves
+// that every route and job keeps it true, which is far too slow to check at each change.
 part of state
 
 // Returns how these tables fail under a schedule, if they do.
@@ -102,8 +102,29 @@ pub spec fn State.has_numbered_attacks(self) -> Bool {
   }
 }
 
+// What an examination has ruled out is true of these tables.
+pub spec fn is_true_examination(terms: Terms, written: Written, examination: Examination) -> Bool {
+  opaque
+
+  if tables.parse(terms, written) returns design { examination.is_sound(terms, design) }
+}
+
+pub spec fn State.has_true_examinations(self) -> Bool {
+  every key: VersionKey {
+    if @examinations.row(key) is some(examination) {
+      @challenges.row(key.0) is some(challenge)
+        and @versions.row(key) is some(version)
+        and is_true_examination(challenge.terms, version.written, examination)
+    }
+  }
+}
+
 pub spec fn State.is_sound(self) -> Bool {
-  @has_true_failures() and @has_true_breaks() and @has_true_counts() and @has_numbered_attacks()
+  @has_true_failures()
+    and @has_true_breaks()
+    and @has_true_counts()
+    and @has_numbered_attacks()
+    and @has_true_examinations()
 }
 
 pub proof fn a_new_store_is_sound() { claim State {}.is_sound() }
@@ -131,4 +152,11 @@ pub proof fn a_revision_answers_for_its_past(
   earlier_key: VersionKey = (key.0, key.1, earlier)
   prove state.is_scored_as(earlier_key, state.trials.row(earlier_key))
   prove state.has_faced(key, attack)
+}
+
+// No schedule within the terms, of `safe_up_to` tricks or fewer, breaks that version.
+pub proof fn safe_up_to_is_safe(state: State, key: VersionKey, schedule: Schedule) {
+  require state.is_sound()
+  require state.examinations.row(key)?.safe_up_to() is some(safe) and schedule.size <= safe
+  claim state.fault_under(key, schedule) is none
 }

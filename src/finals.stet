@@ -5,7 +5,7 @@
 import ./examination { Examination }
 import ./mischief { Schedule }
 import ./ranking
-import ./state { Night, State, VersionKey }
+import ./state { is_true_examination, Night, State, VersionKey }
 import ./tables { Written }
 import ./terms { Budget, Terms }
 import ./trials { house_allowance }
@@ -21,6 +21,9 @@ pub data Task {
 }
 
 pub type Report { task: Task, reached: Examination, win: Schedule? }
+  claim if is_true_examination(@task.terms, @task.written, @task.so_far) {
+    is_true_examination(@task.terms, @task.written, @reached)
+  }
 
 // Returns whether this is a last night whose examination hasn't begun.
 pub fn is_due(state: State, challenge: Str) -> Bool {
@@ -57,6 +60,8 @@ pub fn Task.carry_out(self) -> Report {
 }
 
 pub fn record(edit state: State, report: Report) {
+  claim if (old state).has_true_examinations() { state.has_true_examinations() }
+
   Task { key, terms, written, so_far, .. } = report.task
   if terms != state.terms(key.0) or written != state.version(key).written {
     panic("a report is about the version that it names")

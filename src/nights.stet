@@ -102,6 +102,8 @@ fn begin(edit state: State, edit tx: Tx, challenge: Str) {
     panic("a night is due when it begins")
   }
 
+  if calendar.status() is not :open { panic("no night is due after the last") }
+
   number = calendar.nights + 1
   open_attacks(edit state, challenge, number)
   entrants = trials.entrants(state, challenge)

@@ -309,6 +309,7 @@ pub State is saved_state.Stored {
       proved require if before.has_true_breaks() { after.has_true_breaks() }
       proved require if before.has_true_counts() { after.has_true_counts() }
       proved require if before.has_numbered_attacks() { after.has_numbered_attacks() }
+      proved require if before.has_true_examinations() { after.has_true_examinations() }
     }
   }
 }

@@ -74,5 +74,7 @@ proof fn delay_is_the_longest(schedule: [Trick], side: Side, note: Int) {
     it.side == side and it.note == note and it.harm is :delay(late) and late == longest
   }
 
-  if schedule.size > 0 { delay_is_the_longest(schedule[..schedule.size - 1], side, note) }
+  if schedule.size > 0 {
+    delay_is_the_longest(schedule[..schedule.size - 1], side, note)
+  }
 }
