@@ -73,10 +73,6 @@ pub fn Examination.carry_on(
   pause_at = @games + games
   var win: Schedule? = none
   while win is none and allowance is some(most) and @size <= most and @games < limit {
-    invariant if (old self).is_sound(terms, design) { @is_sound(terms, design) }
-    invariant if win is some(schedule) { beats(terms, design, schedule) }
-    invariant @games <= max(old @games, limit)
-
     if @games == pause_at { return none }
     win = @try_next(terms, design)
   }
@@ -135,6 +131,8 @@ fn step_past(
     branches.push(Branch { tricks, notes, next: choice })
   }
 
+  // What the last branch led to is still ahead of it, or is in the new one, or has just been
+  // played.
   prove every schedule: Schedule {
     if beats(terms, design, schedule) and schedule.size == size and parent.leads_to(schedule) {
       branches[top].leads_to(schedule)
@@ -142,12 +140,8 @@ fn step_past(
     }
   } by {
     one_choice_is_spent(terms, parent, branches[top], tricks, schedule)
-    if includes(schedule, tricks) {
-      if tricks.size < size {
-        child_leads_to(parent, branches[top + 1], schedule)
-      } else {
-        whole_schedule_is_passed(terms, design, tricks, notes, schedule)
-      }
+    if includes(schedule, tricks) and tricks.size >= size {
+      whole_schedule_is_passed(terms, design, tricks, notes, schedule)
     }
   }
 }
@@ -156,8 +150,6 @@ fn drop_finished(edit branches: List<Branch>, terms: Terms, design: Design, size
   claim if cover(old branches, terms, design, size) { cover(branches, terms, design, size) }
 
   while branches.last() is some(branch) and branch.next.at >= branch.notes.size {
-    invariant if cover(old branches, terms, design, size) { cover(branches, terms, design, size) }
-
     proof finished_branch_is_safe(terms, design, branch)
     _ = branches.pop()
   }

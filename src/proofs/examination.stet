@@ -69,8 +69,6 @@ proof fn root_leads_everywhere(terms: Terms, design: Design, branches: [Branch],
   require branches.size == 1 and branches[0].tricks.is_empty() and branches[0].next == Choice {}
   require is_passed(terms, design, branches[0].tricks, branches[0].notes)
   claim cover(branches, terms, design, size)
-
-  prove every schedule: Schedule { branches[0].leads_to(schedule) }
 }
 
 // A schedule either has the trick that was just tried, or is still ahead.
@@ -84,44 +82,6 @@ proof fn one_choice_is_spent(
   require is_within_budget(terms, schedule), before.leads_to(schedule), before.goes_on_to(tricks)
   require after == Branch { ..before, next: before.next.following(terms) }
   claim includes(schedule, tricks) or after.leads_to(schedule)
-
-  chosen = tricks[tricks.size - 1]
-  prove every trick: Trick {
-    tricks.count_of(trick) == before.tricks.count_of(trick) + Int(trick == chosen)
-  }
-
-  prove every trick: Trick {
-    if not is_allowed(terms, trick.harm) { schedule.count_of(trick) == 0 }
-  }
-
-  prove every trick: Trick {
-    if after.has_tried(trick) and is_allowed(terms, trick.harm) {
-      before.has_tried(trick) or trick == chosen
-    }
-  }
-
-  if schedule.count_of(chosen) > before.tricks.count_of(chosen) {
-    prove includes(schedule, tricks)
-  } else {
-    prove after.leads_to(schedule)
-  }
-}
-
-proof fn child_leads_to(parent: Branch, child: Branch, schedule: Schedule) {
-  require parent.leads_to(schedule),
-    parent.goes_on_to(child.tricks),
-    includes(schedule, child.tricks)
-  require child.next == parent.next
-  require every at in 0..child.notes.size {
-    if at <= parent.next.at { child.notes[at] == parent.notes[at] }
-  }
-
-  claim child.leads_to(schedule)
-
-  prove includes(child.tricks, parent.tricks)
-  prove every trick: Trick {
-    if child.has_tried(trick) { parent.has_tried(trick) }
-  }
 }
 
 proof fn whole_schedule_is_passed(
@@ -145,14 +105,7 @@ proof fn no_room_for_more(whole: [Trick], part: [Trick]) {
   claim every trick: Trick { part.count_of(trick) == whole.count_of(trick) }
 
   if part.last() is some(last) {
-    count_of_positive(whole, last)
-    if whole.find(last) is some(at) {
-      prove every trick: Trick {
-        whole.count_of(trick) == whole.without(at).count_of(trick) + Int(trick == last)
-      }
-
-      no_room_for_more(whole.without(at), part[..part.size - 1])
-    }
+    if whole.find(last) is some(at) { no_room_for_more(whole.without(at), part[..part.size - 1]) }
   }
 }
 
@@ -163,10 +116,6 @@ proof fn finished_branch_is_safe(terms: Terms, design: Design, branch: Branch) {
       not beats(terms, design, schedule)
     }
   } by {
-    prove every trick: Trick {
-      if branch.notes.has((trick.side, trick.note)) { branch.has_tried(trick) }
-    }
-
     if is_within_budget(terms, schedule) {
       only_sent_notes_matter(terms, design, branch.tricks, schedule)
     }

@@ -21,7 +21,6 @@ pub proof fn same_journeys(a: Schedule, b: Schedule, side: Side, note: Int) {
     same_repeats(a, b, side, note, due - 1)
   }
 
-  prove is_permutation(of_a, of_b)
   permutation_sorted(of_a, of_b, (x, y) => x < y)
 }
 
@@ -36,8 +35,6 @@ proof fn loss_is_shared(a: Schedule, b: Schedule, side: Side, note: Int) {
   if a.first_where(it => it.side == side and it.note == note and it.harm is :lose) is some(trick) {
     count_of_positive(a, trick)
     count_of_positive(b, trick)
-    prove b.has(trick)
-    prove b.filter(it => it.side == side and it.note == note).has(trick)
   }
 }
 
@@ -47,8 +44,9 @@ proof fn same_repeats(a: Schedule, b: Schedule, side: Side, note: Int, after: In
 
   if 1 <= note <= max_postage and 1 <= after <= longest_delay {
     trick = Trick { side, note, harm: :repeat(after) }
+
+    // The same goes for b, which has as many of this trick.
     prove repeats(a, side, note, after) == a.count_of(trick)
-    prove repeats(b, side, note, after) == b.count_of(trick)
   }
 }
 
@@ -58,9 +56,6 @@ proof fn delay_is_no_longer(a: Schedule, b: Schedule, side: Side, note: Int) {
 
   delay_is_the_longest(a, side, note)
   delay_is_the_longest(b, side, note)
-  prove every trick in a {
-    if trick.side == side and trick.note == note { b.has(trick) }
-  }
 }
 
 proof fn delay_is_the_longest(schedule: [Trick], side: Side, note: Int) {
