@@ -1,6 +1,7 @@
 // These tests run the real server on a simulated network, disk and clock.
 import json
 import random
+import sim
 import tasks
 import time
 import server/access_test { Customer }
@@ -680,8 +681,7 @@ test "the same tables break alike, whoever entered them and whatever they entere
 }
 
 // This runs many times, each with a crash, a power loss or a disk fault at another write.
-test "whatever fails during a night, it's published whole and once" with scenarios {
-  set_time_limit(2m)
+fn fail_during_a_night(only: [sim.FaultKind] = sim.FaultKind.all, except: [sim.FaultKind] = []) {
   with_server(() => {
     (ann, bo) = (sign_up("ann"), sign_up("bo"))
     challenge = set_challenge(ann, `{"budget":1}`)
@@ -689,7 +689,7 @@ test "whatever fails during a night, it's published whole and once" with scenari
     _ = submit(bo, challenge, rounds(2))
     _ = attack(bo, challenge, ["lose sender 3"])
     skip_to_just_before_the_night(ann, challenge)
-    simulate(() => wait(3s))
+    simulate(only: only, except: except, () => wait(3s))
 
     // The night may be unfinished now, and then none of it shows.
     failures = ann.get("{design}/failures").int_at("items.size")
@@ -700,6 +700,17 @@ test "whatever fails during a night, it's published whole and once" with scenari
     expect ann.get("{challenge}/attacks").int_at("items.size") == 2
     expect ann.get("{design}/failures").int_at("items.size") == 2
   })
+}
+
+// There are more single faults than one simulation tries, so these two share them.
+test "whatever fails during a night, it's published whole and once" with scenarios {
+  set_time_limit(2m)
+  fail_during_a_night(except: [:power_loss])
+}
+
+test "wherever the power fails during a night, it's published whole and once" with scenarios {
+  set_time_limit(2m)
+  fail_during_a_night(only: [:power_loss])
 }
 
 // The budget is 1 so that the house doesn't gamble, which would make the counts vary.
