@@ -27,17 +27,23 @@ pub type Report { task: Task, reached: Examination, win: Schedule? }
 
 // Returns whether this is a last night whose examination hasn't begun.
 pub fn is_due(state: State, challenge: Str) -> Bool {
+  require state.playing.has(challenge)
+
   state.calendar(challenge).status() is :judging and state.night(challenge).points is none
 }
 
 // The opponents' points are settled first, so that the house's wins can't take any away.
 pub fn begin(edit state: State, challenge: Str) {
+  require state.playing.has(challenge)
+
   points = ranking.credits(state, challenge)
   state.playing.put(challenge, Night { ..state.night(challenge), points })
 }
 
 // Returns none once every entrant has been examined.
 pub fn next_task(state: State, challenge: Str) -> Task? {
+  require state.playing.has(challenge)
+
   entrants = state.night(challenge).entrants
   key = (try entrants.first_where(it => not state.examination(it.key(challenge)).is_over)).key(
     challenge
