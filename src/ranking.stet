@@ -3,6 +3,7 @@ import ./state { Credit, Person, Ranking, Standing, State }
 import ./terms { max_budget }
 
 pub fn of_night(state: State, challenge: Str, now: Moment) -> Ranking {
+  require state.playing.has(challenge)
   claim is_toughest_first(result.designs)
 
   night = state.night(challenge)
