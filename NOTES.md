@@ -1,7 +1,7 @@
 # Notes
 
 ## Open questions
-None.
+- Should a copy of another member's **sealed** attack be refused? The ticket on duplicates says that it doesn't matter who made the earlier attack, but that refusal would tell the sender what's sealed, against rule 6. It would cost nothing to ask, and the default terms have only 13 tricks for each note. So rule 6 is kept: such a copy gets 201, counts toward its sender's 200, and is opened and played like any other. Two members who send the same attack before the same night therefore still make two failures. The alternatives are to relax rule 6, or to drop the later copy as the night begins, which would change rules 7 and 11.
 
 ## What must always hold
 1. Each side of my design acts only on its own state, its own timers and the notes that reach it.
@@ -15,6 +15,8 @@ None.
 9. While the group has a code, nobody becomes a member without it.
 10. No schedule within the terms, of `safe_up_to` tricks or fewer, breaks that design.
 11. The final ranking has every design's latest accepted version, played against every accepted attack. Once it's published, nothing in that challenge changes, whatever happens to the clock or the server.
+12. A refused attack saves nothing, and doesn't count toward any quota.
+13. An attack whose tricks are new to the challenge is never refused as a duplicate.
 
 ## Other rules
 The owner has decided these:
@@ -26,6 +28,7 @@ The owner has decided these:
 - Wrong guesses at the group's code aren't limited.
 - A challenge is played every night until its `last_night`, if it has one, which never changes once it's set. From the start of that night it takes no designs, revisions or attacks.
 - On its last night, and no other, the house examines each design for its cheapest break, in at most 1,000,000 games. That takes no points from opponents.
+- An attack gets 409 `duplicate` if its challenge has an open attack with the same tricks, whoever made it, or its sender has one sealed there. Copies that were saved before this rule stay, and are opened and played.
 - A challenge keeps only its latest ranking. Every failure stays in memory, at about 35 MB for each million. Once memory is short, designs are refused and no night is published until the server is given more.
 
 And the rest:
@@ -34,7 +37,7 @@ And the rest:
 - If a design is revised several times in a day, only the last version is played.
 - Whatever is sent once a night has begun waits for the next, unless that night is the last. After an outage there's one night, however many were missed, so an outage puts the last night off.
 - `…/close` refuses in this order: 404, 403, 400, and then 409 with the error `already_set` or `too_soon`. A `last_night` of null means none at `POST /challenges`, and gets 400 at `…/close`.
-- A challenge that isn't open answers 409 `closed` before it holds a design or an attack to its terms. A submission that was accepted, and is repeated with its `idempotency-key`, still gets its first reply.
+- A challenge that isn't open answers 409 `closed` before it holds a design or an attack to its terms. `duplicate` comes after both of those, and before the quotas. A submission that was accepted, and is repeated with its `idempotency-key`, still gets its first reply.
 - Every design is examined before any faces the examination's wins. So "the cheapest break known" is the one from the usual night, and a win joins the attacks even if another design's would have done as well, unless they have the same tricks.
 - Every game that the examination plays counts toward its 1,000,000, including the shorter schedules that it plays again to see which notes they cause.
 - If the clock is set back, or `NIGHT_EVERY` is shortened, a challenge misses one night at most. One whose `next_night` is later than that is moved to the coming night, within a minute.
