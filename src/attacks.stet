@@ -8,7 +8,7 @@ import server/verbs { Verbs }
 import ./inputs
 import ./mischief { Schedule }
 import ./pages { Page, Wanted }
-import ./state { author, database, Sealed }
+import ./state { author, database, Sealed, State }
 
 pub fn add_routes(edit router: http.Router<Text>) {
   router.write("POST /challenges/:challenge/attacks", submit)
@@ -22,11 +22,22 @@ data SealedView is Json { id: Text, tricks: Schedule }
 fn submit(caller: SignedIn<Text>, request: Request, challenge: Str, new: NewAttack) -> Response {
   database.write(request, caller, (state, tx) => {
     inputs.check_budget(inputs.open_terms(state, challenge), new.tricks)
+    check_new(state, challenge, new.tricks)
     id = tx.new_id()
     sealed = Sealed { opponent: author(tx).name, tricks: new.tricks }
     state.sealed.insert((challenge, id), Private(tx.user_id, sealed))
     Created(SealedView { id, tricks: new.tricks }).respond()
   })
+}
+
+// Refuses an attack that the challenge already has.
+fn check_new(state: State, challenge: Str, tricks: Schedule) {
+  if state.find_attack(challenge, tricks) is some(number) {
+    fail error.conflict(
+      "this challenge already has those tricks, as attack {number}",
+      code: "duplicate",
+    )
+  }
 }
 
 // Lists the caller's own attacks that are waiting for the next night.

@@ -787,13 +787,14 @@ test "whatever fails, an acknowledged entry is kept and a retry doesn't add anot
   })
 }
 
-// Entry 0 is a design, and entry 1 is an attack.
+// Entry 0 is a design, and entry 1 is an attack that beats it. The house finds "lose sender 1", so
+// this one is never a duplicate.
 fn send_entry(member: TestClient, challenge: Str, i: Int) -> Reply {
   keyed = member.with_header("idempotency-key", "key-{i}")
   if i == 0 {
     submit(keyed, challenge, hopeful)
   } else {
-    attack(keyed, challenge, ["lose sender 1"])
+    attack(keyed, challenge, ["lose sender 2"])
   }
 }
 
@@ -849,7 +850,8 @@ test "what's sent just as a night begins is played in it, or else waits whole fo
     is_sealed = ann.get("{challenge}/attacks/sealed").int_at("items.size") == 1
     first = ann.get("{challenge}/attacks").json_at("items.0.opponent")
     expect first == if is_sealed { "null" } else { `"ann"` }
-    expect ann.get("{challenge}/ranking").int_at("designs.0.failures") == 1
+    expect ann.get("{challenge}/ranking").int_at("designs.0.failures")
+      == if is_sealed { 1 } else { 2 }
   })
 }
 
@@ -1190,6 +1192,81 @@ test "an examination carries on after each crash" with scenarios {
     expect crashes > 3
     expect examined(ann, challenge) == ["cyd (null, 3)", "ann (2, 1)"]
     expect ann.get("{challenge}/ranking").int_at("attacks") == 1
+  })
+}
+
+const pair: List<Text> = ["lose sender 1", "delay receiver 2 by 3"]
+const swapped = pair.reversed()
+
+fn is_duplicate(reply: Reply) -> Bool {
+  reply.status() == 409 and reply.text_at("error") == "duplicate"
+}
+
+fn is_duplicate_of(reply: Reply, number: Int) -> Bool {
+  is_duplicate(reply) and reply.text_at("message").ends_with("attack {number}")
+}
+
+test "an open attack can't be made again in its challenge, by anyone or in any order"
+    with scenarios {
+  with_server(() => {
+    (bob, cyd) = (sign_up("bob"), sign_up("cyd"))
+    (challenge, other) = (set_challenge(bob), set_challenge(bob))
+    _ = attack(bob, challenge, pair)
+    play_night(bob, challenge, 1)
+    start([])
+
+    rows = scenarios.stored_rows()
+    expect is_duplicate_of(attack(bob, challenge, pair), 1)
+    expect is_duplicate_of(attack(cyd, challenge, swapped), 1)
+    expect scenarios.stored_rows() == rows
+    expect attack(cyd, other, pair).status() == 201
+  })
+}
+
+test "an attack that the house has found can't be made again" with scenarios {
+  with_server(() => {
+    (ann, bob) = (sign_up("ann"), sign_up("bob"))
+    challenge = set_challenge(ann)
+    _ = submit(ann, challenge, alternating_bit)
+    play_night(ann, challenge, 1)
+    expect is_duplicate_of(attack(bob, challenge, ["repeat sender 1 after 3"]), 1)
+
+    play_night(ann, challenge, 2)
+    expect ann.get("{challenge}/ranking").int_at("designs.0.failures") == 1
+  })
+}
+
+test "an attack that's sent just as the house finds it is only refused if the house came first"
+    with scenarios {
+  set_time_limit(2m)
+  with_server(() => {
+    ann = sign_up("ann")
+    challenge = set_challenge(ann, `{"budget":1}`)
+    _ = submit(ann, challenge, hopeful)
+    skip_to_just_before_the_night(ann, challenge)
+    wait(100ms)
+    reply = simulate(only: [], () => attack(ann, challenge, ["lose sender 1"]))
+
+    wait_for_night(ann, challenge, 1)
+    sealed = ann.get("{challenge}/attacks/sealed").int_at("items.size")
+    is_the_houses = ann.get("{challenge}/attacks").json_at("items.0.opponent") == "null"
+    if reply.status() == 201 {
+      expect sealed == if is_the_houses { 1 } else { 0 }
+    } else {
+      expect is_duplicate_of(reply, 1) and is_the_houses and sealed == 0
+    }
+
+    expect ann.get("{challenge}/ranking").int_at("designs.0.failures") == 1
+  })
+}
+
+test "a challenge that has closed says so, even of a copy" with scenarios {
+  with_server(() => {
+    bob = sign_up("bob")
+    challenge = set_ending(bob, 1)
+    expect attack(bob, challenge, pair).status() == 201
+    play_night(bob, challenge, 1)
+    expect is_refused_as_closed(attack(bob, challenge, pair))
   })
 }
 

@@ -212,9 +212,14 @@ pub fn State.add_attack(edit self, challenge: Str, take attack: Attack) {
   @attacks.insert((challenge, @attack_count(challenge) + 1), attack)
 }
 
-// Returns whether an open attack has just these tricks, in any order.
+// Returns the number of the first open attack that has just these tricks, in any order.
+pub fn State.find_attack(self, challenge: Str, tricks: Schedule) -> Int? {
+  same = @attacks.all_with_key(it => it.tricks, (challenge, tricks_key(tricks)))
+  (try same.limit(1).keys().first()).1
+}
+
 pub fn State.has_attack(self, challenge: Str, tricks: Schedule) -> Bool {
-  @attacks.count_by(it => it.tricks, (challenge, tricks_key(tricks))) > 0
+  @find_attack(challenge, tricks) is not none
 }
 
 // Opens an attack of the house's in the night that's being played, unless it's open already.
