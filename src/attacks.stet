@@ -6,7 +6,7 @@ import server/http { Created, Reply, Request, Response, SignedIn }
 import server/private_rows { Private, Reader }
 import server/verbs { Verbs }
 import ./inputs
-import ./mischief { Schedule }
+import ./mischief { are_same, Schedule }
 import ./pages { Page, Wanted }
 import ./state { author, database, Sealed, State }
 
@@ -22,7 +22,7 @@ data SealedView is Json { id: Text, tricks: Schedule }
 fn submit(caller: SignedIn<Text>, request: Request, challenge: Str, new: NewAttack) -> Response {
   database.write(request, caller, (state, tx) => {
     inputs.check_budget(inputs.open_terms(state, challenge), new.tricks)
-    check_new(state, challenge, new.tricks)
+    check_new(state, reader_for(caller), challenge, new.tricks)
     id = tx.new_id()
     sealed = Sealed { opponent: author(tx).name, tricks: new.tricks }
     state.sealed.insert((challenge, id), Private(tx.user_id, sealed))
@@ -30,13 +30,22 @@ fn submit(caller: SignedIn<Text>, request: Request, challenge: Str, new: NewAtta
   })
 }
 
-// Refuses an attack that the challenge already has.
-fn check_new(state: State, challenge: Str, tricks: Schedule) {
+// Refuses a copy of an open attack, or of one that the sender has sealed. Other members' sealed
+// attacks don't count, since a refusal would confirm a guess at one.
+fn check_new(state: State, sender: Reader, challenge: Str, tricks: Schedule) {
   if state.find_attack(challenge, tricks) is some(number) {
     fail error.conflict(
       "this challenge already has those tricks, as attack {number}",
       code: "duplicate",
     )
+  }
+
+  for row in state.sealed.all_with_key(it => it.opponent, (challenge, sender.owner)) {
+    stored = row.value()
+    sealed = stored.read(sender) else panic("its owner can read it")
+    if are_same(sealed.tricks, tricks) {
+      fail error.conflict("you already have a sealed attack with those tricks", code: "duplicate")
+    }
   }
 }
 

@@ -1223,6 +1223,104 @@ test "an open attack can't be made again in its challenge, by anyone or in any o
   })
 }
 
+test "a member can't repeat their own sealed attack, in any order" with scenarios {
+  with_server(() => {
+    bob = sign_up("bob")
+    challenge = set_challenge(bob)
+    expect attack(bob, challenge, pair).status() == 201
+
+    rows = scenarios.stored_rows()
+    expect is_duplicate(attack(bob, challenge, pair))
+    expect is_duplicate(attack(bob.with_header("idempotency-key", "key"), challenge, swapped))
+    expect scenarios.stored_rows() == rows
+    expect bob.get("{challenge}/attacks/sealed").int_at("items.size") == 1
+    expect attack(bob, set_challenge(bob), pair).status() == 201
+
+    play_night(bob, challenge, 1)
+    expect bob.get("{challenge}/attacks").int_at("items.size") == 1
+  })
+}
+
+test "a part of an attack is new, and so is one with the same effect" with scenarios {
+  is_open = each(false, true)
+  with_server(() => {
+    (bob, cyd) = (sign_up("bob"), sign_up("cyd"))
+    challenge = set_challenge(bob)
+    _ = attack(bob, challenge, pair)
+    if is_open { play_night(bob, challenge, 1) }
+
+    sender = if is_open { cyd } else { bob }
+    others: List<List<Text>> = [
+      ["lose sender 1"],
+      ["lose sender 1", "delay receiver 2 by 4"],
+      pair + ["lose sender 1"],
+      pair + ["delay receiver 2 by 3"],
+      [],
+    ]
+
+    for tricks in others { expect attack(sender, challenge, tricks).status() == 201 }
+    expect is_duplicate(attack(sender, challenge, []))
+    expect is_duplicate(attack(sender, challenge, ["lose  sender 01"]))
+  })
+}
+
+test "a right guess at another member's sealed attack is taken, and both are opened"
+    with scenarios {
+  with_server(() => {
+    (bob, cyd) = (sign_up("bob"), sign_up("cyd"))
+    challenge = set_challenge(bob)
+    _ = attack(bob, challenge, pair)
+    expect attack(cyd, challenge, pair).status() == 201
+
+    play_night(bob, challenge, 1)
+    open = bob.get("{challenge}/attacks")
+    expect open.text_at("items.0.opponent") == "bob" and open.text_at("items.1.opponent") == "cyd"
+    expect is_duplicate_of(attack(cyd, challenge, pair), 1)
+  })
+}
+
+test "a repeat with its key gets the first reply, and with another key is a duplicate"
+    with scenarios {
+  with_server(() => {
+    bob = sign_up("bob")
+    challenge = set_challenge(bob)
+    keyed = bob.with_header("idempotency-key", "first")
+    (first, repeated) = (attack(keyed, challenge, pair), attack(keyed, challenge, pair))
+    expect first.status() == 201 and repeated.status() == 201
+    expect repeated.text_at("id") == first.text_at("id")
+    expect is_duplicate(attack(bob.with_header("idempotency-key", "second"), challenge, pair))
+  })
+}
+
+test "of two copies that a member sends at once, one is kept" with scenarios {
+  with_server(() => {
+    bob = sign_up("bob")
+    challenge = set_challenge(bob)
+    replies = simulate(only: [], () => tasks.map_index(2, _ => attack(bob, challenge, pair)))
+    expect replies.count(it => it.status() == 201) == 1 and replies.any(it => is_duplicate(it))
+    expect bob.get("{challenge}/attacks/sealed").int_at("items.size") == 1
+  })
+}
+
+test "a copy costs none of a member's 200 attacks, and is refused before the quota" with scenarios {
+  are_open = each(false, true)
+  with_server(() => {
+    bob = sign_up("bob")
+    challenge = set_challenge(bob)
+    different: List<List<Text>> =
+      List.filled_by(201, i => ["delay sender {1 + i / 6} by {1 + i % 6}"])
+    for tricks in different[..199] { expect attack(bob, challenge, tricks).status() == 201 }
+    if are_open { play_night(bob, challenge, 1) }
+
+    expect is_duplicate(attack(bob, challenge, different[0]))
+    expect attack(bob, challenge, different[199]).status() == 201
+    expect is_duplicate(attack(bob, challenge, different[0]))
+    refusal = attack(bob, challenge, different[200])
+    expect refusal.status() == 409 and not is_duplicate(refusal)
+    expect refusal.text_at("message") == "You can make at most 200 attacks in one challenge."
+  })
+}
+
 test "an attack that the house has found can't be made again" with scenarios {
   with_server(() => {
     (ann, bob) = (sign_up("ann"), sign_up("bob"))

@@ -64,6 +64,12 @@ pub fn is_within_budget(terms: Terms, schedule: [Trick]) -> Bool {
   schedule.size <= terms.budget and schedule.all(trick => trick.lateness() <= terms.max_delay)
 }
 
+// Two attacks are the same if they have the same tricks, each as often, in any order.
+pub fn are_same(a: Schedule, b: Schedule) -> Bool {
+  b.all(trick => a.has(trick))
+    and a.all(trick => a.count(it => it == trick) == b.count(it => it == trick))
+}
+
 // Returns how many ticks each copy of a note takes to arrive, which is 1 if it's left alone. A
 // repeat's copy arrives whatever happens to the original, and of two delays the longer counts.
 pub fn journeys(schedule: [Trick], side: Side, note: Int) -> List<Int> {
