@@ -12,10 +12,12 @@ import server/scenarios {
   wait, wait_for,
 }
 import server/two_worlds
+import server/verbs { Verbs }
 import ./samples {
   alternating_bit, delays, hopeful, largest, persistent, persistent_terms, rest, rounds, sleepy,
   sleepy_terms, third_time_terms, third_time_unlucky,
 }
+import ./state { author, Sealed }
 import ./tables { Written }
 import ./terms { Terms }
 
@@ -1365,6 +1367,99 @@ test "a challenge that has closed says so, even of a copy" with scenarios {
     expect attack(bob, challenge, pair).status() == 201
     play_night(bob, challenge, 1)
     expect is_refused_as_closed(attack(bob, challenge, pair))
+  })
+}
+
+// This program seals PAIR as an earlier release could, without looking for a copy.
+fn take_copies(_program: Str) -> u8 {
+  {
+    with saved_state.Store = database.open() {
+      http.serve(
+        "127.0.0.1",
+        scenarios.port,
+        http.Config {},
+        sign_in,
+        http.coded_errors,
+        router => router.write("POST /challenges/:challenge/attacks", seal_pair),
+        store: database.upkeep(),
+      )
+    }
+  } catch _ {
+    return 1
+  }
+
+  0
+}
+
+fn seal_pair(caller: http.SignedIn<Text>, request: http.Request, challenge: Str) -> http.Response {
+  database.write(request, caller, (state, tx) => {
+    sealed = Sealed { opponent: author(tx).name, tricks: samples.tricks(pair.map(it => it[..])) }
+    state.sealed.insert((challenge, tx.new_id()), private_rows.Private(tx.user_id, sealed))
+    http.empty(204)
+  })
+}
+
+fn seal_pair_twice(member: TestClient, challenge: Str) {
+  kill()
+  earlier_release = scenarios.start_command("", program: "take_copies")
+  wait(1s)
+  for _ in 0..2 { expect attack(member, challenge, pair).status() == 204 }
+  earlier_release.signal(:kill)
+  start([])
+}
+
+test "copies that an earlier release saved stay, and are opened and played" with scenarios {
+  scenarios.run(main, other_programs: take_copies, () => {
+    (bob, cyd) = (sign_up("bob"), sign_up("cyd"))
+    challenge = set_challenge(bob)
+    seal_pair_twice(bob, challenge)
+    play_night(bob, challenge, 1)
+    seal_pair_twice(bob, challenge)
+    expect is_duplicate_of(attack(cyd, challenge, pair), 1)
+    expect is_duplicate_of(attack(bob, challenge, pair), 1)
+
+    design = enter(cyd, challenge, hopeful)
+    play_night(bob, challenge, 2)
+    (open, failures) = (bob.get("{challenge}/attacks"), bob.get("{design}/failures"))
+    for i in 0..4 {
+      expect open.text_at("items.{i}.opponent") == "bob"
+      expect open.json_at("items.{i}.tricks") == json.encode(pair)
+      expect failures.int_at("items.{i}.attack") == i + 1
+    }
+  })
+}
+
+// The model knows an attack by how often it has each of a few tricks, which are much alike.
+test "an attack is refused just if it's open, or its sender has it sealed" (seed: u32)
+    with scenarios {
+  set_time_limit(2m)
+  with_server(() => {
+    phrases = ["lose sender 1", "lose sender 11", "delay sender 1 by 1", "repeat sender 1 after 1"]
+    players = [sign_up("bob"), sign_up("cyd")]
+    challenges = List.filled_by(2, _ => set_challenge(players[0]))
+    var rng = random.new(Int(seed)), open = [List<[Int; 4]>(), List<[Int; 4]>()]
+    for night in 1..=3 {
+      var sealed = List<(Int, Int, [Int; 4])>()
+      for _ in 0..25 {
+        (challenge, player) = (rng.below(2), rng.below(2))
+        picks = List.filled_by(rng.below(4), _ => rng.below(4))
+        var counts = [0; 4]
+        for pick in picks { counts[pick] += 1 }
+
+        reply = attack(players[player], challenges[challenge], picks.map(pick => "{phrases[pick]}"))
+        if open[challenge].find(counts) is some(index) {
+          expect is_duplicate_of(reply, index + 1)
+        } else if sealed.has((challenge, player, counts)) {
+          expect is_duplicate(reply)
+        } else {
+          expect reply.status() == 201
+          sealed.push((challenge, player, counts))
+        }
+      }
+
+      play_night(players[0], challenges[0], night)
+      for (challenge, _, counts) in sealed { open[challenge].push(counts) }
+    }
   })
 }
 
