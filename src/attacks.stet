@@ -33,6 +33,21 @@ fn submit(caller: SignedIn<Text>, request: Request, challenge: Str, new: NewAtta
 // Refuses a copy of an open attack, or of one that the sender has sealed. Other members' sealed
 // attacks don't count, since a refusal would confirm a guess at one.
 fn check_new(state: State, sender: Reader, challenge: Str, tricks: Schedule) {
+  spec is_open = any number: Int {
+    state.attacks.row((challenge, number)) is some(attack) and are_same(attack.tricks, tricks)
+  }
+
+  spec is_own = any id: Text {
+    state.sealed.row((challenge, id)) is some(stored)
+      and stored.owner == sender.owner
+      and stored.read(sender) is some(sealed)
+      and are_same(sealed.tricks, tricks)
+  }
+
+  // What's new is never refused, and no refusal gives away another member's sealed attack.
+  claim if fails { is_open or is_own }
+  claim if is_own { fails }
+
   if state.find_attack(challenge, tricks) is some(number) {
     fail error.conflict(
       "this challenge already has those tricks, as attack {number}",

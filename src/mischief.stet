@@ -66,6 +66,8 @@ pub fn is_within_budget(terms: Terms, schedule: [Trick]) -> Bool {
 
 // Two attacks are the same if they have the same tricks, each as often, in any order.
 pub fn are_same(a: Schedule, b: Schedule) -> Bool {
+  claim result == every trick: Trick { a.count_of(trick) == b.count_of(trick) }
+
   b.all(trick => a.has(trick))
     and a.all(trick => a.count(it => it == trick) == b.count(it => it == trick))
 }

@@ -6,7 +6,7 @@ import server/saved_state { Tx }
 import server/store
 import ./examination { Examination }
 import ./game { play }
-import ./mischief { is_within_budget, Schedule }
+import ./mischief { are_same, is_within_budget, Schedule }
 import ./referee { Fault }
 import ./shorten { Defeat }
 import ./tables { Design, Written }
@@ -214,8 +214,16 @@ pub fn State.add_attack(edit self, challenge: Str, take attack: Attack) {
 
 // Returns the number of the first open attack that has just these tricks, in any order.
 pub fn State.find_attack(self, challenge: Str, tricks: Schedule) -> Int? {
-  same = @attacks.all_with_key(it => it.tricks, (challenge, tricks_key(tricks)))
-  (try same.limit(1).keys().first()).1
+  claim if result is some(number) {
+    @attacks.row((challenge, number)) is some(attack) and are_same(attack.tricks, tricks)
+  }
+
+  // The index only proposes, so the claim doesn't rest on how its keys are worded.
+  for row in @attacks.all_with_key(it => it.tricks, (challenge, tricks_key(tricks))) {
+    if are_same(row.value().tricks, tricks) { return row.key().1 }
+  }
+
+  none
 }
 
 pub fn State.has_attack(self, challenge: Str, tricks: Schedule) -> Bool {
