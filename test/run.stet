@@ -11,6 +11,7 @@ import web
 
 data Joined is Json { token: Text }
 data Created is Json { id: Text }
+data Refusal is Json { error: Text }
 data Tables is Json { sender: List<Text>, receiver: List<Text> }
 data Entered is Json { designer_id: Text }
 data Standing is Json { tricks_to_break: Int?, failures: Int, notes: Int }
@@ -63,6 +64,16 @@ fn start() -> exec.Child {
   server
 }
 
+fn check_duplicate(api: web.Client, challenge: Str, tricks: List<Text>) {
+  body = json.object().put("tricks", tricks).finish()
+  request = web.Request { method: "POST", body: :json(body) }
+  :response(reply) =
+    api.send("/challenges/{challenge}/attacks", request) else panic("no reply came")
+  if reply.status != 409 or json.decode<Refusal>(reply.body).error != "duplicate" {
+    panic("a copy wasn't refused as a duplicate")
+  }
+}
+
 fn wait_for_ranking(api: web.Client, challenge: Str) -> Standing {
   for _ in 0..1_000 {
     ranking = api.get_json<Ranking>("/challenges/{challenge}/ranking")
@@ -90,6 +101,7 @@ fn main() {
       + List.filled_by(5, n => "repeat receiver {1 + (i + n) % 100} after 20")
     body = json.object().put("tricks", tricks).finish()
     _ = api.post_json<Created>("/challenges/{challenge}/attacks", body)
+    check_duplicate(api, challenge, tricks.reversed())
   }
 
   _ = exec.stop(server, :kill, 0s)
