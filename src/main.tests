@@ -14,8 +14,8 @@ import server/scenarios {
 import server/two_worlds
 import server/verbs { Verbs }
 import ./samples {
-  alternating_bit, delays, hopeful, largest, persistent, persistent_terms, rest, rounds, sleepy,
-  sleepy_terms, third_time_terms, third_time_unlucky,
+  alternating_bit, delays, hopeful, largest, padded, plain, spaced, persistent, persistent_terms,
+  rest, rounds, sleepy, sleepy_terms, third_time_terms, third_time_unlucky,
 }
 import ./state { author, Sealed }
 import ./tables { Written }
@@ -1149,6 +1149,27 @@ test "the examination takes no points away, and earlier nights have none" with s
     }
 
     expect missed.any(it => ann.get("{it}/ranking").json_at("opponents") == has_point)
+  })
+}
+
+test "junk that hides a break from the examination doesn't win the final ranking" with scenarios {
+  set_time_limit(5m)
+  with_server(() => {
+    (ann, bob, cyd) = (sign_up("ann"), sign_up("bob"), sign_up("cyd"))
+    challenge = set_ending(ann, 2)
+    for designer in [ann, bob] { _ = submit(designer, challenge, plain) }
+    _ = attack(cyd, challenge, ["lose sender 1", "lose sender 4", "lose sender 7"])
+    play_night(ann, challenge, 1)
+
+    _ = submit(bob, challenge, padded)
+    losses: List<Text> = ["lose sender 15", "lose sender 18", "lose sender 21"]
+    expect practice(cyd, challenge, padded, losses).json_at("failure") != "null"
+    play_night(ann, challenge, 2)
+
+    // The house's random schedules may happen to break Bob's.
+    expect examined(ann, challenge) is ["ann (3, 2)", "bob (null, 2)" | "bob (3, 2)"]
+    ranking = ann.get("{challenge}/ranking")
+    expect ranking.int_at("designs.0.notes") == 9 and ranking.int_at("designs.1.notes") == 23
   })
 }
 

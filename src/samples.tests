@@ -70,6 +70,32 @@ pub fn rounds(count: Int) -> Written {
   }
 }
 
+// Like `rounds`, but they're seven ticks apart, so no delay carries a note into the next. They come
+// after `junk` bursts of seven notes that the receiver ignores.
+pub fn spaced(count: Int, junk: Int = 0) -> Written {
+  bursts = junk + count
+  sender: Lines = List.filled_by(bursts, at => {
+    cue = if at == 0 { "idle | start" } else { "s{at} | ring t" }
+    round = "send a with 1, send b with 2, send c with 3"
+    actions = if at < junk {
+      "{"send z, ".repeat(7)}set t 1"
+    } else if at < bursts - 1 {
+      "{round}, set t 7"
+    } else {
+      round
+    }
+
+    "{cue} | {actions} | s{at + 1}"
+  })
+
+  Written { ..rounds(count), sender }
+}
+
+pub const plain = spaced(3)
+
+// Three losses break this too, but it has too many schedules of three tricks to try them all.
+pub const padded = spaced(3, junk: 2)
+
 // For one parcel. This sends several copies at once, and listens in tick 1. It's then deaf for
 // good, or for `nap` ticks, in which case it survives long delays but not short ones.
 pub fn sleepy(copies: Int, nap: Int? = none) -> Written {
