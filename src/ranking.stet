@@ -4,7 +4,11 @@ import ./terms { max_budget }
 
 pub fn of_night(state: State, challenge: Str, now: Moment) -> Ranking {
   require state.playing.has(challenge)
-  claim is_toughest_first(result.designs)
+  claim if state.calendar(challenge).status() is :judging {
+    is_safest_first(state, challenge, result.designs)
+  } else {
+    is_toughest_first(result.designs)
+  }
 
   night = state.night(challenge)
   standings = night.entrants.map(entrant => {
@@ -50,6 +54,28 @@ spec fn is_tougher(a: Standing, b: Standing) -> Bool {
     (none, some(_)) => true
     (some(of_a), some(of_b)) => of_a.tricks > of_b.tricks
   }
+}
+
+spec fn is_safest_first(state: State, challenge: Str, standings: [Standing]) -> Bool {
+  every later in 0..standings.size {
+    every earlier in 0..later {
+      not finishes_above(state, challenge, standings[later], standings[earlier])
+    }
+  }
+}
+
+spec fn finishes_above(state: State, challenge: Str, a: Standing, b: Standing) -> Bool {
+  of_a = state.examination(a.entrant.key(challenge)).safe_up_to()
+  of_b = state.examination(b.entrant.key(challenge)).safe_up_to()
+  if of_a == of_b { return wins_a_tie(a, b) }
+  of_a is some(safe) and (of_b is none or (of_b is some(other) and safe > other))
+}
+
+spec fn wins_a_tie(a: Standing, b: Standing) -> Bool {
+  if a.trial.notes != b.trial.notes { return a.trial.notes < b.trial.notes }
+  if a.trial.ticks != b.trial.ticks { return a.trial.ticks < b.trial.ticks }
+  if a.trial.rows != b.trial.rows { return a.trial.rows < b.trial.rows }
+  a.submitted_at < b.submitted_at
 }
 
 // An opponent has a point for each of the others' designs in which they hold the cheapest break of

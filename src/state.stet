@@ -499,6 +499,16 @@ fn guard_ending(before: State, after: State, edit tx: Tx) {
 
   tx.guard_rule("a final ranking waits for every design's examination", are_examined)
 
+  is_safest_first = after.rankings.all_changes(before.rankings, (challenge, _, ranking) => {
+    not is_closed(after, challenge)
+      or (ranking else return false).designs
+        .map(standing => after.examination(standing.entrant.key(challenge)).safe_up_to() else -1)
+        .reversed()
+        .is_sorted()
+  })
+
+  tx.guard_rule("a final ranking places no design above a safer one", is_safest_first)
+
   // Other rules cover the challenge's own row, and what members submit.
   is_left_alone = after.calendars.all_changes(
     before.calendars,

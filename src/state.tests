@@ -387,6 +387,14 @@ test "a final ranking waits for every design's examination" {
   expect not may_publish([standing("ann"), standing("bo")], before)
 }
 
+test "a final ranking places no design above one with a higher safe_up_to" {
+  (above, below) = (each(0..4), each(0..4))
+  var before = end_of_the_last_night()
+  before.examinations.put(("c", "ann", 1), Examination { size: above, is_over: true })
+  before.examinations.put(("c", "bo", 1), Examination { size: below, is_over: true })
+  expect may_publish([standing("ann"), standing("bo")], before) == (above >= below)
+}
+
 test "a final ranking leaves out no design, revision or attack" {
   designs = [standing("ann"), standing("bo")]
   var before = end_of_the_last_night()
