@@ -17,6 +17,7 @@
 11. The final ranking has every design's latest accepted version, played against every accepted attack. Once it's published, nothing in that challenge changes, whatever happens to the clock or the server.
 12. A refused attack saves nothing, and doesn't count toward any quota.
 13. An attack whose tricks are new to the challenge is never refused as a duplicate.
+14. In a new final ranking, no design is placed above one with a higher `safe_up_to`.
 
 ## Other rules
 The owner has decided these:

@@ -1,7 +1,7 @@
 import sim
 import tasks
 import ./samples { rest, rounds, tricks }
-import ./state { Attack, Break, Challenge, Credit, Person, Version }
+import ./state { Attack, Break, Calendar, Challenge, Credit, Person, Version }
 
 const bob = Person { id: "bob", name: "Bob" }
 
@@ -19,6 +19,7 @@ fn last_night(designs: [(Str, Written)]) -> State {
   }
 
   state.challenges.insert("c", challenge)
+  state.calendars.insert("c", Calendar { nights: 0, next_night: none, last_night: 1 })
   for (designer, written) in designs {
     state.designers.insert(("c", designer), designer)
     state.versions.insert(("c", designer, 1), Version { written, submitted_at: Moment.epoch() })

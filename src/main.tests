@@ -1173,6 +1173,38 @@ test "junk that hides a break from the examination doesn't win the final ranking
   })
 }
 
+test "a final ranking goes by safe_up_to, and other nights' by the tricks to break" with scenarios {
+  set_time_limit(5m)
+  with_server(() => {
+    setter = sign_up("setter")
+    (ending, endless) = (set_ending(setter, 1), set_challenge(setter))
+    short = Written { ..plain, sender: ["idle | start | send a with 1 |"] }
+    for (name, written) in [
+      ("short", short),
+      ("once", spaced(1)),
+      ("padded", padded),
+      ("plain", plain),
+      ("four", spaced(4)),
+    ] {
+      member = sign_up(name)
+      _ = submit(member, ending, written)
+      if name == "padded" or name == "plain" { _ = submit(member, endless, written) }
+    }
+
+    _ = attack(setter, endless, ["lose sender 1", "lose sender 4", "lose sender 7"])
+    play_night(setter, ending, 1)
+    expect examined(setter, ending) is [
+      "four (null, 3)",
+      "plain (3, 2)",
+      "padded (null, 2)" | "padded (3, 2)",
+      "once (1, 0)",
+      "short (0, null)",
+    ]
+    expect examined(setter, endless) is ["padded (null, null)", "plain (3, null)"]
+      | ["plain (3, null)", "padded (3, null)"]
+  })
+}
+
 // The budget is 1 so that the house doesn't gamble, and so each of the night's writes is known.
 test "whatever fails during a last night, it's examined, published and closed once" with scenarios {
   set_time_limit(2m)

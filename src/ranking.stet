@@ -3,7 +3,7 @@ import ./state { Credit, Person, Ranking, Standing, State }
 import ./terms { max_budget }
 
 pub fn of_night(state: State, challenge: Str, now: Moment) -> Ranking {
-  require state.playing.has(challenge)
+  require state.playing.has(challenge), state.calendars.has(challenge)
   claim if state.calendar(challenge).status() is :judging {
     is_safest_first(state, challenge, result.designs)
   } else {
@@ -21,11 +21,16 @@ pub fn of_night(state: State, challenge: Str, now: Moment) -> Ranking {
     }
   })
 
+  is_final = state.calendar(challenge).status() is :judging
   Ranking {
     night: night.number,
     published_at: now,
     attacks: state.attack_count(challenge),
-    designs: best_first(standings),
+    designs: if is_final {
+      safest_first(state, challenge, standings)
+    } else {
+      best_first(standings)
+    },
     opponents: night.points else credits(state, challenge),
   }
 }
@@ -38,8 +43,24 @@ fn best_first(standings: [Standing]) -> List<Standing> {
 
   standings.sorted_by(it => {
     toughness = it.trial.cheapest?.tricks else max_budget + 1
-    (-toughness, it.trial.notes, it.trial.ticks, it.trial.rows, it.submitted_at.micros())
+    (-toughness, tie_breaks(it))
   })
+}
+
+// A design only gets credit for what its examination ruled out, or it could hide a break behind
+// more notes than the house can examine.
+fn safest_first(state: State, challenge: Str, standings: [Standing]) -> List<Standing> {
+  claim is_permutation(result, standings)
+  claim is_safest_first(state, challenge, result)
+
+  standings.sorted_by(it => {
+    safety = state.examination(it.entrant.key(challenge)).safe_up_to() else -1
+    (-safety, tie_breaks(it))
+  })
+}
+
+fn tie_breaks(it: Standing) -> (Int, Int, Int, Int) {
+  (it.trial.notes, it.trial.ticks, it.trial.rows, it.submitted_at.micros())
 }
 
 spec fn is_toughest_first(standings: [Standing]) -> Bool {

@@ -1,3 +1,4 @@
+import ./examination { Examination }
 import ./state { Attack, Break, Entrant, Trial }
 
 fn standing(name: Str, breaks_at: Int?, notes: Int, ticks: Int, rows: Int, sent: Int) -> Standing {
@@ -24,6 +25,27 @@ test "toughness comes first, then notes, ticks, rows and who was earlier" {
 
   expect best_first(expected.reversed()) == expected
   expect best_first([]) == []
+}
+
+test "in a final ranking safe_up_to comes first, then the tie-breaks, and never the break" {
+  expected = [
+    (standing("safe", none, 9, 9, 9, 9), 3),
+    (standing("few notes", 3, 1, 7, 7, 7), 2),
+    (standing("quick", none, 2, 1, 6, 6), 2),
+    (standing("short", 3, 2, 2, 1, 5), 2),
+    (standing("early", 8, 2, 2, 2, 1), 2),
+    (standing("late", none, 2, 2, 2, 2), 2),
+    (standing("frail", 1, 1, 1, 1, 1), 0),
+    (standing("broken from the start", 0, 0, 0, 0, 0), -1),
+  ]
+
+  var state = State {}
+  for (it, safe) in expected {
+    state.examinations.insert(it.entrant.key("c"), Examination { size: safe + 1, is_over: true })
+  }
+
+  standings = expected.map(((it, _)) => it)
+  expect safest_first(state, "c", standings.reversed()) == standings
 }
 
 // Each item is a designer, the opponent with the cheapest break of one version, and its tricks.

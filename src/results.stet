@@ -51,25 +51,27 @@ RankingView is Json { writes_null = true }
 StandingView is Json { writes_null = true }
 
 fn show_ranking(_: SignedIn<Text>, request: Request, challenge: Str) -> RankingView {
-  database.read(request, state => {
-    _ = error.found(state.challenges.get(challenge))
-    ranking = state.rankings.get(challenge) else return RankingView {}
-    final = state.calendar(challenge).status() is :closed
-    RankingView {
-      night: ranking.night,
-      final,
-      published_at: ranking.published_at,
-      attacks: ranking.attacks,
-      designs: List.filled_by(ranking.designs.size, at => {
-        standing_view(state, challenge, at + 1, ranking.designs[at], final)
-      }),
-      // Opponents with the same points share a place.
-      opponents: ranking.opponents.map(credit => {
-        ahead = ranking.opponents.partition_point(other => other.points > credit.points)
-        CreditView { place: ahead + 1, opponent: credit.opponent, points: credit.points }
-      }),
-    }
-  })
+  database.read(request, state => ranking_view(state, challenge))
+}
+
+fn ranking_view(state: State, challenge: Str) -> RankingView {
+  _ = error.found(state.challenges.get(challenge))
+  ranking = state.rankings.get(challenge) else return RankingView {}
+  final = state.calendar(challenge).status() is :closed
+  RankingView {
+    night: ranking.night,
+    final,
+    published_at: ranking.published_at,
+    attacks: ranking.attacks,
+    designs: List.filled_by(ranking.designs.size, at => {
+      standing_view(state, challenge, at + 1, ranking.designs[at], final)
+    }),
+    // Opponents with the same points share a place.
+    opponents: ranking.opponents.map(credit => {
+      ahead = ranking.opponents.partition_point(other => other.points > credit.points)
+      CreditView { place: ahead + 1, opponent: credit.opponent, points: credit.points }
+    }),
+  }
 }
 
 fn standing_view(
