@@ -1,6 +1,7 @@
 // These tests run the real server on a simulated network, disk and clock.
 import json
 import random
+import runtime
 import sim
 import tasks
 import time
@@ -1247,6 +1248,38 @@ test "an examination carries on after each crash" with scenarios {
     expect crashes > 3
     expect examined(ann, challenge) == ["cyd (null, 3)", "ann (2, 1)"]
     expect ann.get("{challenge}/ranking").int_at("attacks") == 1
+  })
+}
+
+test "a last night that falls due while memory is short waits for its next usual time"
+    with scenarios {
+  scenarios.run(main, settings: ["NIGHT_EVERY=60s"], () => {
+    (ann, bob, cyd) = (sign_up("ann"), sign_up("bob"), sign_up("cyd"))
+    challenge = set_ending(ann, 1, `{"budget":1}`)
+    _ = submit(ann, challenge, plain)
+    _ = attack(cyd, challenge, ["lose sender 1"])
+
+    since = checkpoint()
+    runtime.simulate_memory_shortage(true)
+    expect submit(bob, challenge, spaced(4)).status() == 507
+    expect attack(bob, challenge, ["lose sender 2"]).status() == 507
+    wait(65s)
+    skipped = bob.get(challenge)
+    expect skipped.text_at("status") == "open" and skipped.int_at("nights_played") == 0
+    expect skipped.text_at("next_night") == "2027-03-01T09:02:00.000Z"
+    expect cyd.get("{challenge}/attacks/sealed").int_at("items.size") == 1
+    expect since.was_logged("was skipped") and anonymous().get("/healthz").status() == 200
+
+    kill()
+    runtime.simulate_memory_shortage(false)
+    start([])
+    wait(30s)
+    expect submit(bob, challenge, spaced(4)).status() == 201
+
+    wait_for_night(ann, challenge, 1)
+    expect examined(ann, challenge) == ["ann (null, 1)", "bob (null, 1)"]
+    expect ann.get("{challenge}/ranking").int_at("attacks") == 1
+    expect ann.get("{challenge}/attacks").text_at("items.0.opponent") == "cyd"
   })
 }
 
