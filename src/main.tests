@@ -1283,6 +1283,41 @@ test "a last night that falls due while memory is short waits for its next usual
   })
 }
 
+data Minute { is_short: Bool, restarts: Bool }
+
+test "however memory comes and goes, a night only begins when attacks are being taken" (
+  minutes: [Minute; 5],
+) with scenarios {
+  set_time_limit(2m)
+  scenarios.run(main, settings: ["NIGHT_EVERY=60s"], () => {
+    bob = sign_up("bob")
+    challenge = set_ending(bob, 3, `{"budget":1}`)
+    var nights = 0, sealed = 0
+    for i, minute in minutes {
+      if nights == 3 { break }
+      is_taken = attack(bob, challenge, ["lose sender {i + 1}"]).status() == 201
+      expect is_taken == (i == 0 or not minutes[i - 1].is_short)
+      if is_taken { sealed += 1 }
+
+      runtime.simulate_memory_shortage(minute.is_short)
+      if minute.restarts { start([]) }
+      wait(5s)
+      expect bob.get(challenge).int_at("nights_played") == nights
+
+      skip_to_just_before_the_night(bob, challenge)
+      wait(5s)
+      if not minute.is_short { (nights, sealed) = (nights + 1, 0) }
+      now = bob.get(challenge)
+      expect now.int_at("nights_played") == nights
+      expect bob.get("{challenge}/attacks/sealed").int_at("items.size") == sealed
+      if nights < 3 {
+        expect now.text_at("status") == "open"
+        expect now.text_at("next_night") == "2027-03-01T09:0{i + 2}:00.000Z"
+      }
+    }
+  })
+}
+
 const pair: List<Text> = ["lose sender 1", "delay receiver 2 by 3"]
 const swapped = pair.reversed()
 
