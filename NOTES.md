@@ -2,6 +2,7 @@
 
 ## Open questions
 - Should a copy of another member's **sealed** attack be refused? The ticket on duplicates says that it doesn't matter who made the earlier attack, but that refusal would tell the sender what's sealed, against rule 6. It would cost nothing to ask, and the default terms have only 13 tricks for each note. So rule 6 is kept: such a copy gets 201, counts toward its sender's 200, and is opened and played like any other. Two members who send the same attack before the same night therefore still make two failures. The alternatives are to relax rule 6, or to drop the later copy as the night begins, which would change rules 7 and 11.
+- Should a night also be skipped if it falls due while the **disk** is full? Designs and attacks get 507 then too, but the owner's rule names only memory, and a full disk can't save the skip. So that's treated as an outage: the night begins as soon as there's room, even if it's the last.
 
 ## What must always hold
 1. Each side of my design acts only on its own state, its own timers and the notes that reach it.
@@ -18,6 +19,7 @@
 12. A refused attack saves nothing, and doesn't count toward any quota.
 13. An attack whose tricks are new to the challenge is never refused as a duplicate.
 14. In a new final ranking, no design is placed above one with a higher `safe_up_to`.
+15. No night begins while designs and attacks are being refused for lack of memory.
 
 ## Other rules
 The owner has decided these:
@@ -30,13 +32,14 @@ The owner has decided these:
 - A challenge is played every night until its `last_night`, if it has one, which never changes once it's set. From the start of that night it takes no designs, revisions or attacks.
 - On its last night, and no other, the house examines each design for its cheapest break, in at most 1,000,000 games. That takes no points from opponents.
 - An attack gets 409 `duplicate` if its challenge has an open attack with the same tricks, whoever made it, or its sender has one sealed there. Copies that were saved before this rule stay, and are opened and played.
-- A challenge keeps only its latest ranking. Every failure stays in memory, at about 35 MB for each million. Once memory is short, designs are refused and no night is published until the server is given more.
+- A challenge keeps only its latest ranking. Every failure stays in memory, at about 35 MB for each million. Once memory is short, designs and attacks are refused and nights are skipped until the server is given more.
 
 And the rest:
 - The group's code is checked before the name and the password. A `code` that isn't text counts as wrong, and one that's sent when the group has none is ignored.
 - A member has one design in each challenge. Nothing can be withdrawn, and an account can't be renamed or deleted.
 - If a design is revised several times in a day, only the last version is played.
 - Whatever is sent once a night has begun waits for the next, unless that night is the last. After an outage there's one night, however many were missed, so an outage puts the last night off.
+- Memory counts as short only if it's short for everyone. No night is skipped for one member whom the server library holds off sooner, for having 1,000 idempotency keys.
 - `…/close` refuses in this order: 404, 403, 400, and then 409 with the error `already_set` or `too_soon`. A `last_night` of null means none at `POST /challenges`, and gets 400 at `…/close`.
 - A challenge that isn't open answers 409 `closed` before it holds a design or an attack to its terms. `duplicate` comes after both of those, and before the quotas. A submission that was accepted, and is repeated with its `idempotency-key`, still gets its first reply.
 - Every design is examined before any faces the examination's wins. So "the cheapest break known" is the one from the usual night, and a win joins the attacks even if another design's would have done as well, unless they have the same tricks.

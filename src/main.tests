@@ -596,9 +596,15 @@ test "a copy breaks to the shortened form that breaks its original" with scenari
 
 // This moves the date and doesn't wait. A simulation only tries all of its faults if its runs are
 // cheap, and waiting for hours isn't.
-fn skip_to_just_before_the_night(member: TestClient, challenge: Str) {
+fn skip_to_just_before_the_night(member: TestClient, challenge: Str, by: Duration = 100ms) {
   next = time.parse(member.get(challenge).text_at("next_night")) else panic("it's a time")
-  move_clock(next - Clock.now() - 100ms)
+  move_clock(next - Clock.now() - by)
+}
+
+// The server gets time to notice the new date, so that the next step races with the night's start.
+fn wait_until_the_night_is_due(member: TestClient, challenge: Str) {
+  skip_to_just_before_the_night(member, challenge, by: 2s)
+  wait(2s)
 }
 
 fn wait_for_night(member: TestClient, challenge: Str, number: Int) {
@@ -844,8 +850,7 @@ test "what's sent just as a night begins is played in it, or else waits whole fo
     ann = sign_up("ann")
     challenge = set_challenge(ann, `{"budget":1}`)
     _ = submit(ann, challenge, hopeful)
-    skip_to_just_before_the_night(ann, challenge)
-    wait(100ms)
+    wait_until_the_night_is_due(ann, challenge)
     replies = simulate(only: [], () => tasks.map_index(2, i => send_entry(ann, challenge, i)))
     expect replies.all(reply => reply.status() == 201)
 
@@ -973,8 +978,7 @@ test "what's sent just as the last night begins is in the final ranking, or else
     ann = sign_up("ann")
     challenge = set_ending(ann, 1, `{"budget":1}`)
     _ = submit(ann, challenge, rounds(2))
-    skip_to_just_before_the_night(ann, challenge)
-    wait(100ms)
+    wait_until_the_night_is_due(ann, challenge)
     replies = simulate(only: [], () => tasks.map_index(2, i => send_entry(ann, challenge, i)))
     expect replies.all(reply => reply.status() == 201 or is_refused_as_closed(reply))
 
@@ -1464,8 +1468,7 @@ test "an attack that's sent just as the house finds it is only refused if the ho
     ann = sign_up("ann")
     challenge = set_challenge(ann, `{"budget":1}`)
     _ = submit(ann, challenge, hopeful)
-    skip_to_just_before_the_night(ann, challenge)
-    wait(100ms)
+    wait_until_the_night_is_due(ann, challenge)
     reply = simulate(only: [], () => attack(ann, challenge, ["lose sender 1"]))
 
     wait_for_night(ann, challenge, 1)

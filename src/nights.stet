@@ -2,6 +2,8 @@
 // it. Each job saves its results and adds the next, so a restart carries on where it was.
 import cores
 import error
+import runtime
+import serving
 import settings
 import tasks
 import server/http
@@ -17,7 +19,7 @@ import ./state { Attack, Calendar, ChallengeId, database, Night, NightNumber, Pe
 import ./trials { Report }
 
 pub fn add_work(edit router: http.Router<Text>) {
-  router.background(() => jobs.when_due(database, s => s.calendars.times(it => it.due), begin))
+  router.background(() => watch_calendars())
   router.background(() => NightWork {}.run(database, :exact, work, save, work_options))
   router.background(
     () => ExaminationWork {}.run(database, :exact, examine, save_examined, work_options)
@@ -87,21 +89,59 @@ fn mend_calendars() {
 // Returns as many as one change should mend. A challenge may be one night ahead, so that setting
 // the clock back across midnight doesn't play that night twice.
 fn far_off(state: State, now: Moment) -> List<ChallengeId> {
-  state.calendars
-    .all_by(it => it.due.index)
-    .after(night_after(night_after(now)))
-    .limit(5_000)
-    .keys()
+  state.calendars.all_by(it => it.due).after(night_after(night_after(now))).limit(5_000).keys()
+}
+
+// This does the work of `jobs.when_due`, whose step can't ask how full memory is. Nor can that step
+// leave the question to a job, since a full store takes none.
+fn watch_calendars() {
+  if runtime.read(:jobs_paused) == 1 { return }
+
+  loop {
+    due = database.state().calendars.all_by(it => it.due).through(Clock.now()).keys()
+    tasks.each_index(due.size, max_tasks: 8, i => {
+      begin_or_skip(due[i]) catch e { Log.line("challenge {due[i]}'s night has to wait: {e}") }
+    })
+
+    // The clock may be moved, so this looks again each second.
+    now = Clock.now()
+    if tasks.sleep(min(night_after(now) - now, 1s)) is not :woke { return }
+  }
+}
+
+fn begin_or_skip(challenge: Str) {
+  claim before begin(_, _, _) { is_memory_short() returned false }
+
+  if is_memory_short() {
+    database.change(rules.no_caller(), (state, tx) => skip(edit state, edit tx, challenge))
+  } else {
+    database.change(rules.no_caller(), (state, tx) => begin(edit state, edit tx, challenge))
+  }
+}
+
+// The store refuses designs and attacks once 75% of memory is in use, though it would still save a
+// small night. What's in use wavers by up to a megabyte, so this counts that much more.
+fn is_memory_short() -> Bool { serving.lasts_past(75, pages: 256) }
+
+// The clock may be set back between finding a night and the change for it, so that asks again.
+fn is_due(calendar: Calendar, now: Moment) -> Bool {
+  calendar.next_night is some(due) and due <= now
+}
+
+// A night that nobody could enter doesn't count. This adds no data, so even a full store saves it.
+fn skip(edit state: State, edit tx: Tx, challenge: Str) {
+  calendar = state.calendar(challenge)
+  if not is_due(calendar, tx.now) { return }
+
+  state.calendars.put(challenge, Calendar { ..calendar, next_night: night_after(tx.now) })
+  tx.log_after_commit("challenge {challenge}'s night was skipped, since memory is short")
 }
 
 // Fixes who and what tonight will play. Whatever is submitted from now on waits for the next night,
 // or is refused if there's none. After an outage there's one night, however many were missed.
 fn begin(edit state: State, edit tx: Tx, challenge: Str) {
   calendar = state.calendar(challenge)
-  if not (calendar.next_night is some(due) and due <= tx.now) {
-    panic("a night is due when it begins")
-  }
-
+  if not is_due(calendar, tx.now) { return }
   if calendar.status() is not :open { panic("no night is due after the last") }
 
   number = calendar.nights + 1

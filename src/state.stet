@@ -86,10 +86,12 @@ pub type NightNumber = Int where it >= 1
 // `nights` counts the nights that are over. There's no `next_night` while one is being played, or
 // after the last.
 pub data Calendar { nights: Int, next_night: Moment?, last_night: NightNumber? = none }
-pub data CalendarIndexes { due: store.Due }
+pub data CalendarIndexes { due: store.Index<Moment> }
 
 pub CalendarIndexes is store.Indexes<ChallengeId, Calendar> {
-  fn add_keys(edit self, _id: ChallengeId, calendar: Calendar) { @due.add(calendar.next_night) }
+  fn add_keys(edit self, _id: ChallengeId, calendar: Calendar) {
+    if calendar.next_night is some(time) { @due.add(time) }
+  }
 }
 
 pub type Status = open | judging | closed
