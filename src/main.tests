@@ -16,7 +16,7 @@ import server/two_worlds
 import server/verbs { Verbs }
 import ./samples {
   alternating_bit, delays, hopeful, largest, padded, plain, spaced, persistent, persistent_terms,
-  rest, rounds, sleepy, sleepy_terms, third_time_terms, third_time_unlucky,
+  rest, rounds, sleepy, sleepy_terms, third_time_terms, third_time_unlucky, two_weaknesses, repeats,
 }
 import ./state { author, Sealed }
 import ./tables { Written }
@@ -685,6 +685,31 @@ test "the same tables break alike, whoever entered them and whatever they entere
             == ranking.json_at("designs.{b}.tricks_to_break")
         }
       }
+    }
+  })
+}
+
+// The house's random schedules find the two tricks in most challenges, but not in all.
+test "a design isn't ranked tougher than a part of its own trace shows" with scenarios {
+  with_server(() => {
+    (ann, bob) = (sign_up("ann"), sign_up("bob"))
+    challenges = List.filled_by(40, _ => set_challenge(ann, `{"parcels":1}`))
+    designs = challenges.map(challenge => enter(ann, challenge, two_weaknesses))
+    for challenge in challenges { _ = attack(bob, challenge, repeats(3)) }
+    expect practice(bob, challenges[0], two_weaknesses, repeats(1)).json_at("failure") == "null"
+    expect practice(bob, challenges[0], two_weaknesses, repeats(2)).text_at("failure")
+      == "the receiver ran out of postage"
+
+    play_night(ann, challenges[0], 1)
+    for i, challenge in challenges {
+      expect ranked(ann, challenge) == ["ann v1 breaks at 2"]
+      ranking = ann.get("{challenge}/ranking")
+      cheapest = ann.get("{designs[i]}/failures/{ranking.int_at("designs.0.broken_by_attack")}")
+      expect cheapest.json_at("opponent") == "null" and ranking.json_at("opponents") == "[]"
+
+      bobs = ann.get("{designs[i]}/failures/1")
+      expect bobs.text_at("failure") == "parcel 1 was delivered twice"
+      expect bobs.json_at("tricks") == json.encode(repeats(3))
     }
   })
 }

@@ -150,3 +150,19 @@ pub const third_time_unlucky = Written {
 }
 
 pub const third_time_terms = Terms { goal: :exactly_once, parcels: 1, budget: 2, max_delay: 1 }
+
+// For one parcel. Three repeats of the first note get it delivered twice, and two of them run the
+// receiver out of postage.
+pub const two_weaknesses = Written {
+  sender: ["idle | start | send a with 1{", send b with 1".repeat(7)} |"],
+  receiver: [
+    "idle  | get a  | deliver         | one",
+    "idle  | get b  | deliver         | one",
+    "one   | get a  |                 | two",
+    "two   | get a  | set t 9         | three",
+    "three | get a  | deliver         |",
+    "*     | ring t | send x, set t 1 |",
+  ],
+}
+
+pub fn repeats(count: Int) -> List<Text> { List.filled(count, "repeat sender 1 after 1") }
