@@ -14,9 +14,12 @@ import server/scenarios {
 }
 import server/two_worlds
 import server/verbs { Verbs }
+import ./game { play }
+import ./mischief { Schedule }
 import ./samples {
-  alternating_bit, delays, hopeful, largest, padded, plain, spaced, persistent, persistent_terms,
-  rest, rounds, sleepy, sleepy_terms, third_time_terms, third_time_unlucky, two_weaknesses, repeats,
+  counter, parsed, alternating_bit, delays, hopeful, largest, padded, plain, spaced, persistent,
+  persistent_terms, rest, rounds, sleepy, sleepy_terms, third_time_terms, third_time_unlucky,
+  two_weaknesses, repeats,
 }
 import ./state { author, Sealed }
 import ./tables { Written }
@@ -710,6 +713,54 @@ test "a design isn't ranked tougher than a part of its own trace shows" with sce
       bobs = ann.get("{designs[i]}/failures/1")
       expect bobs.text_at("failure") == "parcel 1 was delivered twice"
       expect bobs.json_at("tricks") == json.encode(repeats(3))
+    }
+  })
+}
+
+// A part may break one of these designs though no larger part does, or break another design too.
+test "no smaller part of a ranked design's cheapest break also breaks it" (seed: u32)
+    with scenarios {
+  set_time_limit(2m)
+  with_server(() => {
+    var rng = random.new(Int(seed)), entered = Map<Text, Written>()
+    terms = Terms { parcels: 1, budget: 8, states: 32 }
+    names: List<Text> = ["ann", "bob", "cyd"]
+    members = names.map(name => sign_up(name))
+    challenge = set_challenge(members[0], json.encode(terms))
+    for night in 1..=2 {
+      for i, name in names {
+        if night > 1 and rng.chance(0.5) { continue }
+        most = rng.between(4, 8)
+        var traps = List<Int>()
+        for count in 3..most {
+          if rng.chance(0.4) { traps.push(count) }
+        }
+
+        entered[name] = counter(most, traps)
+        _ = submit(members[i], challenge, entered[name])
+      }
+
+      tricks = List.filled_by(rng.between(6, 8), _ => "repeat sender 1 after {rng.between(1, 6)}")
+      _ = attack(members[rng.below(3)], challenge, tricks)
+      play_night(members[0], challenge, night)
+
+      ranking = members[0].get("{challenge}/ranking")
+      for at in 0..names.size {
+        (id, version) =
+          (ranking.text_at("designs.{at}.designer_id"), ranking.int_at("designs.{at}.version"))
+        number = ranking.json_at("designs.{at}.broken_by_attack").to_int() else continue
+        failure = members[0].get("{challenge}/designs/{id}/{version}/failures/{number}")
+        whole = json.decode<Schedule>(failure.json_at("tricks"))
+        design = parsed(entered[ranking.text_at("designs.{at}.designer")], terms)
+        for chosen in 0..(1 << whole.size) - 1 {
+          var part: Schedule = []
+          for i, trick in whole {
+            if ((chosen >> i) & 1) == 1 { part.push(trick) }
+          }
+
+          expect play(terms, design, part).fault is none
+        }
+      }
     }
   })
 }

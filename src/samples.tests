@@ -166,3 +166,17 @@ pub const two_weaknesses = Written {
 }
 
 pub fn repeats(count: Int) -> List<Text> { List.filled(count, "repeat sender 1 after 1") }
+
+// For one parcel. This counts the repeats of the first note, and delivers the parcel again at the
+// `most`th. If there are just as many as one of the `traps`, it commits a foul later on.
+pub fn counter(most: Int, traps: [Int]) -> Written {
+  first: Lines = [
+    "idle | get a | deliver, set t 20 | c0",
+    "idle | get b | deliver, set t 20 | c0",
+    "c{most - 1} | get a | deliver |",
+  ]
+
+  counts: Lines = List.filled_by(most - 1, i => "c{i} | get a | | c{i + 1}")
+  fouls: Lines = traps.map(count => "c{count} | ring t | send x, set t 1 |")
+  Written { ..two_weaknesses, receiver: first + counts + fouls }
+}
