@@ -20,6 +20,7 @@
 13. An attack whose tricks are new to the challenge is never refused as a duplicate.
 14. In a new final ranking, no design is placed above one with a higher `safe_up_to`.
 15. No night begins while designs and attacks are being refused for lack of memory.
+16. In a new ranking, no smaller part of the shortened tricks of a design's cheapest break also breaks it.
 
 ## Other rules
 The owner has decided these:
@@ -51,9 +52,10 @@ And the rest:
 - A game stops at the deadline, so a copy that's still in the post then does no harm.
 - A trick on a note that's never sent does nothing, and still costs 1.
 - Several tricks may aim at one note. A loss beats a delay, the longer of two delays counts, and each repeat's copy arrives whatever happens to the original.
-- A shortened schedule has the same kind of failure, for the same parcel or side. It may aim at earlier notes or be less late than the attack, and a quite different schedule may be shorter still. A break costs as many tricks as that schedule has, even if fewer of them would cause a different failure.
+- A shortened schedule has the same kind of failure, for the same parcel or side. It may aim at earlier notes or be less late than the attack, and a quite different schedule may be shorter still.
 - If both an attack and its old shortened forms beat a revision, one failure is published. It comes from the attack itself, unless the shortest of those forms shortens to fewer tricks.
 - Old forms join the attacks one at a time, the fewest tricks first, and every design faces each before the next is chosen. One doesn't join if an earlier one has given its revision a cheaper break, or if its version was revised again before the night. An open attack with the same tricks in another order counts as having them.
+- Parts of the cheapest breaks join the attacks once no old form is left to. Every design's part is chosen before any is faced, so one joins even if another design's would have done as well, unless they have the same tricks. That's repeated for any new cheapest break. A part that's only found after the last night's examination takes no points away.
 - Challenges take turns at night, a short task at a time, so slow designs in one make the others' rankings later. Examinations take turns only with each other.
 - Opponents with the same points share a place.
 - A member may set 100 challenges, and make 200 attacks and 100 versions in each challenge. The rows of all their versions, in all challenges, may take 5,000 KB, with each version rounded up to a whole KB and costing at least one. A challenge takes 200 designs, and 5,000 attacks a night. Past those, a request gets 409.

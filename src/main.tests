@@ -692,11 +692,13 @@ test "the same tables break alike, whoever entered them and whatever they entere
   })
 }
 
-// The house's random schedules find the two tricks in most challenges, but not in all.
+// The house's random schedules find the two tricks in most challenges, but not in all. Bob's point
+// goes even on a last night, since the part is found before the examination.
 test "a design isn't ranked tougher than a part of its own trace shows" with scenarios {
+  last_night = each(1, 2)
   with_server(() => {
     (ann, bob) = (sign_up("ann"), sign_up("bob"))
-    challenges = List.filled_by(40, _ => set_challenge(ann, `{"parcels":1}`))
+    challenges = List.filled_by(40, _ => set_ending(ann, last_night, `{"parcels":1}`))
     designs = challenges.map(challenge => enter(ann, challenge, two_weaknesses))
     for challenge in challenges { _ = attack(bob, challenge, repeats(3)) }
     expect practice(bob, challenges[0], two_weaknesses, repeats(1)).json_at("failure") == "null"

@@ -14,6 +14,7 @@ import server/saved_state { Tx }
 import ./finals
 import ./mischief { Schedule }
 import ./old_forms
+import ./parts
 import ./ranking
 import ./state { Attack, Calendar, ChallengeId, database, Night, NightNumber, Person, State }
 import ./trials { Report }
@@ -173,27 +174,31 @@ pub fn open_attacks(edit state: State, challenge: Str, night: Int) {
 }
 
 // What one job of a night has to save.
-type Step = record(Report) | open_old_form(Schedule) | finish
+type Step = record(Report) | open(List<Schedule>) | finish
 
-// Does the night's next task. Once there are none, it looks for an old form to open, which gives
-// every entrant another.
+// Does the night's next task. Once there are none, it looks for an old form to open, or else for
+// parts of the cheapest breaks, which gives every entrant another.
 fn work(job: jobs.Job<Text>) -> Step {
-  step = if trials.next_task(database.state(), job.value) is some(task) {
-    cores.compute(() => Step.record(task.carry_out()))
-  } else {
-    review = old_forms.review(database.state(), job.value)
-    cores.compute(
-      () => review.next_to_open().map(tricks => Step.open_old_form(tricks)) else :finish
-    )
+  if trials.next_task(database.state(), job.value) is some(task) {
+    return :record(compute(() => task.carry_out()))
   }
 
-  step else fail error.unavailable("the task was cut short")
+  revisions = old_forms.review(database.state(), job.value)
+  if compute(() => revisions.next_to_open()) is some(tricks) { return :open([tricks]) }
+
+  breaks = parts.review(database.state(), job.value)
+  wins = compute(() => breaks.to_open())
+  if wins.is_empty() { :finish } else { :open(wins) }
+}
+
+fn compute<R: Copy + Owned>(f: pure fn() -> R) -> R {
+  cores.compute(f) else fail error.unavailable("the task was cut short")
 }
 
 fn save(edit state: State, edit tx: Tx, challenge: Text, step: Step) {
   match step {
     :record(report) => trials.record(edit state, report)
-    :open_old_form(tricks) => state.add_house_attack(challenge, tricks)
+    :open(wins) => for tricks in wins { state.add_house_attack(challenge, tricks) }
     :finish if finals.is_due(state, challenge) => {
       finals.begin(edit state, challenge)
       return ExaminationWork {}.add(edit tx, challenge, challenge)
@@ -207,9 +212,7 @@ fn save(edit state: State, edit tx: Tx, challenge: Text, step: Step) {
 // Returns none once every entrant has been examined.
 fn examine(job: jobs.Job<Text>) -> finals.Report? {
   task = try finals.next_task(database.state(), job.value)
-  report =
-    cores.compute(() => task.carry_out()) else fail error.unavailable("the task was cut short")
-  report
+  compute(() => task.carry_out())
 }
 
 // After the examination the night's own work goes on, so that every entrant faces what was found.

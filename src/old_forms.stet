@@ -25,13 +25,12 @@ pub fn review(state: State, challenge: Str) -> Review {
   breaks = revisions.filter_map(entrant => {
     key = entrant.key(challenge)
     cheapest = try state.trial(key).cheapest
-    failure = state.failures.get((challenge, entrant.designer, entrant.version, cheapest.attack))
-      else panic("a cheapest break is one of its version's failures")
-    if state.has_attack(challenge, failure.defeat.tricks) { return none }
+    shortened = state.shortened(key, cheapest)
+    if state.has_attack(challenge, shortened) { return none }
     RevisionBreak {
       written: state.version(key).written,
       attack: state.attack(challenge, cheapest.attack).tricks,
-      shortened: failure.defeat.tricks,
+      shortened,
     }
   })
 

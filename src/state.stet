@@ -196,6 +196,12 @@ pub fn State.trial(self, key: VersionKey) -> Trial {
   @trials.get(key) else panic("an entrant has a trial once the house has searched it")
 }
 
+// Returns the tricks that a version's cheapest break was shortened to.
+pub fn State.shortened(self, key: VersionKey, cheapest: Break) -> Schedule {
+  @failures.get((key.0, key.1, key.2, cheapest.attack))?.defeat.tricks
+    else panic("a cheapest break is one of its version's failures")
+}
+
 pub fn State.examination(self, key: VersionKey) -> Examination {
   @examinations.get(key) else Examination {}
 }

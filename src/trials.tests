@@ -4,7 +4,10 @@ import tasks
 import ./drawn { draw, draw_schedule, draw_tables, Drawn }
 import ./mischief { Harm, Trick }
 import ./old_forms
-import ./samples { alternating_bit, delays, hopeful, rounds, sleepy, sleepy_terms, tricks }
+import ./parts
+import ./samples {
+  alternating_bit, counter, delays, repeats, hopeful, rounds, sleepy, sleepy_terms, tricks,
+}
 import ./state { Attack, Challenge, Person, Version }
 import ./tables { Lines, Side, Written }
 
@@ -41,7 +44,15 @@ fn State.play_night(edit self) {
   @begin_night()
   loop {
     @finish_tasks()
-    @add_house_attack("c", old_forms.review(self, "c").next_to_open() else break)
+    old_form = old_forms.review(self, "c").next_to_open()
+    wins: List<Schedule> = if old_form is some(it) {
+      [it]
+    } else {
+      parts.review(self, "c").to_open()
+    }
+
+    if wins.is_empty() { break }
+    for win in wins { @add_house_attack("c", win) }
   }
 }
 
@@ -255,6 +266,51 @@ test "an old form isn't opened if another design's breaks the revision more chea
   expect state.house_attacks() == [schedule_of(second_burst_delays(1))]
   expect state.trial(("c", "ann", 2)).cheapest == Break { attack: 3, tricks: 6 }
   expect state.trial(("c", "cy", 2)).cheapest == Break { attack: 2, tricks: 6 }
+}
+
+const counter_terms = Terms { parcels: 1, budget: 8, states: 32 }
+
+test "the smallest winning part is opened once, and every design faces it" {
+  var state = contest(counter_terms)
+  for designer in ["ann", "cy"] { state.submit(designer, counter(8, [5, 7])) }
+  state.submit("di", counter(12, [5]))
+  state.attack_with(repeats(8))
+  state.play_night()
+
+  expect state.house_attacks() == [schedule_of(repeats(5))]
+  expect state.trials.all().values().all(it => it.cheapest == Break { attack: 2, tricks: 5 })
+  expect state.failures.get(("c", "ann", 1, 1))?.defeat.tricks == schedule_of(repeats(8))
+}
+
+test "a part that gives another design its cheapest break has its own parts tried" {
+  var state = contest(counter_terms)
+  state.submit("ann", counter(8, [7]))
+
+  // This survives eight repeats. Seven have it deliver from an empty note, and five use up its
+  // postage.
+  Written { sender, receiver } = counter(12, [5])
+  state.submit("cy", Written {
+    sender: sender + ["idle | get y | send b |"],
+    receiver: receiver + ["c7 | ring t | send y |", "c7 | get b | deliver |"],
+  })
+
+  state.attack_with(repeats(8))
+  state.play_night()
+
+  expect state.house_attacks() == [schedule_of(repeats(7)), schedule_of(repeats(5))]
+  expect state.trial(("c", "cy", 1)).cheapest == Break { attack: 3, tricks: 5 }
+}
+
+test "a part of a break that an earlier release saved is opened on the next night" {
+  var state = contest(counter_terms)
+  state.submit("ann", counter(8, [6]))
+  state.attack_with(repeats(8))
+  state.begin_night()
+  state.finish_tasks()
+  expect state.trial(("c", "ann", 1)).cheapest == Break { attack: 1, tricks: 8 }
+
+  state.play_night()
+  expect state.trial(("c", "ann", 1)).cheapest == Break { attack: 2, tricks: 6 }
 }
 
 // Tries every trick on every note that the postage allows, whether or not it's ever sent.
