@@ -56,7 +56,7 @@ And the rest:
 - If both an attack and its old shortened forms beat a revision, one failure is published. It comes from the attack itself, unless the shortest of those forms shortens to fewer tricks.
 - Old forms join the attacks one at a time, the fewest tricks first, and every design faces each before the next is chosen. One doesn't join if an earlier one has given its revision a cheaper break, or if its version was revised again before the night. An open attack with the same tricks in another order counts as having them.
 - Parts of the cheapest breaks join the attacks once no old form is left to. Every design's part is chosen before any is faced, so one joins even if another design's would have done as well, unless they have the same tricks. That's repeated for any new cheapest break. A part that's only found after the last night's examination takes no points away.
-- Challenges take turns at night, a short task at a time, so slow designs in one make the others' rankings later. Examinations take turns only with each other.
+- A setter's turn is one short task of one challenge, so slow designs make the rankings of that setter's other challenges later, whoever entered them. Examinations take turns only with each other.
 - Opponents with the same points share a place.
 - A member may set 100 challenges, and make 200 attacks and 100 versions in each challenge. The rows of all their versions, in all challenges, may take 5,000 KB, with each version rounded up to a whole KB and costing at least one. A challenge takes 200 designs, and 5,000 attacks a night. Past those, a request gets 409.
 - A table has at most 100 rows of 200 bytes, a row at most 8 actions, and a name 1 to 24 letters, digits or underscores. A timer runs for 1 to 300 ticks. A title has at most 200 bytes, and a brief 4,000. A request's body has at most 64 KiB.

@@ -28,7 +28,8 @@ pub fn add_work(edit router: http.Router<Text>) {
   router.background(() => mend_calendars())
 }
 
-// A job holds its challenge's id, and a challenge has one job at a time.
+// A job holds its challenge's id, and a challenge has one job at a time. The job's owner is the
+// setter, so that setters take turns however many challenges each has.
 data NightWork {}
 NightWork is jobs.Queue { name = "night" }
 
@@ -40,6 +41,7 @@ ExaminationWork is jobs.Queue { name = "examination" }
 const work_options = jobs.Options {
   give_up: :not_ever,
   max_concurrent: 2,
+  max_concurrent_per_owner: 1,
   try_timeout: 10m,
   limits: tasks.Limits { cpu: :total(5m) },
 }
@@ -150,7 +152,7 @@ fn begin(edit state: State, edit tx: Tx, challenge: Str) {
   entrants = trials.entrants(state, challenge)
   state.playing.insert(challenge, Night { number, seed: Random.below(1 << 53), entrants })
   state.calendars.put(challenge, Calendar { ..calendar, next_night: none })
-  NightWork {}.add(edit tx, challenge, challenge)
+  NightWork {}.add(edit tx, state.setter_id(challenge), challenge)
 }
 
 // Makes a challenge's sealed attacks public, in the order that they came.
@@ -201,12 +203,12 @@ fn save(edit state: State, edit tx: Tx, challenge: Text, step: Step) {
     :open(wins) => for tricks in wins { state.add_house_attack(challenge, tricks) }
     :finish if finals.is_due(state, challenge) => {
       finals.begin(edit state, challenge)
-      return ExaminationWork {}.add(edit tx, challenge, challenge)
+      return ExaminationWork {}.add(edit tx, state.setter_id(challenge), challenge)
     }
     :finish => return publish(edit state, challenge, tx.now)
   }
 
-  NightWork {}.add(edit tx, challenge, challenge)
+  NightWork {}.add(edit tx, state.setter_id(challenge), challenge)
 }
 
 // Returns none once every entrant has been examined.
@@ -219,9 +221,9 @@ fn examine(job: jobs.Job<Text>) -> finals.Report? {
 fn save_examined(edit state: State, edit tx: Tx, challenge: Text, report: finals.Report?) {
   if report is some(examined) {
     finals.record(edit state, examined)
-    ExaminationWork {}.add(edit tx, challenge, challenge)
+    ExaminationWork {}.add(edit tx, state.setter_id(challenge), challenge)
   } else {
-    NightWork {}.add(edit tx, challenge, challenge)
+    NightWork {}.add(edit tx, state.setter_id(challenge), challenge)
   }
 }
 

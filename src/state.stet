@@ -179,6 +179,10 @@ pub fn State.terms(self, challenge: Str) -> Terms {
   @challenges.get(challenge)?.terms else panic("a challenge is never removed")
 }
 
+pub fn State.setter_id(self, challenge: Str) -> MemberId {
+  @challenges.get(challenge)?.setter.id else panic("a challenge is never removed")
+}
+
 pub fn State.version(self, key: VersionKey) -> Version {
   @versions.get(key) else panic("a version is never removed")
 }
