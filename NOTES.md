@@ -42,7 +42,7 @@ And the rest:
 - Whatever is sent once a night has begun waits for the next, unless that night is the last. After an outage there's one night, however many were missed, so an outage puts the last night off.
 - Memory counts as short only if it's short for everyone. No night is skipped for one member whom the server library holds off sooner, for having 1,000 idempotency keys.
 - `…/close` refuses in this order: 404, 403, 400, and then 409 with the error `already_set` or `too_soon`. A `last_night` of null means none at `POST /challenges`, and gets 400 at `…/close`.
-- A challenge that isn't open answers 409 `closed` before it holds a design or an attack to its terms. `duplicate` comes after both of those, and before the quotas. A submission that was accepted, and is repeated with its `idempotency-key`, still gets its first reply.
+- A challenge that isn't open answers 409 `closed` before it holds a design or an attack to its terms. `duplicate` comes after both of those, and before the quotas. A submission that was accepted, and is repeated with its `idempotency-key` within a day, still gets its first reply.
 - Every design is examined before any faces the examination's wins. So "the cheapest break known" is the one from the usual night, and a win joins the attacks even if another design's would have done as well, unless they have the same tricks.
 - Every game that the examination plays counts toward its 1,000,000, including the shorter schedules that it plays again to see which notes they cause.
 - If the clock is set back, or `NIGHT_EVERY` is shortened, a challenge misses one night at most. One whose `next_night` is later than that is moved to the coming night, within a minute.

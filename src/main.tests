@@ -874,6 +874,21 @@ test "whatever fails, an acknowledged entry is kept and a retry doesn't add anot
   })
 }
 
+test "an idempotency key lasts a day" with scenarios {
+  with_server(() => {
+    bob = sign_up("bob")
+    challenge = set_challenge(bob)
+    keyed = bob.with_header("idempotency-key", "key")
+    first = submit(keyed, challenge, plain)
+    expect first.int_at("version") == 1
+
+    wait(23h)
+    expect submit(keyed, challenge, plain).body == first.body
+    wait(2h)
+    expect submit(keyed, challenge, plain).int_at("version") == 2
+  })
+}
+
 // Entry 0 is a design, and entry 1 is an attack that beats it. The house finds "lose sender 1", so
 // this one is never a duplicate.
 fn send_entry(member: TestClient, challenge: Str, i: Int) -> Reply {
