@@ -1,7 +1,6 @@
 # Notes
 
 ## Open questions
-- Should a copy of another member's **sealed** attack be refused? The ticket on duplicates says that it doesn't matter who made the earlier attack, but that refusal would tell the sender what's sealed, against rule 6. It would cost nothing to ask, and the default terms have only 13 tricks for each note. So rule 6 is kept: such a copy gets 201, counts toward its sender's 200, and is opened and played like any other. Two members who send the same attack before the same night therefore still make two failures. The alternatives are to relax rule 6, or to drop the later copy as the night begins, which would change rules 7 and 11.
 - Should a night also be skipped if it falls due while the **disk** is full? Designs and attacks get 507 then too, but the owner's rule names only memory, and a full disk can't save the skip. So that's treated as an outage: the night begins as soon as there's room, even if it's the last.
 
 ## What must always hold
@@ -30,9 +29,10 @@ The owner has decided these:
 - An attack is aimed at the whole challenge, so an ignored design, or a copy under a new account, faces it too.
 - Results from an earlier release stand. A version keeps the break that it was given, until a cheaper one is found or it's resubmitted. That holds even against rule 8, so a version that an early release played may keep "4 tricks" while a copy breaks at 3.
 - Wrong guesses at the group's code aren't limited.
+- A member may have 100,000 idempotency keys, as the server library allows, though their replies are kept in memory.
 - A challenge is played every night until its `last_night`, if it has one, which never changes once it's set. From the start of that night it takes no designs, revisions or attacks.
 - On its last night, and no other, the house examines each design for its cheapest break, in at most 1,000,000 games. That takes no points from opponents.
-- An attack gets 409 `duplicate` if its challenge has an open attack with the same tricks, whoever made it, or its sender has one sealed there. Copies that were saved before this rule stay, and are opened and played.
+- An attack gets 409 `duplicate` if its challenge has an open attack with the same tricks, whoever made it, or its sender has one sealed there. A copy of another member's sealed attack is accepted, and both are played, since secrecy comes first. Copies that were saved before this rule stay, and are opened and played.
 - A challenge keeps only its latest ranking. Every failure stays in memory, at about 35 MB for each million. Once memory is short, designs and attacks are refused and nights are skipped until the server is given more.
 
 And the rest:
