@@ -32,7 +32,7 @@ spec fn Branch.leads_to(self, schedule: Schedule) -> Bool {
   }
 }
 
-spec fn includes(whole: [Trick], part: [Trick]) -> Bool {
+pub spec fn includes(whole: [Trick], part: [Trick]) -> Bool {
   every trick: Trick { part.count_of(trick) <= whole.count_of(trick) }
 }
 
