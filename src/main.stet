@@ -23,6 +23,9 @@ import ./state { database }
 claim never uses private_rows.read_as except [attacks.reader_for, nights.open_attacks]
 claim never uses private_rows.Private.read_for_index
 
+// Only `begin_or_skip` begins a night, so its claim about memory covers them all.
+claim never uses nights.begin except [nights.begin_or_skip]
+
 // A new member's name is in printable ASCII. package.stet leaves no other way to add or rename one.
 claim before members.sign_up_and_log_in(_, login, _, _) {
   every byte in login.name.bytes { 0x20 <= byte <= 0x7e }
