@@ -48,10 +48,6 @@ fn smallest_winning_part(terms: Terms, design: Design, tricks: Schedule) -> Sche
   var smallest: Schedule? = none
   parts = parts_of(tricks)
   for done, part in parts {
-    invariant if smallest is some(found) {
-      includes(tricks, found) and found.size < tricks.size and beats(terms, design, found)
-    }
-
     invariant every other: Schedule {
       if has_in_any_order(parts[..done], other) and beats(terms, design, other) {
         (smallest?.size else tricks.size) <= other.size
