@@ -1381,15 +1381,14 @@ fn time_judging(member: TestClient, challenge: Str) -> Duration {
 }
 
 // A scene's work takes no time, so a slow disk stands in for slow tasks.
-test "however many challenges the others set, a setter waits for one turn of each setter's" (
-  seed: u32,
-) with scenarios {
+test "however many challenges the others set, a setter waits for one turn of each setter's"
+    with scenarios {
   set_time_limit(2m)
-  is_examined = each(false, true)
+  (seed, is_examined) = (each(0..6), each(false, true))
   with_server(() => {
-    var rng = random.new(Int(seed))
+    var rng = random.new(seed)
     members = ["ann", "bob", "cyd"].map(name => sign_up(name))
-    (ann, rivals) = (members[0], rng.between(1, 2))
+    (ann, rivals) = (members[0], 1 + seed % 2)
     first = set_busy(ann, 1, members, is_examined)[0]
     set_disk_fault(:slow(1s))
     alone = time_judging(ann, first)
