@@ -1,7 +1,7 @@
 # Notes
 
 ## Open questions
-- Should a night also be skipped if it falls due while the **disk** is full? Designs and attacks get 507 then too, but the owner's rule names only memory, and a full disk can't save the skip. So that's treated as an outage: the night begins as soon as there's room, even if it's the last.
+There are none.
 
 ## What must always hold
 1. Each side of my design acts only on its own state, its own timers and the notes that reach it.
