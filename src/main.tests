@@ -214,15 +214,15 @@ test "a member sets a challenge, whose terms have defaults and bounds" with scen
 
 test "members read each other's challenges, newest first" with scenarios {
   with_server(() => {
-    (ann, bo) = (sign_up("ann"), sign_up("bo"))
+    (ann, bob) = (sign_up("ann"), sign_up("bob"))
     id = ann.post("/challenges", `{"title":"First"}`).text_at("id")
     _ = ann.post("/challenges", `{"title":"Second"}`)
-    expect bo.get("/challenges/{id}").text_at("title") == "First"
-    expect bo.get("/challenges/nothing").status() == 404
+    expect bob.get("/challenges/{id}").text_at("title") == "First"
+    expect bob.get("/challenges/nothing").status() == 404
 
-    first_page = bo.get("/challenges?limit=1")
+    first_page = bob.get("/challenges?limit=1")
     expect first_page.text_at("items.0.title") == "Second"
-    expect bo.get("/challenges?from={first_page.text_at("next")}").text_at("items.0.id") == id
+    expect bob.get("/challenges?from={first_page.text_at("next")}").text_at("items.0.id") == id
   })
 }
 
@@ -271,16 +271,16 @@ fn submit(designer: TestClient, challenge: Str, written: Written) -> Reply {
 
 test "a second design is a revision, and anyone in the group can read either" with scenarios {
   with_server(() => {
-    (ann, bo) = (sign_up("ann"), sign_up("bo"))
-    challenge = set_challenge(bo)
+    (ann, bob) = (sign_up("ann"), sign_up("bob"))
+    challenge = set_challenge(bob)
     id = submit(ann, challenge, hopeful).text_at("designer_id")
     expect submit(ann, challenge, alternating_bit).int_at("version") == 2
 
-    designs = bo.get("{challenge}/designs")
+    designs = bob.get("{challenge}/designs")
     expect designs.int_at("items.size") == 1 and designs.text_at("items.0.designer") == "ann"
     expect designs.json_at("items.0.sender") == json.encode(alternating_bit.sender)
-    expect bo.get("{challenge}/designs/{id}/1").json_at("sender") == json.encode(hopeful.sender)
-    expect bo.get("{challenge}/designs/{id}/3").status() == 404
+    expect bob.get("{challenge}/designs/{id}/1").json_at("sender") == json.encode(hopeful.sender)
+    expect bob.get("{challenge}/designs/{id}/3").status() == 404
   })
 }
 
@@ -306,18 +306,18 @@ test "revisions that are sent at once get different numbers" with scenarios {
 test "one member can't fill the server with versions, by spreading them over challenges"
     with scenarios {
   with_server(() => {
-    (ann, bo) = (sign_up("ann"), sign_up("bo"))
-    (first, second) = (set_challenge(ann, `{"states":32}`), set_challenge(bo, `{"states":32}`))
+    (ann, bob) = (sign_up("ann"), sign_up("bob"))
+    (first, second) = (set_challenge(ann, `{"states":32}`), set_challenge(bob, `{"states":32}`))
 
     // The largest design still has room for all of its versions.
     for _ in 0..100 { expect submit(ann, first, largest).status() == 201 }
     for _ in 0..25 { expect submit(ann, second, largest).status() == 201 }
     expect submit(ann, second, largest).status() == 409
 
-    expect submit(bo, second, largest).status() == 201
+    expect submit(bob, second, largest).status() == 201
     expect attack(ann, second, ["lose sender 1"]).status() == 201
     wait(day)
-    expect ranked(ann, second) == ["ann v25 breaks at 0", "bo v1 breaks at 0"]
+    expect ranked(ann, second) == ["ann v25 breaks at 0", "bob v1 breaks at 0"]
   })
 }
 
@@ -327,31 +327,31 @@ fn attack(opponent: TestClient, challenge: Str, tricks: List<Text>) -> Reply {
 
 test "an attack is sealed, if it's within the budget" with scenarios {
   with_server(() => {
-    (ann, bo) = (sign_up("ann"), sign_up("bo"))
+    (ann, bob) = (sign_up("ann"), sign_up("bob"))
     challenge = set_challenge(ann, `{"budget":1}`)
-    expect attack(bo, challenge, ["lose sender 1"]).status() == 201
-    expect attack(bo, challenge, ["lose sender 1", "lose sender 2"]).status() == 400
-    expect attack(bo, challenge, ["repeat sender 1 after 7"]).status() == 400
+    expect attack(bob, challenge, ["lose sender 1"]).status() == 201
+    expect attack(bob, challenge, ["lose sender 1", "lose sender 2"]).status() == 400
+    expect attack(bob, challenge, ["repeat sender 1 after 7"]).status() == 400
 
-    sealed = bo.get("{challenge}/attacks/sealed")
+    sealed = bob.get("{challenge}/attacks/sealed")
     expect sealed.int_at("items.size") == 1
       and sealed.text_at("items.0.tricks.0") == "lose sender 1"
     expect ann.get("{challenge}/attacks/sealed").int_at("items.size") == 0
   })
 }
 
-// Bo's attack is different in two worlds, and Ann and a stranger try every route in both.
+// Bob's attack is different in two worlds, and Ann and a stranger try every route in both.
 test "nobody else can tell what's in a sealed attack" with scenarios {
   set_time_limit(5m)
   two_worlds.run(with_server, worlds => {
-    (ann, bo) = (sign_up("ann"), sign_up("bo"))
+    (ann, bob) = (sign_up("ann"), sign_up("bob"))
     challenge = set_challenge(ann)
     _ = submit(ann, challenge, hopeful)
     _ = worlds.secretly_either(
-      owner: bo,
+      owner: bob,
       outsiders: [ann, anonymous()],
-      () => attack(bo, challenge, ["lose sender 1"]),
-      () => attack(bo, challenge, ["repeat sender 2 after 3"]),
+      () => attack(bob, challenge, ["lose sender 1"]),
+      () => attack(bob, challenge, ["repeat sender 2 after 3"]),
     )
   })
 }
@@ -359,19 +359,19 @@ test "nobody else can tell what's in a sealed attack" with scenarios {
 // Scenes begin on 2027-03-01, just after 09:00.
 test "attacks are opened at midnight, in the order that they came" with scenarios {
   with_server(() => {
-    (ann, bo) = (sign_up("ann"), sign_up("bo"))
+    (ann, bob) = (sign_up("ann"), sign_up("bob"))
     challenge = set_challenge(ann)
     expect ann.get(challenge).text_at("next_night") == "2027-03-02T00:00:00.000Z"
-    _ = attack(bo, challenge, ["lose sender 1"])
+    _ = attack(bob, challenge, ["lose sender 1"])
     _ = attack(ann, challenge, ["lose sender 2"])
     wait(14h + 55m)
     expect ann.get("{challenge}/attacks").int_at("items.size") == 0
 
     wait(10m)
     open = ann.get("{challenge}/attacks")
-    expect open.text_at("items.0.opponent") == "bo" and open.text_at("items.1.opponent") == "ann"
+    expect open.text_at("items.0.opponent") == "bob" and open.text_at("items.1.opponent") == "ann"
     expect open.text_at("items.0.tricks.0") == "lose sender 1" and open.int_at("items.0.night") == 1
-    expect bo.get("{challenge}/attacks/sealed").int_at("items.size") == 0
+    expect bob.get("{challenge}/attacks/sealed").int_at("items.size") == 0
   })
 }
 
@@ -396,11 +396,11 @@ test "nights go on after a wrong clock is put right" with scenarios {
     move_clock(day * -3_650)
     wait(2m)
 
-    bo = sign_up("bo")
-    expect bo.get(challenge).text_at("next_night") == "2027-03-02T00:00:00.000Z"
-    _ = submit(bo, challenge, hopeful)
+    bob = sign_up("bob")
+    expect bob.get(challenge).text_at("next_night") == "2027-03-02T00:00:00.000Z"
+    _ = submit(bob, challenge, hopeful)
     wait(day)
-    expect ranked(bo, challenge) == ["bo v1 breaks at 1"]
+    expect ranked(bob, challenge) == ["bob v1 breaks at 1"]
   })
 }
 
@@ -443,10 +443,10 @@ test "whatever happened to the clock and NIGHT_EVERY, a challenge misses one nig
       wait(2m)
     }
 
-    bo = sign_up("bo")
-    nights = bo.get(challenge).int_at("nights_played")
+    bob = sign_up("bob")
+    nights = bob.get(challenge).int_at("nights_played")
     wait(period * 2 + 1m)
-    expect 1 <= bo.get(challenge).int_at("nights_played") - nights <= 3
+    expect 1 <= bob.get(challenge).int_at("nights_played") - nights <= 3
   })
 }
 
@@ -458,24 +458,24 @@ fn enter(designer: TestClient, challenge: Str, written: Written) -> Text {
 
 test "a night publishes a shortened trace of each failure" with scenarios {
   with_server(() => {
-    (ann, bo) = (sign_up("ann"), sign_up("bo"))
+    (ann, bob) = (sign_up("ann"), sign_up("bob"))
     challenge = set_challenge(ann)
     design = enter(ann, challenge, alternating_bit)
-    _ = attack(bo, challenge, ["lose sender 1"])
-    _ = attack(bo, challenge, ["lose sender 1", "repeat sender 2 after 3", "lose receiver 9"])
-    expect bo.get("{design}/failures").int_at("items.size") == 0
+    _ = attack(bob, challenge, ["lose sender 1"])
+    _ = attack(bob, challenge, ["lose sender 1", "repeat sender 2 after 3", "lose receiver 9"])
+    expect bob.get("{design}/failures").int_at("items.size") == 0
 
     wait(day)
-    failures = bo.get("{design}/failures")
+    failures = bob.get("{design}/failures")
     expect failures.int_at("items.size") == 2
-    expect failures.int_at("items.0.attack") == 2 and failures.text_at("items.0.opponent") == "bo"
+    expect failures.int_at("items.0.attack") == 2 and failures.text_at("items.0.opponent") == "bob"
     expect failures.int_at("items.1.attack") == 3 and failures.json_at("items.1.opponent") == "null"
-    expect bo.get("{design}/failures/1").status() == 404
+    expect bob.get("{design}/failures/1").status() == 404
 
-    trace = bo.get("{design}/failures/2")
+    trace = bob.get("{design}/failures/2")
     expect trace.text_at("failure") == "parcel 1 was delivered twice"
     expect trace.json_at("tricks") == `["repeat sender 1 after 3"]`
-    replay = practice(bo, challenge, alternating_bit, [trace.text_at("tricks.0")])
+    replay = practice(bob, challenge, alternating_bit, [trace.text_at("tricks.0")])
     expect replay.json_at("events") == trace.json_at("events")
     expect replay.text_at("failure") == trace.text_at("failure")
   })
@@ -533,30 +533,30 @@ const deep_attack: List<Text> = [
 test "a revision rises only after a night, and only as far as the old attacks let it"
     with scenarios {
   with_server(() => {
-    (ann, bo, cy) = (sign_up("ann"), sign_up("bo"), sign_up("cy"))
+    (ann, bob, cyd) = (sign_up("ann"), sign_up("bob"), sign_up("cyd"))
     challenge = set_challenge(ann, `{"budget":4}`)
     _ = submit(ann, challenge, hopeful)
-    _ = submit(bo, challenge, rounds(4))
-    _ = attack(cy, challenge, deep_attack)
-    expect ranked(cy, challenge) == []
+    _ = submit(bob, challenge, rounds(4))
+    _ = attack(cyd, challenge, deep_attack)
+    expect ranked(cyd, challenge) == []
 
     wait(day)
-    first_night: List<Text> = ["bo v1 breaks at 4", "ann v1 breaks at 1"]
-    expect ranked(cy, challenge) == first_night
-    expect cy.get("{challenge}/ranking").json_at("opponents")
-      == `[{"place":1,"opponent":"cy","points":2}]`
+    first_night: List<Text> = ["bob v1 breaks at 4", "ann v1 breaks at 1"]
+    expect ranked(cyd, challenge) == first_night
+    expect cyd.get("{challenge}/ranking").json_at("opponents")
+      == `[{"place":1,"opponent":"cyd","points":2}]`
 
-    // Ann copies Bo. Nobody attacks again, but Cy's attack is still there.
+    // Ann copies Bob. Nobody attacks again, but Cyd's attack is still there.
     copied = enter(ann, challenge, rounds(4))
-    expect ranked(cy, challenge) == first_night
+    expect ranked(cyd, challenge) == first_night
     wait(day)
-    expect ranked(cy, challenge) == ["bo v1 breaks at 4", "ann v2 breaks at 4"]
-    expect cy.get("{copied}/failures/1").text_at("opponent") == "cy"
+    expect ranked(cyd, challenge) == ["bob v1 breaks at 4", "ann v2 breaks at 4"]
+    expect cyd.get("{copied}/failures/1").text_at("opponent") == "cyd"
 
     _ = submit(ann, challenge, rounds(5))
     wait(day)
-    expect ranked(cy, challenge) == ["ann v3 breaks at null", "bo v1 breaks at 4"]
-    expect cy.get("{challenge}/ranking").int_at("night") == 3
+    expect ranked(cyd, challenge) == ["ann v3 breaks at null", "bob v1 breaks at 4"]
+    expect cyd.get("{challenge}/ranking").int_at("night") == 3
   })
 }
 
@@ -770,11 +770,11 @@ test "no smaller part of a ranked design's cheapest break also breaks it" (seed:
 // This runs many times, each with a crash, a power loss or a disk fault at another write.
 fn fail_during_a_night(only: [sim.FaultKind] = sim.FaultKind.all, except: [sim.FaultKind] = []) {
   with_server(() => {
-    (ann, bo) = (sign_up("ann"), sign_up("bo"))
+    (ann, bob) = (sign_up("ann"), sign_up("bob"))
     challenge = set_challenge(ann, `{"budget":1}`)
     design = enter(ann, challenge, hopeful)
-    _ = submit(bo, challenge, rounds(2))
-    _ = attack(bo, challenge, ["lose sender 3"])
+    _ = submit(bob, challenge, rounds(2))
+    _ = attack(bob, challenge, ["lose sender 3"])
     skip_to_just_before_the_night(ann, challenge)
     simulate(only: only, except: except, () => wait(3s))
 
@@ -783,7 +783,7 @@ fn fail_during_a_night(only: [sim.FaultKind] = sim.FaultKind.all, except: [sim.F
     expect failures == 0 or (failures == 2 and ranked(ann, challenge).size == 2)
 
     wait_for_night(ann, challenge, 1)
-    expect ranked(ann, challenge) == ["bo v1 breaks at null", "ann v1 breaks at 1"]
+    expect ranked(ann, challenge) == ["bob v1 breaks at null", "ann v1 breaks at 1"]
     expect ann.get("{challenge}/attacks").int_at("items.size") == 2
     expect ann.get("{design}/failures").int_at("items.size") == 2
   })
@@ -903,10 +903,10 @@ fn send_entry(member: TestClient, challenge: Str, i: Int) -> Reply {
 test "what's sent while a night is being played waits for the next one" with scenarios {
   set_time_limit(2m)
   with_server(() => {
-    (ann, bo, cy) = (sign_up("ann"), sign_up("bo"), sign_up("cy"))
+    (ann, bob, cyd) = (sign_up("ann"), sign_up("bob"), sign_up("cyd"))
     challenge = set_challenge(ann, `{"budget":1}`)
     _ = submit(ann, challenge, hopeful)
-    _ = submit(bo, challenge, alternating_bit)
+    _ = submit(bob, challenge, alternating_bit)
     skip_to_just_before_the_night(ann, challenge)
 
     // A slow disk draws the night out.
@@ -916,22 +916,22 @@ test "what's sent while a night is being played waits for the next one" with sce
       only: [],
       () => tasks.all(
         () => submit(ann, challenge, rounds(2)),
-        () => submit(cy, challenge, rounds(3)),
-        () => attack(bo, challenge, ["lose sender 2"]),
+        () => submit(cyd, challenge, rounds(3)),
+        () => attack(bob, challenge, ["lose sender 2"]),
       ),
     )
 
     expect ann.get(challenge).int_at("nights_played") == 0
     set_disk_fault(:ok)
     wait_for_night(ann, challenge, 1)
-    expect ranked(ann, challenge) == ["ann v1 breaks at 1", "bo v1 breaks at 1"]
-    expect bo.get("{challenge}/attacks/sealed").int_at("items.size") == 1
+    expect ranked(ann, challenge) == ["ann v1 breaks at 1", "bob v1 breaks at 1"]
+    expect bob.get("{challenge}/attacks/sealed").int_at("items.size") == 1
 
     skip_to_just_before_the_night(ann, challenge)
     wait_for_night(ann, challenge, 2)
     expect ranked(ann, challenge)
-      == ["ann v2 breaks at null", "cy v1 breaks at null", "bo v1 breaks at 1"]
-    expect bo.get("{challenge}/attacks/sealed").int_at("items.size") == 0
+      == ["ann v2 breaks at null", "cyd v1 breaks at null", "bob v1 breaks at 1"]
+    expect bob.get("{challenge}/attacks/sealed").int_at("items.size") == 0
   })
 }
 

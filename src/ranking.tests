@@ -62,10 +62,10 @@ fn points(breaks: [(Str, Str?, Int)]) -> List<(Text, Int)> {
 }
 
 test "an opponent has one point for each design, however many versions they broke" {
-  expect points([("ann", "bo", 1), ("ann", "bo", 2), ("ann", "di", 3), ("cy", "di", 1)])
-    == [("di", 2), ("bo", 1)]
+  expect points([("ann", "bob", 1), ("ann", "bob", 2), ("ann", "dee", 3), ("cyd", "dee", 1)])
+    == [("dee", 2), ("bob", 1)]
 }
 
 test "there are no points for the house, one's own design or one that needs no tricks" {
-  expect points([("ann", none, 1), ("ann", "ann", 1), ("cy", "bo", 0)]) == []
+  expect points([("ann", none, 1), ("ann", "ann", 1), ("cyd", "bob", 0)]) == []
 }

@@ -7,7 +7,7 @@ import ./terms { Terms }
 
 fn contest(calendar: Calendar) -> State {
   var state = State {}
-  setter = Person { id: "bo", name: "Bo" }
+  setter = Person { id: "bob", name: "Bob" }
   challenge = Challenge { setter, title: "T", brief: "", terms: Terms {}, set_at: Moment.epoch() }
   state.challenges.insert("c", challenge)
   state.calendars.insert("c", calendar)

@@ -40,7 +40,7 @@ test "a challenge never changes" {
 
 test "members set challenges in their own name" {
   expect is_allowed("ann", state => state.challenges.insert("d", challenge_by(ann)))
-  expect not is_allowed("bo", state => state.challenges.insert("d", challenge_by(ann)))
+  expect not is_allowed("bob", state => state.challenges.insert("d", challenge_by(ann)))
 }
 
 test "a member sets at most 100 challenges" {
@@ -62,8 +62,8 @@ test "a design's history never changes" {
 
 test "only its designer adds to a design" {
   expect is_allowed("ann", state => add_version(edit state, "ann", 2))
-  expect not is_allowed("bo", state => add_version(edit state, "ann", 2))
-  expect not is_allowed("ann", state => state.designers.insert(("c", "bo"), "Bo"))
+  expect not is_allowed("bob", state => add_version(edit state, "ann", 2))
+  expect not is_allowed("ann", state => state.designers.insert(("c", "bob"), "Bob"))
 }
 
 test "a design has at most 100 versions" {
@@ -103,14 +103,14 @@ test "a member's versions take at most 5,000 KB, however they're sized and sprea
     }
   }
 
-  expect is_allowed("bo", after => add_version(edit after, "bo", 1), state)
+  expect is_allowed("bob", after => add_version(edit after, "bob", 1), state)
 }
 
 test "a challenge has at most 200 designs" {
   others = each(199, 200)
   var before = State {}
   for i in 0..others { before.designers.insert(("c", "{i}"), "Someone") }
-  allowed = is_allowed("bo", state => state.designers.insert(("c", "bo"), "Bo"), before)
+  allowed = is_allowed("bob", state => state.designers.insert(("c", "bob"), "Bob"), before)
   expect allowed == (others == 199)
 }
 
@@ -120,27 +120,27 @@ fn seal(edit state: State, owner: Str, id: Str, tricks: Schedule = []) {
 
 test "members seal attacks in their own name, and never edit them" {
   var before = sample_state()
-  seal(edit before, "bo", "1")
-  expect is_allowed("bo", state => seal(edit state, "bo", "2"), before)
-  expect not is_allowed("ann", state => seal(edit state, "bo", "2"), before)
+  seal(edit before, "bob", "1")
+  expect is_allowed("bob", state => seal(edit state, "bob", "2"), before)
+  expect not is_allowed("ann", state => seal(edit state, "bob", "2"), before)
   expect not is_allowed("ann", state => seal(edit state, "ann", "1"), before)
   expect not is_allowed(
-    "bo",
-    state => seal(edit state, "bo", "1", tricks(["lose sender 1"])),
+    "bob",
+    state => seal(edit state, "bob", "1", tricks(["lose sender 1"])),
     before,
   )
 }
 
 test "a member has at most 200 attacks in a challenge" {
-  expect is_allowed("bo", state => for i in 0..200 { seal(edit state, "bo", "{i}") })
-  expect not is_allowed("bo", state => for i in 0..201 { seal(edit state, "bo", "{i}") })
+  expect is_allowed("bob", state => for i in 0..200 { seal(edit state, "bob", "{i}") })
+  expect not is_allowed("bob", state => for i in 0..201 { seal(edit state, "bob", "{i}") })
 }
 
 test "a challenge has at most 5,000 sealed attacks" {
   others = each(4_999, 5_000)
   var before = sample_state()
   for i in 0..others { seal(edit before, "{i}", "{i}") }
-  expect is_allowed("bo", state => seal(edit state, "bo", "last"), before) == (others == 4_999)
+  expect is_allowed("bob", state => seal(edit state, "bob", "last"), before) == (others == 4_999)
 }
 
 fn attack_by(opponent: Person?) -> Attack { Attack { opponent, tricks: [], night: 1 } }
@@ -157,12 +157,12 @@ test "an open attack never changes" {
   )
 }
 
-// Ann and then Bo have each sealed an attack, and the night is due at `due`.
+// Ann and then Bob have each sealed an attack, and the night is due at `due`.
 fn before_the_night(due: Moment = Moment.epoch()) -> State {
   var state = sample_state()
   state.calendars.insert("c", Calendar { nights: 0, next_night: due })
   seal(edit state, "ann", "1", tricks(["lose sender 1"]))
-  seal(edit state, "bo", "2", tricks(["lose sender 2"]))
+  seal(edit state, "bob", "2", tricks(["lose sender 2"]))
   state
 }
 
@@ -171,7 +171,7 @@ fn opened(id: Str, name: Str, phrase: Str) -> Attack {
 }
 
 const anns = opened("ann", "ann", "lose sender 1")
-const bos = opened("bo", "bo", "lose sender 2")
+const bobs = opened("bob", "bob", "lose sender 2")
 
 fn open(edit state: State, unsealed: [Str], attacks: [Attack]) {
   for id in unsealed { state.sealed.remove(("c", id)) }
@@ -187,28 +187,28 @@ fn may_begin(unsealed: [Str], attacks: [Attack], before: State = before_the_nigh
 }
 
 test "a night opens each sealed attack, once and in order" {
-  expect may_begin(["1", "2"], [anns, bos])
-  expect not may_begin(["1", "2"], [bos, anns])
+  expect may_begin(["1", "2"], [anns, bobs])
+  expect not may_begin(["1", "2"], [bobs, anns])
   expect not may_begin(["1", "2"], [anns])
-  expect not may_begin(["1", "2"], [anns, bos, bos])
-  expect not may_begin(["1"], [anns, bos])
+  expect not may_begin(["1", "2"], [anns, bobs, bobs])
+  expect not may_begin(["1"], [anns, bobs])
   expect not may_begin(["1"], [anns])
 }
 
 test "an attack is opened with the tricks and the name that were sealed" {
   altered = each(
-    opened("bo", "bo", "lose sender 3"),
-    opened("bo", "ann", "lose sender 2"),
-    opened("ann", "bo", "lose sender 2"),
-    Attack { ..bos, opponent: none },
+    opened("bob", "bob", "lose sender 3"),
+    opened("bob", "ann", "lose sender 2"),
+    opened("ann", "bob", "lose sender 2"),
+    Attack { ..bobs, opponent: none },
   )
 
   expect not may_begin(["1", "2"], [anns, altered])
 }
 
 test "an attack isn't opened or erased before its night" {
-  expect not may_begin(["1", "2"], [anns, bos], before_the_night(Moment.epoch() + 1ms))
-  expect not is_allowed("", state => open(edit state, ["1", "2"], [anns, bos]), before_the_night())
+  expect not may_begin(["1", "2"], [anns, bobs], before_the_night(Moment.epoch() + 1ms))
+  expect not is_allowed("", state => open(edit state, ["1", "2"], [anns, bobs]), before_the_night())
   expect not is_allowed("ann", state => open(edit state, ["1"], []), before_the_night())
   expect not is_allowed("ann", state => open(edit state, [], [anns]), before_the_night())
 }
@@ -216,7 +216,7 @@ test "an attack isn't opened or erased before its night" {
 test "what's sealed during a night isn't opened by it" {
   var before = before_the_night()
   before.playing.insert("c", Night { number: 1, seed: 1, entrants: [] })
-  expect not may_begin(["1", "2"], [anns, bos], before)
+  expect not may_begin(["1", "2"], [anns, bobs], before)
 }
 
 test "open attacks count toward a member's 200" {
@@ -253,11 +253,11 @@ fn standing(designer: Str, faced: Int = 2) -> Standing {
   }
 }
 
-// The first night has two attacks, and Ann's and Bo's designs have each faced this many.
+// The first night has two attacks, and Ann's and Bob's designs have each faced this many.
 fn end_of_the_night(faced: Int = 2, searched: Size = 2) -> State {
   var state = sample_state()
   for _ in 0..2 { state.add_attack("c", attack_by(none)) }
-  standings = [standing("ann", faced), standing("bo", faced)]
+  standings = [standing("ann", faced), standing("bob", faced)]
   for it in standings { state.trials.insert(it.entrant.key("c"), it.trial) }
   entrants = standings.map(it => it.entrant)
   state.playing.insert("c", Night { number: 1, seed: 0, entrants, searched })
@@ -280,24 +280,24 @@ fn may_publish(designs: [Standing], before: State = end_of_the_night(), night: I
 
 test "a version is only ranked once it has faced every attack" {
   (faced, shown) = (each(1, 2), each(1, 2))
-  allowed = may_publish([standing("ann", shown), standing("bo", shown)], end_of_the_night(faced))
+  allowed = may_publish([standing("ann", shown), standing("bob", shown)], end_of_the_night(faced))
   expect allowed == (faced == 2 and shown == 2)
 }
 
 test "a ranking has each of its night's entrants once, after the house has searched them" {
-  (anns_place, bos_place) = (standing("ann"), standing("bo"))
-  expect may_publish([bos_place, anns_place])
+  (anns_place, bobs_place) = (standing("ann"), standing("bob"))
+  expect may_publish([bobs_place, anns_place])
   expect not may_publish([]) and not may_publish([anns_place])
   expect not may_publish([anns_place, anns_place])
-  expect not may_publish([anns_place, bos_place, anns_place])
-  expect not may_publish([anns_place, bos_place], end_of_the_night(searched: 1))
-  expect not may_publish([anns_place, bos_place], night: 2)
+  expect not may_publish([anns_place, bobs_place, anns_place])
+  expect not may_publish([anns_place, bobs_place], end_of_the_night(searched: 1))
+  expect not may_publish([anns_place, bobs_place], night: 2)
 }
 
 test "a night's ranking, its end and its place in the calendar come together" {
   (ranks, ends, counts) = (each(false, true), each(false, true), each(false, true))
   allowed = is_allowed("", state => {
-    if ranks { rank(edit state, [standing("ann"), standing("bo")]) }
+    if ranks { rank(edit state, [standing("ann"), standing("bob")]) }
     if ends { state.playing.remove("c") }
     if counts {
       state.calendars.put("c", Calendar { nights: 1, next_night: none })
@@ -322,8 +322,8 @@ test "only an open challenge takes designs and attacks" {
   status = each(Status.all)
   (before, is_taken) = (with_status(status), status is :open)
   expect is_allowed("ann", state => add_version(edit state, "ann", 2), before) == is_taken
-  expect is_allowed("bo", state => state.designers.insert(("c", "bo"), "Bo"), before) == is_taken
-  expect is_allowed("bo", state => seal(edit state, "bo", "1"), before) == is_taken
+  expect is_allowed("bob", state => state.designers.insert(("c", "bob"), "Bob"), before) == is_taken
+  expect is_allowed("bob", state => seal(edit state, "bob", "1"), before) == is_taken
 }
 
 test "a last night never changes" {
@@ -338,7 +338,7 @@ test "a last night never changes" {
 }
 
 test "only its setter ends a challenge, and another night has to begin first" {
-  (user, is_playing, last_night) = (each("ann", "bo"), each(false, true), each(1..6))
+  (user, is_playing, last_night) = (each("ann", "bob"), each(false, true), each(1..6))
   next_night: Moment? = if is_playing { none } else { Moment.epoch() }
   var before = sample_state()
   before.calendars.insert("c", Calendar { nights: 2, next_night })
@@ -370,7 +370,7 @@ test "nothing in a closed challenge changes" {
 fn end_of_the_last_night() -> State {
   var state = end_of_the_night()
   _ = state.calendars.update("c", it => it.last_night = 1)
-  for designer in ["ann", "bo"] {
+  for designer in ["ann", "bob"] {
     state.examinations.insert(("c", designer, 1), Examination { is_over: true })
   }
 
@@ -379,34 +379,34 @@ fn end_of_the_last_night() -> State {
 
 test "a final ranking waits for every design's examination" {
   var before = end_of_the_last_night()
-  before.examinations.remove(("c", "bo", 1))
+  before.examinations.remove(("c", "bob", 1))
   if each(false, true) {
-    before.examinations.insert(("c", "bo", 1), Examination { size: 2 })
+    before.examinations.insert(("c", "bob", 1), Examination { size: 2 })
   }
 
-  expect not may_publish([standing("ann"), standing("bo")], before)
+  expect not may_publish([standing("ann"), standing("bob")], before)
 }
 
 test "a final ranking places no design above one with a higher safe_up_to" {
   (above, below) = (each(0..4), each(0..4))
   var before = end_of_the_last_night()
   before.examinations.put(("c", "ann", 1), Examination { size: above, is_over: true })
-  before.examinations.put(("c", "bo", 1), Examination { size: below, is_over: true })
-  expect may_publish([standing("ann"), standing("bo")], before) == (above >= below)
+  before.examinations.put(("c", "bob", 1), Examination { size: below, is_over: true })
+  expect may_publish([standing("ann"), standing("bob")], before) == (above >= below)
 }
 
 test "a final ranking leaves out no design, revision or attack" {
-  designs = [standing("ann"), standing("bo")]
+  designs = [standing("ann"), standing("bob")]
   var before = end_of_the_last_night()
   expect may_publish(designs, before)
 
   match each(0..3) {
     0 => add_version(edit before, "ann", 2)
     1 => {
-      before.designers.insert(("c", "cy"), "Cy")
-      add_version(edit before, "cy", 1)
+      before.designers.insert(("c", "cyd"), "Cyd")
+      add_version(edit before, "cyd", 1)
     }
-    else => seal(edit before, "bo", "1")
+    else => seal(edit before, "bob", "1")
   }
 
   expect not may_publish(designs, before)

@@ -11,11 +11,11 @@ import ./samples {
 import ./state { Attack, Challenge, Person, Version }
 import ./tables { Lines, Side, Written }
 
-const bo = Person { id: "bo", name: "Bo" }
+const bob = Person { id: "bob", name: "Bob" }
 
 fn contest(terms: Terms = Terms {}) -> State {
   var state = State {}
-  challenge = Challenge { setter: bo, title: "Parcels", brief: "", terms, set_at: Moment.epoch() }
+  challenge = Challenge { setter: bob, title: "Parcels", brief: "", terms, set_at: Moment.epoch() }
   state.challenges.insert("c", challenge)
   state
 }
@@ -29,7 +29,7 @@ fn State.submit(edit self, designer: Str, written: Written) {
 fn schedule_of(phrases: [Text]) -> Schedule { tricks(phrases.map(phrase => phrase[..])) }
 
 fn State.attack_with(edit self, phrases: [Text]) {
-  @add_attack("c", Attack { opponent: bo, tricks: schedule_of(phrases), night: 1 })
+  @add_attack("c", Attack { opponent: bob, tricks: schedule_of(phrases), night: 1 })
 }
 
 fn State.begin_night(edit self) {
@@ -59,7 +59,7 @@ fn State.play_night(edit self) {
 test "every design faces every attack, however many tasks that takes" {
   var state = contest()
   state.submit("ann", rounds(3))
-  state.submit("cy", rounds(4))
+  state.submit("cyd", rounds(4))
   for _ in 0..120 {
     state.attack_with(["lose sender 2", "lose sender 5", "lose sender 8"])
   }
@@ -67,22 +67,22 @@ test "every design faces every attack, however many tasks that takes" {
   state.play_night()
 
   total = state.attack_count("c")
-  expect state.trial(("c", "ann", 1)).faced == total and state.trial(("c", "cy", 1)).faced == total
+  expect state.trial(("c", "ann", 1)).faced == total and state.trial(("c", "cyd", 1)).faced == total
   expect state.failures.count_under(("c", "ann")) == total
   expect state.trial(("c", "ann", 1)).cheapest == Break { attack: 1, tricks: 3 }
-  expect state.trial(("c", "cy", 1)) == Trial { notes: 12, ticks: 1, rows: 7, faced: total }
+  expect state.trial(("c", "cyd", 1)) == Trial { notes: 12, ticks: 1, rows: 7, faced: total }
 }
 
 test "what the house finds is played against everyone, and is only added once" {
   var state = contest()
   state.submit("ann", alternating_bit)
-  state.submit("cy", hopeful)
-  state.submit("di", hopeful)
+  state.submit("cyd", hopeful)
+  state.submit("dee", hopeful)
   for _ in 0..2 { state.play_night() }
 
   found = state.attacks.all().values().map(attack => attack.tricks)
   expect found == [tricks(["repeat sender 1 after 3"]), tricks(["lose sender 1"])]
-  expect state.failures.has(("c", "cy", 1, 1)) and not state.failures.has(("c", "ann", 1, 2))
+  expect state.failures.has(("c", "cyd", 1, 1)) and not state.failures.has(("c", "ann", 1, 2))
 }
 
 test "a design that fails on its own is broken with no tricks" {
@@ -108,10 +108,10 @@ test "a revision faces an old attack's shortened form too" {
     "idle | ring t | | deaf",
   ]
   state.submit("ann", Written { ..hopeful, receiver })
-  state.submit("cy", Written { ..hopeful, receiver })
+  state.submit("cyd", Written { ..hopeful, receiver })
   state.play_night()
   expect state.failures.get(("c", "ann", 2, 1))?.defeat.tricks == shortened
-  expect not state.failures.has(("c", "cy", 1, 1))
+  expect not state.failures.has(("c", "cyd", 1, 1))
 }
 
 test "no schedule that beat an earlier version beats a later one unnoticed" (
@@ -125,7 +125,7 @@ test "no schedule that beat an earlier version beats a later one unnoticed" (
     state.submit("ann", designs[pick % 4])
     for _ in 0..5 {
       drawn = draw_schedule(edit rng, terms)
-      state.add_attack("c", Attack { opponent: bo, tricks: drawn, night: 1 })
+      state.add_attack("c", Attack { opponent: bob, tricks: drawn, night: 1 })
     }
 
     state.play_night()
@@ -157,9 +157,9 @@ test "an attack costs a revision as much as it costs a newcomer with the same ta
   state.play_night()
 
   // The first four tricks still beat this, but now the last three do too.
-  for designer in ["ann", "cy"] { state.submit(designer, burst([2, 2, 2, 2, 1, 1, 1])) }
+  for designer in ["ann", "cyd"] { state.submit(designer, burst([2, 2, 2, 2, 1, 1, 1])) }
   state.play_night()
-  expect state.trial(("c", "cy", 1)).cheapest == Break { attack: 1, tricks: 3 }
+  expect state.trial(("c", "cyd", 1)).cheapest == Break { attack: 1, tricks: 3 }
   expect state.trial(("c", "ann", 2)).cheapest == Break { attack: 1, tricks: 3 }
 }
 
@@ -167,7 +167,7 @@ fn State.house_attacks(self) -> List<Schedule> {
   @attacks.all().values().filter(it => it.opponent is none).map(it => it.tricks)
 }
 
-// Ann's first design has been played, and Bo's long delays were shortened to the shortest.
+// Ann's first design has been played, and Bob's long delays were shortened to the shortest.
 fn after_long_delays() -> State {
   var state = contest(sleepy_terms)
   state.submit("ann", sleepy(8))
@@ -185,11 +185,11 @@ test "a shortened form isn't opened if its attack breaks the revision as cheaply
 
 test "an old form is opened as it was shortened for the revision, once for all who share it" {
   var state = after_long_delays()
-  for designer in ["cy", "di"] { state.submit(designer, sleepy(8)) }
+  for designer in ["cyd", "dee"] { state.submit(designer, sleepy(8)) }
   state.play_night()
 
   state.submit("ann", sleepy(8, nap: 3))
-  for designer in ["cy", "di"] { state.submit(designer, sleepy(7, nap: 3)) }
+  for designer in ["cyd", "dee"] { state.submit(designer, sleepy(7, nap: 3)) }
   state.play_night()
   expect state.house_attacks() == [schedule_of(delays(7, 1)), schedule_of(delays(8, 1))]
 }
@@ -256,24 +256,24 @@ test "an old form isn't opened if a later attack breaks the revision more cheapl
 test "an old form isn't opened if another design's breaks the revision more cheaply" {
   var state = contest(two_parcels)
   state.submit("ann", two_bursts(8))
-  state.submit("cy", two_bursts(6))
+  state.submit("cyd", two_bursts(6))
   state.attack_with(delays(7, 20))
   state.attack_with(second_burst_delays(20))
   state.play_night()
 
-  for designer in ["ann", "cy"] { state.submit(designer, two_bursts(6, nap: 3)) }
+  for designer in ["ann", "cyd"] { state.submit(designer, two_bursts(6, nap: 3)) }
   state.play_night()
   expect state.house_attacks() == [schedule_of(second_burst_delays(1))]
   expect state.trial(("c", "ann", 2)).cheapest == Break { attack: 3, tricks: 6 }
-  expect state.trial(("c", "cy", 2)).cheapest == Break { attack: 2, tricks: 6 }
+  expect state.trial(("c", "cyd", 2)).cheapest == Break { attack: 2, tricks: 6 }
 }
 
 const counter_terms = Terms { parcels: 1, budget: 8, states: 32 }
 
 test "the smallest winning part is opened once, and every design faces it" {
   var state = contest(counter_terms)
-  for designer in ["ann", "cy"] { state.submit(designer, counter(8, [5, 7])) }
-  state.submit("di", counter(12, [5]))
+  for designer in ["ann", "cyd"] { state.submit(designer, counter(8, [5, 7])) }
+  state.submit("dee", counter(12, [5]))
   state.attack_with(repeats(8))
   state.play_night()
 
@@ -289,7 +289,7 @@ test "a part that gives another design its cheapest break has its own parts trie
   // This survives eight repeats. Seven have it deliver from an empty note, and five use up its
   // postage.
   Written { sender, receiver } = counter(12, [5])
-  state.submit("cy", Written {
+  state.submit("cyd", Written {
     sender: sender + ["idle | get y | send b |"],
     receiver: receiver + ["c7 | ring t | send y |", "c7 | get b | deliver |"],
   })
@@ -298,7 +298,7 @@ test "a part that gives another design its cheapest break has its own parts trie
   state.play_night()
 
   expect state.house_attacks() == [schedule_of(repeats(7)), schedule_of(repeats(5))]
-  expect state.trial(("c", "cy", 1)).cheapest == Break { attack: 3, tricks: 5 }
+  expect state.trial(("c", "cyd", 1)).cheapest == Break { attack: 3, tricks: 5 }
 }
 
 test "a part of a break that an earlier release saved is opened on the next night" {
@@ -335,13 +335,18 @@ test "after a night, no design looks tougher than it is against one trick or non
   terms = first.terms
   var state = contest(terms), rng = random.new(Int(seed))
   for _ in 0..3 {
-    for designer in ["ann", "cy", "di"] {
+    for designer in ["ann", "cyd", "dee"] {
       if rng.chance(0.3) { continue }
       (sender, receiver) = draw_tables(edit rng, terms)
       state.submit(designer, Drawn { ..first, sender, receiver }.written())
     }
 
-    state.add_attack("c", Attack { opponent: bo, tricks: draw_schedule(edit rng, terms), night: 1 })
+    state.add_attack("c", Attack {
+      opponent: bob,
+      tricks: draw_schedule(edit rng, terms),
+      night: 1,
+    })
+
     state.play_night()
     for entrant in entrants(state, "c") {
       design = state.design(entrant.key("c"))
@@ -375,7 +380,7 @@ fn State.refuses(self, report: Report) -> Bool {
 
 test "one design's search doesn't count as the next design's" {
   var state = contest()
-  for designer in ["ann", "cy"] { state.submit(designer, hopeful) }
+  for designer in ["ann", "cyd"] { state.submit(designer, hopeful) }
   state.begin_night()
   anns = state.next_report()
   record(edit state, anns)
@@ -384,7 +389,7 @@ test "one design's search doesn't count as the next design's" {
 
 test "a night records no report twice, and none about a version that it isn't playing" {
   var state = contest(), out_of_turn = List<Report>()
-  for designer in ["ann", "cy"] { state.submit(designer, hopeful) }
+  for designer in ["ann", "cyd"] { state.submit(designer, hopeful) }
   state.play_night()
 
   // These would have been due, if Ann hadn't revised her design.
