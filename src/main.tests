@@ -27,32 +27,32 @@ import ./terms { Terms }
 
 fn with_server(scene: fn()) { scenarios.run(main, scene) }
 
-fn sign_up(name: Str) -> TestClient {
-  as_user(name).with_login(anonymous().post("/join", "name={name}&password={name}+password", :form))
+fn password_of(name: Str) -> Text { "the password of {name}" }
+
+fn join(name: Str, code: Str? = none) -> Reply {
+  var body = json.object().put("name", name).put("password", password_of(name))
+  if code is some(text) { body = body.put("code", text) }
+  anonymous().post("/join", body.finish())
 }
 
-const password = "a long password"
+// Returns a new member, who's signed in.
+fn sign_up(name: Str) -> TestClient { as_user(name).with_login(join(name)) }
 
-fn join_as(name: Str) -> Reply {
-  anonymous().post("/join", json.object().put("name", name).put("password", password).finish())
-}
-
-fn log_in_as(name: Str) -> Reply {
-  anonymous().post("/login", json.object().put("name", name).put("password", password).finish())
+fn log_in(name: Str) -> Reply {
+  body = json.object().put("name", name).put("password", password_of(name))
+  anonymous().post("/login", body.finish())
 }
 
 test "a stranger can't take a name that looks like a member's" with scenarios {
   with_server(() => {
-    expect join_as("ann").status() == 200
+    expect join("ann").status() == 200
     for name in ["\u{430}nn", "\u{ff41}nn", "José"] {
-      refusal = join_as(name)
+      refusal = join(name)
       expect refusal.status() == 400 and refusal.text_at("error") == "bad_name"
-      expect log_in_as(name).status() == 401
+      expect log_in(name).status() == 401
     }
 
-    for name in ["o'neil", "Ann Lee", "bill", "biII"] {
-      expect join_as(name).text_at("name") == name
-    }
+    for name in ["o'neil", "Ann Lee", "bill", "biII"] { expect join(name).text_at("name") == name }
   })
 }
 
@@ -60,7 +60,7 @@ test "a stranger can't take a name that looks like a member's" with scenarios {
 fn add_jose(_program: Str) -> u8 {
   {
     with saved_state.Store = database.open() {
-      hash = members.hash_password(password, database)
+      hash = members.hash_password(password_of("José"), database)
       database.change(
         rules.no_caller(),
         (_, tx) => _ = members.add_account(edit tx, "José", hash, database),
@@ -77,8 +77,8 @@ test "a member who already has such a name keeps it" with scenarios {
   scenarios.run(main, autostart: false, other_programs: add_jose, () => {
     expect scenarios.run_command("", program: "add_jose").exit_code == 0
     start([])
-    expect join_as("José").status() == 400
-    jose = as_user("José").with_login(log_in_as("José"))
+    expect join("José").status() == 400
+    jose = as_user("José").with_login(log_in("José"))
     expect jose.get(set_challenge(jose)).text_at("setter") == "José"
   })
 }
@@ -88,7 +88,7 @@ test "a name may have any printable ASCII character, and no other" (others: [Cha
     with scenarios {
   with_server(() => {
     for i, char in List.filled_by(128, code => Char(u8(code))) + others {
-      reply = join_as("a{char}{i}")
+      reply = join("a{char}{i}")
       if char is ' '..='~' and char != '/' {
         expect reply.status() == 200
       } else {
@@ -104,22 +104,17 @@ fn with_group_code(scene: fn()) {
   scenarios.run(main, settings: ["JOIN_CODE={group_code}"], scene)
 }
 
-fn join_with(name: Str, code: Str) -> Reply {
-  body = json.object().put("name", name).put("password", password).put("code", code)
-  anonymous().post("/join", body.finish())
-}
-
 test "while the group has a code, joining takes it" with scenarios {
   with_group_code(() => {
-    expect join_with("ann", group_code).status() == 200
-    expect join_as("bob").status() == 403
-    expect join_with("bob", "Three-parcels-2027").status() == 403
-    expect log_in_as("bob").status() == 401
+    expect join("ann", group_code).status() == 200
+    expect join("bob").status() == 403
+    expect join("bob", "Three-parcels-2027").status() == 403
+    expect log_in("bob").status() == 401
 
-    expect join_with("ann", "wrong").status() == 403
-    expect join_with("ann", group_code).status() == 409
-    expect join_with("José", "wrong").status() == 403
-    expect join_with("José", group_code).text_at("error") == "bad_name"
+    expect join("ann", "wrong").status() == 403
+    expect join("ann", group_code).status() == 409
+    expect join("José", "wrong").status() == 403
+    expect join("José", group_code).text_at("error") == "bad_name"
 
     form = "name=cyd&password=cyd+password&code={group_code}"
     expect anonymous().post("/join", form, :form).status() == 200
@@ -138,26 +133,31 @@ test "nothing but the very code lets anyone in" with scenarios {
       "{group_code}\0",
     ]
     for sent in near.map(code => json.quote(code)) + ["null", "true", "2027", "[{quoted}]"] {
-      body = `{"name":"bob","password":"a long password","code":` + sent + "}"
+      body = `{"name":"bob","password":"the password of bob","code":` + sent + "}"
       expect anonymous().post("/join", body).status() == 403
     }
 
     expect anonymous().post("/join", "\{}").status() == 403
-    expect log_in_as("bob").status() == 401
+    expect log_in("bob").status() == 401
   })
 }
 
 test "with no code, anyone may join, whatever code they send" with scenarios {
-  with_server(() => { expect join_with("ann", "wrong").status() == 200 })
+  with_server(() => {
+    expect join("ann", "wrong").status() == 200
+
+    by_form = anonymous().post("/join", "name=bob&password=bob+password", :form)
+    expect as_user("bob").with_login(by_form).get("/challenges").status() == 200
+  })
 }
 
 test "a new code only affects those who have yet to join" with scenarios {
   with_group_code(() => {
-    ann = as_user("ann").with_login(join_with("ann", group_code))
+    ann = as_user("ann").with_login(join("ann", group_code))
     start(["JOIN_CODE=four-parcels-2028"])
-    expect ann.get("/challenges").status() == 200 and log_in_as("ann").status() == 200
-    expect join_with("bob", group_code).status() == 403
-    expect join_with("bob", "four-parcels-2028").status() == 200
+    expect ann.get("/challenges").status() == 200 and log_in("ann").status() == 200
+    expect join("bob", group_code).status() == 403
+    expect join("bob", "four-parcels-2028").status() == 200
   })
 }
 
@@ -175,7 +175,7 @@ test "the server doesn't start with a code of under 16 bytes, and doesn't repeat
 test "a code of 16 bytes will do, whatever its characters" with scenarios {
   code = each("sixteen-bytes-xx", "éééééééé", " spaces at ends ")
   scenarios.run(main, settings: ["JOIN_CODE={code}"], () => {
-    expect join_as("ann").status() == 403 and join_with("ann", code).status() == 200
+    expect join("ann").status() == 403 and join("ann", code).status() == 200
   })
 }
 
@@ -184,12 +184,12 @@ test "the code is in no reply, log or file" with scenarios {
     since = checkpoint()
     start(["JOIN_CODE={group_code}"])
     replies = [
-      join_with("ann", group_code),
-      join_with("ann", group_code),
-      join_with("José", group_code),
-      join_with("bob", "{group_code}7"),
-      join_as("bob"),
-      log_in_as("ann"),
+      join("ann", group_code),
+      join("ann", group_code),
+      join("José", group_code),
+      join("bob", "{group_code}7"),
+      join("bob"),
+      log_in("ann"),
     ]
 
     wait(1m)
@@ -227,8 +227,9 @@ test "members read each other's challenges, newest first" with scenarios {
 }
 
 // Sets a challenge, and returns its path.
-fn set_challenge(setter: TestClient, terms: Str = "\{}") -> Text {
-  reply = setter.post("/challenges", `{"title":"Three parcels","terms":` + terms + "}")
+fn set_challenge(setter: TestClient, terms: Str = "\{}", last_night: Int? = none) -> Text {
+  ending = if last_night is some(night) { `,"last_night":` + "{night}" } else { "" }
+  reply = setter.post("/challenges", `{"title":"Three parcels","terms":` + terms + ending + "}")
   "/challenges/{reply.text_at("id")}"
 }
 
@@ -481,12 +482,15 @@ test "a night publishes a shortened trace of each failure" with scenarios {
   })
 }
 
-// Returns the ranked designs, best first, each as in "ann v1 breaks at 2".
+// Returns the ranked designs, best first, each as in "ann v1 breaks at 2". One whose `safe_up_to`
+// isn't null goes on, as in "ann v1 breaks at 2, safe to 1".
 fn ranked(member: TestClient, challenge: Str) -> List<Text> {
   reply = member.get("{challenge}/ranking")
   List.filled_by(reply.int_at("designs.size"), i => {
     (name, version) = (reply.text_at("designs.{i}.designer"), reply.int_at("designs.{i}.version"))
-    "{name} v{version} breaks at {reply.json_at("designs.{i}.tricks_to_break")}"
+    standing = "{name} v{version} breaks at {reply.json_at("designs.{i}.tricks_to_break")}"
+    safe = reply.json_at("designs.{i}.safe_up_to")
+    if safe == "null" { standing } else { "{standing}, safe to {safe}" }
   })
 }
 
@@ -695,10 +699,11 @@ test "the same tables break alike, whoever entered them and whatever they entere
 // The house's random schedules find the two tricks in most challenges, but not in all. Bob's point
 // goes even on a last night, since the part is found before the examination.
 test "a design isn't ranked tougher than a part of its own trace shows" with scenarios {
-  last_night = each(1, 2)
+  (last_night, standing) = each((1, "ann v1 breaks at 2, safe to 1"), (2, "ann v1 breaks at 2"))
   with_server(() => {
     (ann, bob) = (sign_up("ann"), sign_up("bob"))
-    challenges = List.filled_by(40, _ => set_ending(ann, last_night, `{"parcels":1}`))
+    challenges =
+      List.filled_by(40, _ => set_challenge(ann, `{"parcels":1}`, last_night: last_night))
     designs = challenges.map(challenge => enter(ann, challenge, two_weaknesses))
     for challenge in challenges { _ = attack(bob, challenge, repeats(3)) }
     expect practice(bob, challenges[0], two_weaknesses, repeats(1)).json_at("failure") == "null"
@@ -707,7 +712,7 @@ test "a design isn't ranked tougher than a part of its own trace shows" with sce
 
     play_night(ann, challenges[0], 1)
     for i, challenge in challenges {
-      expect ranked(ann, challenge) == ["ann v1 breaks at 2"]
+      expect ranked(ann, challenge) == [standing]
       ranking = ann.get("{challenge}/ranking")
       cheapest = ann.get("{designs[i]}/failures/{ranking.int_at("designs.0.broken_by_attack")}")
       expect cheapest.json_at("opponent") == "null" and ranking.json_at("opponents") == "[]"
@@ -956,12 +961,6 @@ test "what's sent just as a night begins is played in it, or else waits whole fo
   })
 }
 
-// Sets a challenge that has a last night, and returns its path.
-fn set_ending(setter: TestClient, last_night: Int, terms: Str = "\{}") -> Text {
-  body = `{"title":"Three parcels","last_night":` + "{last_night}" + `,"terms":` + terms + "}"
-  "/challenges/{setter.post("/challenges", body).text_at("id")}"
-}
-
 fn play_night(member: TestClient, challenge: Str, number: Int) {
   skip_to_just_before_the_night(member, challenge)
   wait_for_night(member, challenge, number)
@@ -988,7 +987,7 @@ test "a challenge may be set with a last night, which is a number from 1" with s
     endless = ann.get(set_challenge(ann))
     expect endless.json_at("last_night") == "null" and endless.text_at("status") == "open"
     for night in [1, Int.max_value()] {
-      ending = ann.get(set_ending(ann, night))
+      ending = ann.get(set_challenge(ann, last_night: night))
       expect ending.int_at("last_night") == night and ending.text_at("status") == "open"
     }
 
@@ -1002,7 +1001,7 @@ test "a challenge may be set with a last night, which is a number from 1" with s
 test "a closed challenge takes nothing new, and reads the same whatever happens" with scenarios {
   with_server(() => {
     (ann, bob) = (sign_up("ann"), sign_up("bob"))
-    challenge = set_ending(ann, 1)
+    challenge = set_challenge(ann, last_night: 1)
     design = enter(ann, challenge, rest(4))
     _ = attack(bob, challenge, ["delay sender 1 by 2", "delay sender 2 by 6"])
     expect ann.get("{challenge}/ranking").json_at("final") == "false"
@@ -1038,7 +1037,7 @@ test "a closed challenge takes nothing new, and reads the same whatever happens"
 test "a challenge is open until its last night begins, and is judging during it" with scenarios {
   with_server(() => {
     ann = sign_up("ann")
-    challenge = set_ending(ann, 2, `{"budget":1}`)
+    challenge = set_challenge(ann, `{"budget":1}`, last_night: 2)
     _ = submit(ann, challenge, hopeful)
     for night in 1..=2 {
       skip_to_just_before_the_night(ann, challenge)
@@ -1060,7 +1059,7 @@ test "a challenge is open until its last night begins, and is judging during it"
       wait_for_night(ann, challenge, night)
     }
 
-    expect ranked(ann, challenge) == ["ann v2 breaks at null"]
+    expect ranked(ann, challenge) == ["ann v2 breaks at null, safe to 1"]
   })
 }
 
@@ -1069,7 +1068,7 @@ test "what's sent just as the last night begins is in the final ranking, or else
   set_time_limit(2m)
   with_server(() => {
     ann = sign_up("ann")
-    challenge = set_ending(ann, 1, `{"budget":1}`)
+    challenge = set_challenge(ann, `{"budget":1}`, last_night: 1)
     _ = submit(ann, challenge, rounds(2))
     wait_until_the_night_is_due(ann, challenge)
     replies = simulate(only: [], () => tasks.map_index(2, i => send_entry(ann, challenge, i)))
@@ -1077,8 +1076,8 @@ test "what's sent just as the last night begins is in the final ranking, or else
 
     wait_for_night(ann, challenge, 1)
     (is_revised, is_attacked) = (replies[0].status() == 201, replies[1].status() == 201)
-    expect ranked(ann, challenge)
-      == [if is_revised { "ann v2 breaks at 1" } else { "ann v1 breaks at null" }]
+    (revised, unrevised) = ("ann v2 breaks at 1, safe to 0", "ann v1 breaks at null, safe to 1")
+    expect ranked(ann, challenge) == [if is_revised { revised } else { unrevised }]
     expect ann.get("{challenge}/attacks").contains(`"opponent":"ann"`) == is_attacked
     expect ann.get("{challenge}/attacks/sealed").int_at("items.size") == 0
   })
@@ -1087,7 +1086,7 @@ test "what's sent just as the last night begins is in the final ranking, or else
 test "a challenge with no designs closes too, and its attacks become public" with scenarios {
   with_server(() => {
     (ann, bob) = (sign_up("ann"), sign_up("bob"))
-    challenge = set_ending(ann, 1)
+    challenge = set_challenge(ann, last_night: 1)
     _ = attack(bob, challenge, ["lose sender 1"])
     play_night(ann, challenge, 1)
     ranking = ann.get("{challenge}/ranking")
@@ -1130,7 +1129,8 @@ test "its setter can end a challenge later, with notice and only once" with scen
 
     play_night(ann, challenge, 3)
     ranking = ann.get("{challenge}/ranking")
-    expect ranking.json_at("final") == "true" and ranked(ann, challenge) == ["ann v1 breaks at 1"]
+    expect ranking.json_at("final") == "true"
+    expect ranked(ann, challenge) == ["ann v1 breaks at 1, safe to 0"]
     expect ranking.text_at("opponents.0.opponent") == "bob"
     expect close(ann, challenge, "3").status() == 200 and close(ann, challenge, "9").status() == 409
     expect close(bob, challenge, "3").status() == 403
@@ -1167,28 +1167,22 @@ test "of several last nights that are sent at once, one is kept" with scenarios 
   })
 }
 
-// Returns the ranked designs, best first, each with its `tricks_to_break` and `safe_up_to`.
-fn examined(member: TestClient, challenge: Str) -> List<Text> {
-  reply = member.get("{challenge}/ranking")
-  List.filled_by(reply.int_at("designs.size"), i => {
-    (name, breaks) =
-      (reply.text_at("designs.{i}.designer"), reply.json_at("designs.{i}.tricks_to_break"))
-    "{name} ({breaks}, {reply.json_at("designs.{i}.safe_up_to")})"
-  })
-}
-
 test "the last night finds each design's cheapest break" with scenarios {
   with_server(() => {
     ann = sign_up("ann")
-    challenge = set_ending(ann, 1)
+    challenge = set_challenge(ann, last_night: 1)
     design = enter(ann, challenge, rest(4))
     for (name, ticks) in [("cyd", 5), ("dee", 30), ("eve", 3)] {
       _ = submit(sign_up(name), challenge, rest(ticks))
     }
 
     play_night(ann, challenge, 1)
-    expect examined(ann, challenge)
-      == ["cyd (null, 3)", "ann (2, 1)", "eve (1, 0)", "dee (0, null)"]
+    expect ranked(ann, challenge) == [
+      "cyd v1 breaks at null, safe to 3",
+      "ann v1 breaks at 2, safe to 1",
+      "eve v1 breaks at 1, safe to 0",
+      "dee v1 breaks at 0",
+    ]
 
     cheapest = ann.get("{challenge}/ranking").int_at("designs.1.broken_by_attack")
     trace = ann.get("{design}/failures/{cheapest}")
@@ -1200,17 +1194,17 @@ test "the examination goes up to the budget, by every kind of schedule" with sce
   with_server(() => {
     ann = sign_up("ann")
     cases = [
-      (persistent, Terms { ..persistent_terms, budget: 4 }, "ann (4, 3)"),
-      (persistent, Terms { ..persistent_terms, budget: 3 }, "ann (null, 3)"),
-      (persistent, Terms { ..persistent_terms, budget: 0 }, "ann (null, 0)"),
-      (third_time_unlucky, third_time_terms, "ann (2, 1)"),
+      (persistent, Terms { ..persistent_terms, budget: 4 }, "ann v1 breaks at 4, safe to 3"),
+      (persistent, Terms { ..persistent_terms, budget: 3 }, "ann v1 breaks at null, safe to 3"),
+      (persistent, Terms { ..persistent_terms, budget: 0 }, "ann v1 breaks at null, safe to 0"),
+      (third_time_unlucky, third_time_terms, "ann v1 breaks at 2, safe to 1"),
     ]
 
     for (written, terms, expected) in cases {
-      challenge = set_ending(ann, 1, json.encode(terms))
+      challenge = set_challenge(ann, json.encode(terms), last_night: 1)
       _ = submit(ann, challenge, written)
       play_night(ann, challenge, 1)
-      expect examined(ann, challenge) == [expected]
+      expect ranked(ann, challenge) == [expected]
     }
   })
 }
@@ -1220,7 +1214,7 @@ test "the examination goes up to the budget, by every kind of schedule" with sce
 test "the examination takes no points away, and earlier nights have none" with scenarios {
   with_server(() => {
     (ann, bob) = (sign_up("ann"), sign_up("bob"))
-    challenges = List.filled_by(12, _ => set_ending(ann, 2))
+    challenges = List.filled_by(12, _ => set_challenge(ann, last_night: 2))
     for challenge in challenges {
       _ = submit(ann, challenge, rest(4))
       _ = attack(bob, challenge, [
@@ -1235,13 +1229,13 @@ test "the examination takes no points away, and earlier nights have none" with s
     missed = challenges.filter(it => ann.get("{it}/ranking").int_at("attacks") == 1)
     for challenge in missed {
       ranking = ann.get("{challenge}/ranking")
-      expect examined(ann, challenge) == ["ann (3, null)"]
+      expect ranked(ann, challenge) == ["ann v1 breaks at 3"]
       expect ranking.json_at("final") == "false" and ranking.json_at("opponents") == has_point
     }
 
     play_night(ann, challenges[0], 2)
     for challenge in missed {
-      expect examined(ann, challenge) == ["ann (2, 1)"]
+      expect ranked(ann, challenge) == ["ann v1 breaks at 2, safe to 1"]
       expect ann.get("{challenge}/ranking").int_at("designs.0.broken_by_attack") == 2
       expect ann.get("{challenge}/attacks").json_at("items.1.opponent") == "null"
     }
@@ -1254,7 +1248,7 @@ test "junk that hides a break from the examination doesn't win the final ranking
   set_time_limit(5m)
   with_server(() => {
     (ann, bob, cyd) = (sign_up("ann"), sign_up("bob"), sign_up("cyd"))
-    challenge = set_ending(ann, 2)
+    challenge = set_challenge(ann, last_night: 2)
     for designer in [ann, bob] { _ = submit(designer, challenge, plain) }
     _ = attack(cyd, challenge, ["lose sender 1", "lose sender 4", "lose sender 7"])
     play_night(ann, challenge, 1)
@@ -1265,7 +1259,10 @@ test "junk that hides a break from the examination doesn't win the final ranking
     play_night(ann, challenge, 2)
 
     // The house's random schedules may happen to break Bob's.
-    expect examined(ann, challenge) is ["ann (3, 2)", "bob (null, 2)" | "bob (3, 2)"]
+    expect ranked(ann, challenge) is [
+      "ann v1 breaks at 3, safe to 2",
+      "bob v2 breaks at null, safe to 2" | "bob v2 breaks at 3, safe to 2",
+    ]
     ranking = ann.get("{challenge}/ranking")
     expect ranking.int_at("designs.0.notes") == 9 and ranking.int_at("designs.1.notes") == 23
   })
@@ -1275,7 +1272,7 @@ test "a final ranking goes by safe_up_to, and other nights' by the tricks to bre
   set_time_limit(5m)
   with_server(() => {
     setter = sign_up("setter")
-    (ending, endless) = (set_ending(setter, 1), set_challenge(setter))
+    (ending, endless) = (set_challenge(setter, last_night: 1), set_challenge(setter))
     short = Written { ..plain, sender: ["idle | start | send a with 1 |"] }
     for (name, written) in [
       ("short", short),
@@ -1291,15 +1288,15 @@ test "a final ranking goes by safe_up_to, and other nights' by the tricks to bre
 
     _ = attack(setter, endless, ["lose sender 1", "lose sender 4", "lose sender 7"])
     play_night(setter, ending, 1)
-    expect examined(setter, ending) is [
-      "four (null, 3)",
-      "plain (3, 2)",
-      "padded (null, 2)" | "padded (3, 2)",
-      "once (1, 0)",
-      "short (0, null)",
+    expect ranked(setter, ending) is [
+      "four v1 breaks at null, safe to 3",
+      "plain v1 breaks at 3, safe to 2",
+      "padded v1 breaks at null, safe to 2" | "padded v1 breaks at 3, safe to 2",
+      "once v1 breaks at 1, safe to 0",
+      "short v1 breaks at 0",
     ]
-    expect examined(setter, endless) is ["padded (null, null)", "plain (3, null)"]
-      | ["plain (3, null)", "padded (3, null)"]
+    expect ranked(setter, endless) is ["padded v1 breaks at null", "plain v1 breaks at 3"]
+      | ["plain v1 breaks at 3", "padded v1 breaks at 3"]
   })
 }
 
@@ -1308,15 +1305,15 @@ test "whatever fails during a last night, it's examined, published and closed on
   set_time_limit(2m)
   with_server(() => {
     ann = sign_up("ann")
-    challenge = set_ending(ann, 1, `{"budget":1}`)
+    challenge = set_challenge(ann, `{"budget":1}`, last_night: 1)
     _ = submit(ann, challenge, rounds(2))
     _ = attack(ann, challenge, ["lose sender 3"])
     skip_to_just_before_the_night(ann, challenge)
     simulate(() => wait(3s))
 
-    expect examined(ann, challenge) is [] | ["ann (null, 1)"]
+    expect ranked(ann, challenge) is [] | ["ann v1 breaks at null, safe to 1"]
     wait_for_night(ann, challenge, 1)
-    expect examined(ann, challenge) == ["ann (null, 1)"]
+    expect ranked(ann, challenge) == ["ann v1 breaks at null, safe to 1"]
     expect ann.get("{challenge}/ranking").int_at("attacks") == 1
     expect ann.get(challenge).text_at("status") == "closed"
   })
@@ -1327,7 +1324,7 @@ test "an examination carries on after each crash" with scenarios {
   set_time_limit(2m)
   with_server(() => {
     (ann, cyd) = (sign_up("ann"), sign_up("cyd"))
-    challenge = set_ending(ann, 1)
+    challenge = set_challenge(ann, last_night: 1)
     _ = submit(ann, challenge, rest(4))
     _ = submit(cyd, challenge, rest(5))
     skip_to_just_before_the_night(ann, challenge)
@@ -1343,7 +1340,8 @@ test "an examination carries on after each crash" with scenarios {
     }
 
     expect crashes > 3
-    expect examined(ann, challenge) == ["cyd (null, 3)", "ann (2, 1)"]
+    expect ranked(ann, challenge)
+      == ["cyd v1 breaks at null, safe to 3", "ann v1 breaks at 2, safe to 1"]
     expect ann.get("{challenge}/ranking").int_at("attacks") == 1
   })
 }
@@ -1357,7 +1355,8 @@ fn set_busy(
   is_examined: Bool,
 ) -> List<Text> {
   List.filled_by(count, _ => {
-    challenge = set_ending(setter, 1, if is_examined { `{"parcels":1}` } else { `{"budget":1}` })
+    terms = if is_examined { `{"parcels":1}` } else { `{"budget":1}` }
+    challenge = set_challenge(setter, terms, last_night: 1)
     if is_examined {
       _ = submit(designers[0], challenge, Written {
         sender: ["idle | start | send a with 1{", send a with 1".repeat(3)} |"],
@@ -1405,7 +1404,7 @@ test "however many challenges the others set, a setter waits for one turn of eac
     start([])
     for challenge in others + [second] {
       wait_for(1h, () => ann.get(challenge).text_at("status") == "closed")
-      expect examined(ann, challenge) == examined(ann, first)
+      expect ranked(ann, challenge) == ranked(ann, first)
     }
   })
 }
@@ -1414,7 +1413,7 @@ test "a last night that falls due while memory is short waits for its next usual
     with scenarios {
   scenarios.run(main, settings: ["NIGHT_EVERY=60s"], () => {
     (ann, bob, cyd) = (sign_up("ann"), sign_up("bob"), sign_up("cyd"))
-    challenge = set_ending(ann, 1, `{"budget":1}`)
+    challenge = set_challenge(ann, `{"budget":1}`, last_night: 1)
     _ = submit(ann, challenge, plain)
     _ = attack(cyd, challenge, ["lose sender 1"])
 
@@ -1436,7 +1435,8 @@ test "a last night that falls due while memory is short waits for its next usual
     expect submit(bob, challenge, spaced(4)).status() == 201
 
     wait_for_night(ann, challenge, 1)
-    expect examined(ann, challenge) == ["ann (null, 1)", "bob (null, 1)"]
+    expect ranked(ann, challenge)
+      == ["ann v1 breaks at null, safe to 1", "bob v1 breaks at null, safe to 1"]
     expect ann.get("{challenge}/ranking").int_at("attacks") == 1
     expect ann.get("{challenge}/attacks").text_at("items.0.opponent") == "cyd"
   })
@@ -1450,7 +1450,7 @@ test "however memory comes and goes, a night only begins when attacks are being 
   set_time_limit(2m)
   scenarios.run(main, settings: ["NIGHT_EVERY=60s"], () => {
     bob = sign_up("bob")
-    challenge = set_ending(bob, 3, `{"budget":1}`)
+    challenge = set_challenge(bob, `{"budget":1}`, last_night: 3)
     var nights = 0, sealed = 0
     for i, minute in minutes {
       if nights == 3 { break }
@@ -1642,7 +1642,7 @@ test "an attack that's sent just as the house finds it is only refused if the ho
 test "a challenge that has closed says so, even of a copy" with scenarios {
   with_server(() => {
     bob = sign_up("bob")
-    challenge = set_ending(bob, 1)
+    challenge = set_challenge(bob, last_night: 1)
     expect attack(bob, challenge, pair).status() == 201
     play_night(bob, challenge, 1)
     expect is_refused_as_closed(attack(bob, challenge, pair))
