@@ -4,12 +4,11 @@ import random
 import runtime
 import sim
 import tasks
-import time
 import server/access_test { Customer }
 import server/request_search
 import server/rules
 import server/scenarios {
-  Reply, TestClient, anonymous, as_user, checkpoint, day, kill, move_clock, set_disk_fault, start,
+  anonymous, as_user, checkpoint, day, kill, move_clock, Reply, set_disk_fault, start, TestClient,
   wait, wait_for,
 }
 import server/two_worlds
@@ -17,31 +16,20 @@ import server/verbs { Verbs }
 import ./game { play }
 import ./mischief { Schedule }
 import ./samples {
-  counter, parsed, alternating_bit, delays, hopeful, largest, padded, plain, spaced, persistent,
-  persistent_terms, rest, rounds, sleepy, sleepy_terms, third_time_terms, third_time_unlucky,
-  two_weaknesses, repeats,
+  alternating_bit, counter, delays, hopeful, largest, padded, parsed, persistent, persistent_terms,
+  plain, repeats, rest, rounds, sleepy, sleepy_terms, spaced, third_time_terms, third_time_unlucky,
+  two_weaknesses,
+}
+import ./scenes/steps {
+  attack, begin_a_slow_night, close, enter, is_refused_as_closed, join, log_in, password_of,
+  play_night, practice, ranked, send_entry, set_challenge, sign_up, skip_to_just_before_the_night,
+  submit, wait_for_night, wait_until_the_night_is_due,
 }
 import ./state { author, Sealed }
 import ./tables { Written }
 import ./terms { Terms }
 
 fn with_server(scene: fn()) { scenarios.run(main, scene) }
-
-fn password_of(name: Str) -> Text { "the password of {name}" }
-
-fn join(name: Str, code: Str? = none) -> Reply {
-  var body = json.object().put("name", name).put("password", password_of(name))
-  if code is some(text) { body = body.put("code", text) }
-  anonymous().post("/join", body.finish())
-}
-
-// Returns a new member, who's signed in.
-fn sign_up(name: Str) -> TestClient { as_user(name).with_login(join(name)) }
-
-fn log_in(name: Str) -> Reply {
-  body = json.object().put("name", name).put("password", password_of(name))
-  anonymous().post("/login", body.finish())
-}
 
 test "a stranger can't take a name that looks like a member's" with scenarios {
   with_server(() => {
@@ -226,18 +214,6 @@ test "members read each other's challenges, newest first" with scenarios {
   })
 }
 
-// Sets a challenge, and returns its path.
-fn set_challenge(setter: TestClient, terms: Str = "\{}", last_night: Int? = none) -> Text {
-  ending = if last_night is some(night) { `,"last_night":` + "{night}" } else { "" }
-  reply = setter.post("/challenges", `{"title":"Three parcels","terms":` + terms + ending + "}")
-  "/challenges/{reply.text_at("id")}"
-}
-
-fn practice(member: TestClient, challenge: Str, written: Written, tricks: List<Text>) -> Reply {
-  body = json.object().put("sender", written.sender).put("receiver", written.receiver)
-  member.post("{challenge}/practice", body.put("tricks", tricks).finish())
-}
-
 test "practice plays a game at once" with scenarios {
   with_server(() => {
     ann = sign_up("ann")
@@ -264,10 +240,6 @@ test "practice says which row or trick is wrong" with scenarios {
     too_late = practice(ann, challenge, hopeful, ["delay sender 1 by 7"])
     expect too_late.status() == 400 and too_late.text_at("error") == "over_budget"
   })
-}
-
-fn submit(designer: TestClient, challenge: Str, written: Written) -> Reply {
-  designer.post("{challenge}/designs", json.encode(written))
 }
 
 test "a second design is a revision, and anyone in the group can read either" with scenarios {
@@ -320,10 +292,6 @@ test "one member can't fill the server with versions, by spreading them over cha
     wait(day)
     expect ranked(ann, second) == ["ann v25 breaks at 0", "bob v1 breaks at 0"]
   })
-}
-
-fn attack(opponent: TestClient, challenge: Str, tricks: List<Text>) -> Reply {
-  opponent.post("{challenge}/attacks", json.object().put("tricks", tricks).finish())
 }
 
 test "an attack is sealed, if it's within the budget" with scenarios {
@@ -409,8 +377,7 @@ test "setting the clock back across midnight doesn't play that night again" with
   with_server(() => {
     ann = sign_up("ann")
     challenge = set_challenge(ann)
-    skip_to_just_before_the_night(ann, challenge)
-    wait_for_night(ann, challenge, 1)
+    play_night(ann, challenge, 1)
     move_clock(1m * -5)
     wait(10m)
     expect ann.get(challenge).int_at("nights_played") == 1
@@ -451,12 +418,6 @@ test "whatever happened to the clock and NIGHT_EVERY, a challenge misses one nig
   })
 }
 
-// Submits a design, and returns the path of that version.
-fn enter(designer: TestClient, challenge: Str, written: Written) -> Text {
-  reply = submit(designer, challenge, written)
-  "{challenge}/designs/{reply.text_at("designer_id")}/{reply.int_at("version")}"
-}
-
 test "a night publishes a shortened trace of each failure" with scenarios {
   with_server(() => {
     (ann, bob) = (sign_up("ann"), sign_up("bob"))
@@ -479,18 +440,6 @@ test "a night publishes a shortened trace of each failure" with scenarios {
     replay = practice(bob, challenge, alternating_bit, [trace.text_at("tricks.0")])
     expect replay.json_at("events") == trace.json_at("events")
     expect replay.text_at("failure") == trace.text_at("failure")
-  })
-}
-
-// Returns the ranked designs, best first, each as in "ann v1 breaks at 2". One whose `safe_up_to`
-// isn't null goes on, as in "ann v1 breaks at 2, safe to 1".
-fn ranked(member: TestClient, challenge: Str) -> List<Text> {
-  reply = member.get("{challenge}/ranking")
-  List.filled_by(reply.int_at("designs.size"), i => {
-    (name, version) = (reply.text_at("designs.{i}.designer"), reply.int_at("designs.{i}.version"))
-    standing = "{name} v{version} breaks at {reply.json_at("designs.{i}.tricks_to_break")}"
-    safe = reply.json_at("designs.{i}.safe_up_to")
-    if safe == "null" { standing } else { "{standing}, safe to {safe}" }
   })
 }
 
@@ -601,25 +550,6 @@ test "a copy breaks to the shortened form that breaks its original" with scenari
   })
 }
 
-// This moves the date and doesn't wait. A simulation only tries all of its faults if its runs are
-// cheap, and waiting for hours isn't.
-fn skip_to_just_before_the_night(member: TestClient, challenge: Str, by: Duration = 100ms) {
-  next = time.parse(member.get(challenge).text_at("next_night")) else panic("it's a time")
-  move_clock(next - Clock.now() - by)
-}
-
-// The server gets time to notice the new date, so that the next step races with the night's start.
-fn wait_until_the_night_is_due(member: TestClient, challenge: Str) {
-  skip_to_just_before_the_night(member, challenge, by: 2s)
-  wait(2s)
-}
-
-fn wait_for_night(member: TestClient, challenge: Str, number: Int) {
-  wait_for(1h, () => member.get(challenge).int_at("nights_played") >= number)
-  wait(5s)  // A night that was going to be played twice would have begun again by now.
-  expect member.get(challenge).int_at("nights_played") == number
-}
-
 test "an old form is opened though nobody has copied the revision yet" with scenarios {
   with_server(() => {
     (ann, bob, cyd) = (sign_up("ann"), sign_up("bob"), sign_up("cyd"))
@@ -680,8 +610,7 @@ test "the same tables break alike, whoever entered them and whatever they entere
         _ = attack(designers[rng.below(4)], challenge, tricks)
       }
 
-      skip_to_just_before_the_night(reader, challenge)
-      wait_for_night(reader, challenge, night)
+      play_night(reader, challenge, night)
       ranking = reader.get("{challenge}/ranking")
       expect ranking.int_at("designs.size") == entered.size
       for a in 0..entered.size {
@@ -814,8 +743,7 @@ test "whatever fails during a revision's night, the old results stand until the 
     challenge = set_challenge(ann, `{"budget":1}`)
     _ = submit(ann, challenge, Written { ..hopeful, receiver: [] })
     _ = attack(ann, challenge, ["lose sender 3"])
-    skip_to_just_before_the_night(ann, challenge)
-    wait_for_night(ann, challenge, 1)
+    play_night(ann, challenge, 1)
 
     revision = enter(ann, challenge, hopeful)
     _ = attack(ann, challenge, ["lose sender 2"])
@@ -845,8 +773,7 @@ test "whatever fails, an old form is opened once, and faced before the ranking" 
     challenge = set_challenge(ann, json.encode(Terms { ..sleepy_terms, budget: 1 }))
     _ = submit(ann, challenge, sleepy(1))
     _ = attack(ann, challenge, delays(1, 20))
-    skip_to_just_before_the_night(ann, challenge)
-    wait_for_night(ann, challenge, 1)
+    play_night(ann, challenge, 1)
 
     _ = submit(ann, challenge, sleepy(1, nap: 3))
     skip_to_just_before_the_night(ann, challenge)
@@ -894,17 +821,6 @@ test "an idempotency key lasts a day" with scenarios {
   })
 }
 
-// Entry 0 is a design, and entry 1 is an attack that beats it. The house finds "lose sender 1", so
-// this one is never a duplicate.
-fn send_entry(member: TestClient, challenge: Str, i: Int) -> Reply {
-  keyed = member.with_header("idempotency-key", "key-{i}")
-  if i == 0 {
-    submit(keyed, challenge, hopeful)
-  } else {
-    attack(keyed, challenge, ["lose sender 2"])
-  }
-}
-
 test "what's sent while a night is being played waits for the next one" with scenarios {
   set_time_limit(2m)
   with_server(() => {
@@ -912,11 +828,7 @@ test "what's sent while a night is being played waits for the next one" with sce
     challenge = set_challenge(ann, `{"budget":1}`)
     _ = submit(ann, challenge, hopeful)
     _ = submit(bob, challenge, alternating_bit)
-    skip_to_just_before_the_night(ann, challenge)
-
-    // A slow disk draws the night out.
-    set_disk_fault(:slow(1s))
-    wait_for(1m, () => ann.get(challenge).json_at("next_night") == "null")
+    begin_a_slow_night(ann, challenge)
     _ = simulate(
       only: [],
       () => tasks.all(
@@ -932,8 +844,7 @@ test "what's sent while a night is being played waits for the next one" with sce
     expect ranked(ann, challenge) == ["ann v1 breaks at 1", "bob v1 breaks at 1"]
     expect bob.get("{challenge}/attacks/sealed").int_at("items.size") == 1
 
-    skip_to_just_before_the_night(ann, challenge)
-    wait_for_night(ann, challenge, 2)
+    play_night(ann, challenge, 2)
     expect ranked(ann, challenge)
       == ["ann v2 breaks at null", "cyd v1 breaks at null", "bob v1 breaks at 1"]
     expect bob.get("{challenge}/attacks/sealed").int_at("items.size") == 0
@@ -959,15 +870,6 @@ test "what's sent just as a night begins is played in it, or else waits whole fo
     expect ann.get("{challenge}/ranking").int_at("designs.0.failures")
       == if is_sealed { 1 } else { 2 }
   })
-}
-
-fn play_night(member: TestClient, challenge: Str, number: Int) {
-  skip_to_just_before_the_night(member, challenge)
-  wait_for_night(member, challenge, number)
-}
-
-fn is_refused_as_closed(reply: Reply) -> Bool {
-  reply.status() == 409 and reply.text_at("error") == "closed"
 }
 
 const bad_nights: List<Text> = [
@@ -1040,9 +942,7 @@ test "a challenge is open until its last night begins, and is judging during it"
     challenge = set_challenge(ann, `{"budget":1}`, last_night: 2)
     _ = submit(ann, challenge, hopeful)
     for night in 1..=2 {
-      skip_to_just_before_the_night(ann, challenge)
-      set_disk_fault(:slow(1s))
-      wait_for(1m, () => ann.get(challenge).json_at("next_night") == "null")
+      begin_a_slow_night(ann, challenge)
       expect ann.get(challenge).text_at("status") == if night == 1 { "open" } else { "judging" }
       replies = tasks.map_index(2, i => {
         if i == 0 { submit(ann, challenge, rounds(2)) } else { attack(ann, challenge, []) }
@@ -1096,10 +996,6 @@ test "a challenge with no designs closes too, and its attacks become public" wit
   })
 }
 
-fn close(member: TestClient, challenge: Str, last_night: Str) -> Reply {
-  member.post("{challenge}/close", `{"last_night":` + last_night + "}")
-}
-
 test "its setter can end a challenge later, with notice and only once" with scenarios {
   with_server(() => {
     (ann, bob) = (sign_up("ann"), sign_up("bob"))
@@ -1143,9 +1039,7 @@ test "a night that's being played counts as begun, and keeps a last night that's
     ann = sign_up("ann")
     challenge = set_challenge(ann, `{"budget":1}`)
     _ = submit(ann, challenge, hopeful)
-    skip_to_just_before_the_night(ann, challenge)
-    set_disk_fault(:slow(1s))
-    wait_for(1m, () => ann.get(challenge).json_at("next_night") == "null")
+    begin_a_slow_night(ann, challenge)
     expect close(ann, challenge, "2").status() == 409
     expect close(ann, challenge, "3").int_at("nights_played") == 0
 
