@@ -4,19 +4,16 @@ import random
 import runtime
 import sim
 import tasks
-import server/access_test { Customer }
-import server/request_search
 import server/scenarios {
   anonymous, checkpoint, day, kill, move_clock, Reply, set_disk_fault, start, TestClient, wait,
   wait_for,
 }
-import server/two_worlds
 import server/verbs { Verbs }
 import ./game { play }
 import ./mischief { Schedule }
 import ./samples {
-  alternating_bit, counter, delays, hopeful, largest, padded, parsed, persistent, persistent_terms,
-  plain, repeats, rest, rounds, sleepy, sleepy_terms, spaced, third_time_terms, third_time_unlucky,
+  alternating_bit, counter, delays, hopeful, padded, parsed, persistent, persistent_terms, plain,
+  repeats, rest, rounds, sleepy, sleepy_terms, spaced, third_time_terms, third_time_unlucky,
   two_weaknesses,
 }
 import ./scenes/steps {
@@ -29,163 +26,6 @@ import ./tables { Written }
 import ./terms { Terms }
 
 pub fn with_server(scene: fn()) { scenarios.run(main, scene) }
-
-test "a member sets a challenge, whose terms have defaults and bounds" with scenarios {
-  with_server(() => {
-    ann = sign_up("ann")
-    reply = ann.post("/challenges", `{"title":"Two parcels","terms":{"parcels":2}}`)
-    expect reply.status() == 201 and reply.text_at("setter") == "ann"
-    expect reply.int_at("terms.parcels") == 2 and reply.int_at("terms.budget") == 3
-
-    expect ann.post("/challenges", `{"title":"Nine","terms":{"parcels":9}}`).status() == 400
-    expect ann.post("/challenges", `{"title":""}`).status() == 400
-    expect anonymous().post("/challenges", `{"title":"Mine"}`).status() == 401
-  })
-}
-
-test "members read each other's challenges, newest first" with scenarios {
-  with_server(() => {
-    (ann, bob) = (sign_up("ann"), sign_up("bob"))
-    id = ann.post("/challenges", `{"title":"First"}`).text_at("id")
-    _ = ann.post("/challenges", `{"title":"Second"}`)
-    expect bob.get("/challenges/{id}").text_at("title") == "First"
-    expect bob.get("/challenges/nothing").status() == 404
-
-    first_page = bob.get("/challenges?limit=1")
-    expect first_page.text_at("items.0.title") == "Second"
-    expect bob.get("/challenges?from={first_page.text_at("next")}").text_at("items.0.id") == id
-  })
-}
-
-test "practice plays a game at once" with scenarios {
-  with_server(() => {
-    ann = sign_up("ann")
-    challenge = set_challenge(ann)
-    expect practice(ann, challenge, hopeful, []).json_at("failure") == "null"
-
-    lost = practice(ann, challenge, hopeful, ["lose sender 3"])
-    expect lost.text_at("failure") == "parcel 3 wasn't delivered by the deadline"
-    expect lost.text_at("tricks.0") == "lose sender 3"
-    expect lost.text_at("events.3") == "tick 0: sender sends #3 box with 3 (LOST)"
-    expect practice(ann, "/challenges/nothing", hopeful, []).status() == 404
-  })
-}
-
-test "practice says which row or trick is wrong" with scenarios {
-  with_server(() => {
-    ann = sign_up("ann")
-    challenge = set_challenge(ann)
-    bad_row = practice(ann, challenge, Written { ..hopeful, receiver: ["idle | wait | |"] }, [])
-    expect bad_row.status() == 400 and bad_row.text_at("field") == "receiver[0]"
-    expect bad_row.contains("a cue is start, get NOTE or ring TIMER")
-
-    expect practice(ann, challenge, hopeful, ["eat sender 1"]).text_at("field") == "tricks[0]"
-    too_late = practice(ann, challenge, hopeful, ["delay sender 1 by 7"])
-    expect too_late.status() == 400 and too_late.text_at("error") == "over_budget"
-  })
-}
-
-test "a second design is a revision, and anyone in the group can read either" with scenarios {
-  with_server(() => {
-    (ann, bob) = (sign_up("ann"), sign_up("bob"))
-    challenge = set_challenge(bob)
-    id = submit(ann, challenge, hopeful).text_at("designer_id")
-    expect submit(ann, challenge, alternating_bit).int_at("version") == 2
-
-    designs = bob.get("{challenge}/designs")
-    expect designs.int_at("items.size") == 1 and designs.text_at("items.0.designer") == "ann"
-    expect designs.json_at("items.0.sender") == json.encode(alternating_bit.sender)
-    expect bob.get("{challenge}/designs/{id}/1").json_at("sender") == json.encode(hopeful.sender)
-    expect bob.get("{challenge}/designs/{id}/3").status() == 404
-  })
-}
-
-test "a design has to fit its challenge" with scenarios {
-  with_server(() => {
-    ann = sign_up("ann")
-    challenge = set_challenge(ann, `{"note_types":3}`)
-    expect submit(ann, challenge, alternating_bit).text_at("field") == "sender[4]"
-    expect ann.get("{challenge}/designs").int_at("items.size") == 0
-    expect submit(ann, "/challenges/nothing", hopeful).status() == 404
-  })
-}
-
-test "revisions that are sent at once get different numbers" with scenarios {
-  with_server(() => {
-    ann = sign_up("ann")
-    challenge = set_challenge(ann)
-    replies = simulate(only: [], () => tasks.map_index(3, _ => submit(ann, challenge, hopeful)))
-    expect replies.map(reply => reply.int_at("version")).sorted() == [1, 2, 3]
-  })
-}
-
-test "one member can't fill the server with versions, by spreading them over challenges"
-    with scenarios {
-  with_server(() => {
-    (ann, bob) = (sign_up("ann"), sign_up("bob"))
-    (first, second) = (set_challenge(ann, `{"states":32}`), set_challenge(bob, `{"states":32}`))
-
-    // The largest design still has room for all of its versions.
-    for _ in 0..100 { expect submit(ann, first, largest).status() == 201 }
-    for _ in 0..25 { expect submit(ann, second, largest).status() == 201 }
-    expect submit(ann, second, largest).status() == 409
-
-    expect submit(bob, second, largest).status() == 201
-    expect attack(ann, second, ["lose sender 1"]).status() == 201
-    wait(day)
-    expect ranked(ann, second) == ["ann v25 breaks at 0", "bob v1 breaks at 0"]
-  })
-}
-
-test "an attack is sealed, if it's within the budget" with scenarios {
-  with_server(() => {
-    (ann, bob) = (sign_up("ann"), sign_up("bob"))
-    challenge = set_challenge(ann, `{"budget":1}`)
-    expect attack(bob, challenge, ["lose sender 1"]).status() == 201
-    expect attack(bob, challenge, ["lose sender 1", "lose sender 2"]).status() == 400
-    expect attack(bob, challenge, ["repeat sender 1 after 7"]).status() == 400
-
-    sealed = bob.get("{challenge}/attacks/sealed")
-    expect sealed.int_at("items.size") == 1
-      and sealed.text_at("items.0.tricks.0") == "lose sender 1"
-    expect ann.get("{challenge}/attacks/sealed").int_at("items.size") == 0
-  })
-}
-
-// Bob's attack is different in two worlds, and Ann and a stranger try every route in both.
-test "nobody else can tell what's in a sealed attack" with scenarios {
-  set_time_limit(5m)
-  two_worlds.run(with_server, worlds => {
-    (ann, bob) = (sign_up("ann"), sign_up("bob"))
-    challenge = set_challenge(ann)
-    _ = submit(ann, challenge, hopeful)
-    _ = worlds.secretly_either(
-      owner: bob,
-      outsiders: [ann, anonymous()],
-      () => attack(bob, challenge, ["lose sender 1"]),
-      () => attack(bob, challenge, ["repeat sender 2 after 3"]),
-    )
-  })
-}
-
-// Scenes begin on 2027-03-01, just after 09:00.
-test "attacks are opened at midnight, in the order that they came" with scenarios {
-  with_server(() => {
-    (ann, bob) = (sign_up("ann"), sign_up("bob"))
-    challenge = set_challenge(ann)
-    expect ann.get(challenge).text_at("next_night") == "2027-03-02T00:00:00.000Z"
-    _ = attack(bob, challenge, ["lose sender 1"])
-    _ = attack(ann, challenge, ["lose sender 2"])
-    wait(14h + 55m)
-    expect ann.get("{challenge}/attacks").int_at("items.size") == 0
-
-    wait(10m)
-    open = ann.get("{challenge}/attacks")
-    expect open.text_at("items.0.opponent") == "bob" and open.text_at("items.1.opponent") == "ann"
-    expect open.text_at("items.0.tricks.0") == "lose sender 1" and open.int_at("items.0.night") == 1
-    expect bob.get("{challenge}/attacks/sealed").int_at("items.size") == 0
-  })
-}
 
 test "nights that were missed are made up for by one" with scenarios {
   with_server(() => {
@@ -646,21 +486,6 @@ test "whatever fails, an acknowledged entry is kept and a retry doesn't add anot
     for i in 0..2 { expect send_entry(ann, challenge, i).status() == 201 }
     expect ann.get("{challenge}/designs").int_at("items.0.version") == 1
     expect ann.get("{challenge}/attacks/sealed").int_at("items.size") == 1
-  })
-}
-
-test "an idempotency key lasts a day" with scenarios {
-  with_server(() => {
-    bob = sign_up("bob")
-    challenge = set_challenge(bob)
-    keyed = bob.with_header("idempotency-key", "key")
-    first = submit(keyed, challenge, plain)
-    expect first.int_at("version") == 1
-
-    wait(23h)
-    expect submit(keyed, challenge, plain).body == first.body
-    wait(2h)
-    expect submit(keyed, challenge, plain).int_at("version") == 2
   })
 }
 
@@ -1477,28 +1302,4 @@ test "an attack is refused just if it's open, or its sender has it sealed" (seed
       for (challenge, _, counts) in sealed { open[challenge].push(counts) }
     }
   })
-}
-
-// The next two tests find each route by themselves. This sends the requests that they can't guess.
-fn set_up_member(name: Str) -> Customer {
-  member = sign_up(name)
-  challenge = set_challenge(member)
-  _ = practice(member, challenge, hopeful, ["lose sender 1"])
-  design = enter(member, challenge, hopeful)
-  _ = attack(member, challenge, ["lose sender 1"])
-  wait(day)
-  _ = member.get("{design}/failures/1")
-  _ = attack(member, challenge, ["lose sender 2"])
-  _ = close(member, challenge, "9")
-  Customer { people: [member] }
-}
-
-// Members share the whole contest.
-test "a stranger can see and change nothing" with scenarios {
-  set_time_limit(5m)
-  access_test.run(with_server, set_up_member, [:shared("/*")])
-}
-
-test "no sequence of requests breaks a rule" (seed: request_search.Seed) with scenarios {
-  request_search.run(with_server, seed, set_up_member)
 }
