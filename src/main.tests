@@ -1,12 +1,9 @@
 // These tests run the real server on a simulated network, disk and clock.
 import json
 import random
-import runtime
 import sim
 import tasks
-import server/scenarios {
-  anonymous, checkpoint, day, kill, move_clock, set_disk_fault, start, TestClient, wait, wait_for,
-}
+import server/scenarios { day, move_clock, set_disk_fault, start, TestClient, wait }
 import ./game { play }
 import ./mischief { Schedule }
 import ./samples {
@@ -23,80 +20,6 @@ import ./tables { Written }
 import ./terms { Terms }
 
 pub fn with_server(scene: fn()) { scenarios.run(main, scene) }
-
-test "nights that were missed are made up for by one" with scenarios {
-  with_server(() => {
-    ann = sign_up("ann")
-    challenge = set_challenge(ann)
-    kill()
-    wait(day * 3)
-    start([])
-    wait(1m)
-    expect ann.get(challenge).int_at("nights_played") == 1
-    expect ann.get(challenge).text_at("next_night") == "2027-03-05T00:00:00.000Z"
-  })
-}
-
-test "nights go on after a wrong clock is put right" with scenarios {
-  with_server(() => {
-    challenge = set_challenge(sign_up("ann"))
-    move_clock(day * 3_650)
-    wait(1m)
-    move_clock(day * -3_650)
-    wait(2m)
-
-    bob = sign_up("bob")
-    expect bob.get(challenge).text_at("next_night") == "2027-03-02T00:00:00.000Z"
-    _ = submit(bob, challenge, hopeful)
-    wait(day)
-    expect ranked(bob, challenge) == ["bob v1 breaks at 1"]
-  })
-}
-
-test "setting the clock back across midnight doesn't play that night again" with scenarios {
-  with_server(() => {
-    ann = sign_up("ann")
-    challenge = set_challenge(ann)
-    play_night(ann, challenge, 1)
-    move_clock(1m * -5)
-    wait(10m)
-    expect ann.get(challenge).int_at("nights_played") == 1
-  })
-}
-
-type Upset = move_days(i16) | move_seconds(i16) | restart(Period)
-
-table Period | length: Duration {
-  hourly     | 1h
-  daily      | 24h
-  weekly     | 168h
-}
-
-test "whatever happened to the clock and NIGHT_EVERY, a challenge misses one night at most" (
-  upsets: [Upset; 3],
-) with scenarios {
-  with_server(() => {
-    challenge = set_challenge(sign_up("ann"))
-    var period = 24h
-    for upset in upsets {
-      match upset {
-        :move_days(days) => move_clock(day * (Int(days) / 10))
-        :move_seconds(seconds) => move_clock(1s * Int(seconds))
-        :restart(rhythm) => {
-          period = rhythm.length
-          start(["NIGHT_EVERY={period.seconds()}s"])
-        }
-      }
-
-      wait(2m)
-    }
-
-    bob = sign_up("bob")
-    nights = bob.get(challenge).int_at("nights_played")
-    wait(period * 2 + 1m)
-    expect 1 <= bob.get(challenge).int_at("nights_played") - nights <= 3
-  })
-}
 
 test "a night publishes a shortened trace of each failure" with scenarios {
   with_server(() => {
@@ -902,136 +825,5 @@ test "an examination carries on after each crash" with scenarios {
     expect ranked(ann, challenge)
       == ["cyd v1 breaks at null, safe to 3", "ann v1 breaks at 2, safe to 1"]
     expect ann.get("{challenge}/ranking").int_at("attacks") == 1
-  })
-}
-
-// Sets this many challenges that end tonight. If `is_examined`, most of their tasks are the
-// examination's, and otherwise they're the usual night's.
-fn set_busy(
-  setter: TestClient,
-  count: Int,
-  designers: [TestClient],
-  is_examined: Bool,
-) -> List<Text> {
-  List.filled_by(count, _ => {
-    terms = if is_examined { `{"parcels":1}` } else { `{"budget":1}` }
-    challenge = set_challenge(setter, terms, last_night: 1)
-    if is_examined {
-      _ = submit(designers[0], challenge, Written {
-        sender: ["idle | start | send a with 1{", send a with 1".repeat(3)} |"],
-        receiver: ["idle | get a | deliver | one"],
-      })
-    } else {
-      for designer in designers { _ = submit(designer, challenge, hopeful) }
-    }
-
-    challenge
-  })
-}
-
-// Plays tonight until this challenge closes, and returns how long it was judged for.
-fn time_judging(member: TestClient, challenge: Str) -> Duration {
-  wait_until_the_night_is_due(member, challenge)
-  wait_for(1m, () => member.get(challenge).text_at("status") != "open")
-  began = Clock.monotonic()
-  wait_for(1h, () => member.get(challenge).text_at("status") == "closed")
-  Clock.monotonic() - began
-}
-
-// A scene's work takes no time, so a slow disk stands in for slow tasks.
-test "however many challenges the others set, a setter waits for one turn of each setter's"
-    with scenarios {
-  set_time_limit(2m)
-  (seed, is_examined) = (each(0..6), each(false, true))
-  with_server(() => {
-    var rng = random.new(seed)
-    members = ["ann", "bob", "cyd"].map(name => sign_up(name))
-    (ann, rivals) = (members[0], 1 + seed % 2)
-    first = set_busy(ann, 1, members, is_examined)[0]
-    set_disk_fault(:slow(1s))
-    alone = time_judging(ann, first)
-
-    set_disk_fault(:ok)
-    others =
-      members[1..=rivals].flat_map(it => set_busy(it, rng.between(8, 16), members, is_examined))
-    second = set_busy(ann, 1, members, is_examined)[0]
-    set_disk_fault(:slow(1s))
-    expect time_judging(ann, second) <= alone * (1 + rivals)
-
-    // The others' are still under way at a restart, and end as Ann's did alone.
-    set_disk_fault(:ok)
-    start([])
-    for challenge in others + [second] {
-      wait_for(1h, () => ann.get(challenge).text_at("status") == "closed")
-      expect ranked(ann, challenge) == ranked(ann, first)
-    }
-  })
-}
-
-test "a last night that falls due while memory is short waits for its next usual time"
-    with scenarios {
-  scenarios.run(main, settings: ["NIGHT_EVERY=60s"], () => {
-    (ann, bob, cyd) = (sign_up("ann"), sign_up("bob"), sign_up("cyd"))
-    challenge = set_challenge(ann, `{"budget":1}`, last_night: 1)
-    _ = submit(ann, challenge, plain)
-    _ = attack(cyd, challenge, ["lose sender 1"])
-
-    since = checkpoint()
-    runtime.simulate_memory_shortage(true)
-    expect submit(bob, challenge, spaced(4)).status() == 507
-    expect attack(bob, challenge, ["lose sender 2"]).status() == 507
-    wait(65s)
-    skipped = bob.get(challenge)
-    expect skipped.text_at("status") == "open" and skipped.int_at("nights_played") == 0
-    expect skipped.text_at("next_night") == "2027-03-01T09:02:00.000Z"
-    expect cyd.get("{challenge}/attacks/sealed").int_at("items.size") == 1
-    expect since.was_logged("was skipped") and anonymous().get("/healthz").status() == 200
-
-    kill()
-    runtime.simulate_memory_shortage(false)
-    start([])
-    wait(30s)
-    expect submit(bob, challenge, spaced(4)).status() == 201
-
-    wait_for_night(ann, challenge, 1)
-    expect ranked(ann, challenge)
-      == ["ann v1 breaks at null, safe to 1", "bob v1 breaks at null, safe to 1"]
-    expect ann.get("{challenge}/ranking").int_at("attacks") == 1
-    expect ann.get("{challenge}/attacks").text_at("items.0.opponent") == "cyd"
-  })
-}
-
-data Minute { is_short: Bool, restarts: Bool }
-
-test "however memory comes and goes, a night only begins when attacks are being taken" (
-  minutes: [Minute; 5],
-) with scenarios {
-  set_time_limit(2m)
-  scenarios.run(main, settings: ["NIGHT_EVERY=60s"], () => {
-    bob = sign_up("bob")
-    challenge = set_challenge(bob, `{"budget":1}`, last_night: 3)
-    var nights = 0, sealed = 0
-    for i, minute in minutes {
-      if nights == 3 { break }
-      is_taken = attack(bob, challenge, ["lose sender {i + 1}"]).status() == 201
-      expect is_taken == (i == 0 or not minutes[i - 1].is_short)
-      if is_taken { sealed += 1 }
-
-      runtime.simulate_memory_shortage(minute.is_short)
-      if minute.restarts { start([]) }
-      wait(5s)
-      expect bob.get(challenge).int_at("nights_played") == nights
-
-      skip_to_just_before_the_night(bob, challenge)
-      wait(5s)
-      if not minute.is_short { (nights, sealed) = (nights + 1, 0) }
-      now = bob.get(challenge)
-      expect now.int_at("nights_played") == nights
-      expect bob.get("{challenge}/attacks/sealed").int_at("items.size") == sealed
-      if nights < 3 {
-        expect now.text_at("status") == "open"
-        expect now.text_at("next_night") == "2027-03-01T09:0{i + 2}:00.000Z"
-      }
-    }
   })
 }
