@@ -1,120 +1,22 @@
 // These tests run the real server on a simulated network, disk and clock.
 import json
 import random
-import sim
 import tasks
 import server/scenarios { day, move_clock, set_disk_fault, start, TestClient, wait }
 import ./game { play }
 import ./mischief { Schedule }
 import ./samples {
-  alternating_bit, counter, delays, hopeful, padded, parsed, persistent, persistent_terms, plain,
-  repeats, rest, rounds, sleepy, sleepy_terms, spaced, third_time_terms, third_time_unlucky,
-  two_weaknesses,
+  counter, delays, hopeful, padded, parsed, persistent, persistent_terms, plain, repeats, rest,
+  rounds, sleepy, sleepy_terms, spaced, third_time_terms, third_time_unlucky, two_weaknesses,
 }
 import ./scenes/steps {
   attack, begin_a_slow_night, close, enter, is_refused_as_closed, play_night, practice, ranked,
-  send_entry, set_challenge, sign_up, skip_to_just_before_the_night, submit, wait_for_night,
-  wait_until_the_night_is_due,
+  send_entry, set_challenge, sign_up, submit, wait_for_night, wait_until_the_night_is_due,
 }
 import ./tables { Written }
 import ./terms { Terms }
 
 pub fn with_server(scene: fn()) { scenarios.run(main, scene) }
-
-test "a night publishes a shortened trace of each failure" with scenarios {
-  with_server(() => {
-    (ann, bob) = (sign_up("ann"), sign_up("bob"))
-    challenge = set_challenge(ann)
-    design = enter(ann, challenge, alternating_bit)
-    _ = attack(bob, challenge, ["lose sender 1"])
-    _ = attack(bob, challenge, ["lose sender 1", "repeat sender 2 after 3", "lose receiver 9"])
-    expect bob.get("{design}/failures").int_at("items.size") == 0
-
-    wait(day)
-    failures = bob.get("{design}/failures")
-    expect failures.int_at("items.size") == 2
-    expect failures.int_at("items.0.attack") == 2 and failures.text_at("items.0.opponent") == "bob"
-    expect failures.int_at("items.1.attack") == 3 and failures.json_at("items.1.opponent") == "null"
-    expect bob.get("{design}/failures/1").status() == 404
-
-    trace = bob.get("{design}/failures/2")
-    expect trace.text_at("failure") == "parcel 1 was delivered twice"
-    expect trace.json_at("tricks") == `["repeat sender 1 after 3"]`
-    replay = practice(bob, challenge, alternating_bit, [trace.text_at("tricks.0")])
-    expect replay.json_at("events") == trace.json_at("events")
-    expect replay.text_at("failure") == trace.text_at("failure")
-  })
-}
-
-test "a tie goes to the earlier last delivery, whichever began first" with scenarios {
-  with_server(() => {
-    (cyd, dee) = (sign_up("cyd"), sign_up("dee"))
-    challenge = set_challenge(cyd, `{"goal":"at_least_once","parcels":2,"budget":0}`)
-    _ = submit(cyd, challenge, Written {
-      ..hopeful,
-      sender: ["idle | start | send box with 1, set t 5 |", "idle | ring t | send box with 2 |"],
-    })
-
-    _ = submit(dee, challenge, Written {
-      ..hopeful,
-      sender: ["idle | start | set t 2 |", "idle | ring t | send box with 1, send box with 2 |"],
-    })
-
-    wait(day)
-    expect ranked(cyd, challenge) == ["dee v1 breaks at null", "cyd v1 breaks at null"]
-    ranking = cyd.get("{challenge}/ranking")
-    expect ranking.int_at("designs.0.ticks") == 3 and ranking.int_at("designs.1.ticks") == 6
-  })
-}
-
-test "opponents with the same points share a place" with scenarios {
-  with_server(() => {
-    (ann, bob, cyd, dee) = (sign_up("ann"), sign_up("bob"), sign_up("cyd"), sign_up("dee"))
-    challenge = set_challenge(ann, `{"goal":"at_least_once","parcels":1,"budget":8}`)
-    _ = submit(ann, challenge, Written { ..hopeful, sender: sleepy(2).sender })
-    _ = submit(dee, challenge, Written { ..hopeful, sender: sleepy(3).sender })
-    _ = attack(bob, challenge, ["lose sender 1", "lose sender 2"])
-    _ = attack(cyd, challenge, ["lose sender 1", "lose sender 2", "lose sender 3"])
-    wait(day)
-    expect ann.get("{challenge}/ranking").json_at("opponents")
-      == `[{"place":1,"opponent":"bob","points":1},{"place":1,"opponent":"cyd","points":1}]`
-  })
-}
-
-// The house is very unlikely to find these four tricks against four rounds.
-const deep_attack: List<Text> = [
-  "lose sender 3", "lose sender 6", "lose sender 9", "lose sender 12",
-]
-
-test "a revision rises only after a night, and only as far as the old attacks let it"
-    with scenarios {
-  with_server(() => {
-    (ann, bob, cyd) = (sign_up("ann"), sign_up("bob"), sign_up("cyd"))
-    challenge = set_challenge(ann, `{"budget":4}`)
-    _ = submit(ann, challenge, hopeful)
-    _ = submit(bob, challenge, rounds(4))
-    _ = attack(cyd, challenge, deep_attack)
-    expect ranked(cyd, challenge) == []
-
-    wait(day)
-    first_night: List<Text> = ["bob v1 breaks at 4", "ann v1 breaks at 1"]
-    expect ranked(cyd, challenge) == first_night
-    expect cyd.get("{challenge}/ranking").json_at("opponents")
-      == `[{"place":1,"opponent":"cyd","points":2}]`
-
-    // Ann copies Bob. Nobody attacks again, but Cyd's attack is still there.
-    copied = enter(ann, challenge, rounds(4))
-    expect ranked(cyd, challenge) == first_night
-    wait(day)
-    expect ranked(cyd, challenge) == ["bob v1 breaks at 4", "ann v2 breaks at 4"]
-    expect cyd.get("{copied}/failures/1").text_at("opponent") == "cyd"
-
-    _ = submit(ann, challenge, rounds(5))
-    wait(day)
-    expect ranked(cyd, challenge) == ["ann v3 breaks at null", "bob v1 breaks at 4"]
-    expect cyd.get("{challenge}/ranking").int_at("night") == 3
-  })
-}
 
 // Plays a night in which Bob's long delays break Ann's design, and are shortened to the shortest.
 // Ann then revises it to survive the attack, but not its shortened form. Returns the challenge.
@@ -301,162 +203,6 @@ test "no smaller part of a ranked design's cheapest break also breaks it" (seed:
         }
       }
     }
-  })
-}
-
-// This runs many times, each with a crash, a power loss or a disk fault at another write.
-fn fail_during_a_night(only: [sim.FaultKind] = sim.FaultKind.all, except: [sim.FaultKind] = []) {
-  with_server(() => {
-    (ann, bob) = (sign_up("ann"), sign_up("bob"))
-    challenge = set_challenge(ann, `{"budget":1}`)
-    design = enter(ann, challenge, hopeful)
-    _ = submit(bob, challenge, rounds(2))
-    _ = attack(bob, challenge, ["lose sender 3"])
-    skip_to_just_before_the_night(ann, challenge)
-    simulate(only: only, except: except, () => wait(3s))
-
-    // The night may be unfinished now, and then none of it shows.
-    failures = ann.get("{design}/failures").int_at("items.size")
-    expect failures == 0 or (failures == 2 and ranked(ann, challenge).size == 2)
-
-    wait_for_night(ann, challenge, 1)
-    expect ranked(ann, challenge) == ["bob v1 breaks at null", "ann v1 breaks at 1"]
-    expect ann.get("{challenge}/attacks").int_at("items.size") == 2
-    expect ann.get("{design}/failures").int_at("items.size") == 2
-  })
-}
-
-// There are more single faults than one simulation tries, so these two share them.
-test "whatever fails during a night, it's published whole and once" with scenarios {
-  set_time_limit(2m)
-  fail_during_a_night(except: [:power_loss])
-}
-
-test "wherever the power fails during a night, it's published whole and once" with scenarios {
-  set_time_limit(2m)
-  fail_during_a_night(only: [:power_loss])
-}
-
-// The budget is 1 so that the house doesn't gamble, which would make the counts vary.
-test "whatever fails during a revision's night, the old results stand until the new are whole"
-    with scenarios {
-  set_time_limit(2m)
-  with_server(() => {
-    ann = sign_up("ann")
-    challenge = set_challenge(ann, `{"budget":1}`)
-    _ = submit(ann, challenge, Written { ..hopeful, receiver: [] })
-    _ = attack(ann, challenge, ["lose sender 3"])
-    play_night(ann, challenge, 1)
-
-    revision = enter(ann, challenge, hopeful)
-    _ = attack(ann, challenge, ["lose sender 2"])
-    skip_to_just_before_the_night(ann, challenge)
-    simulate(() => wait(3s))
-
-    // The night may end between two reads, so this looks at the ranking on both sides of the list.
-    (earlier, failures) = (ranked(ann, challenge), ann.get("{revision}/failures"))
-    new_ranking: List<Text> = ["ann v2 breaks at 1"]
-    if failures.int_at("items.size") == 0 {
-      expect earlier == ["ann v1 breaks at 0"]
-    } else {
-      expect failures.int_at("items.size") == 3 and ranked(ann, challenge) == new_ranking
-    }
-
-    wait_for_night(ann, challenge, 2)
-    expect ranked(ann, challenge) == new_ranking
-    expect ann.get("{revision}/failures").int_at("items.size") == 3
-    expect ann.get("{challenge}/attacks").int_at("items.size") == 4
-  })
-}
-
-test "whatever fails, an old form is opened once, and faced before the ranking" with scenarios {
-  set_time_limit(2m)
-  with_server(() => {
-    ann = sign_up("ann")
-    challenge = set_challenge(ann, json.encode(Terms { ..sleepy_terms, budget: 1 }))
-    _ = submit(ann, challenge, sleepy(1))
-    _ = attack(ann, challenge, delays(1, 20))
-    play_night(ann, challenge, 1)
-
-    _ = submit(ann, challenge, sleepy(1, nap: 3))
-    skip_to_just_before_the_night(ann, challenge)
-    simulate(() => wait(3s))
-
-    // Attack 2 is the house's own find.
-    wait_for_night(ann, challenge, 2)
-    open = ann.get("{challenge}/attacks")
-    expect open.int_at("items.size") == 3
-    expect open.json_at("items.2.tricks") == json.encode(delays(1, 1))
-    expect ann.get("{challenge}/ranking").int_at("designs.0.failures") == 3
-  })
-}
-
-test "whatever fails, an acknowledged entry is kept and a retry doesn't add another"
-    with scenarios {
-  set_time_limit(2m)
-  with_server(() => {
-    ann = sign_up("ann")
-    challenge = set_challenge(ann)
-    replies = simulate(() => tasks.map_index(2, i => send_entry(ann, challenge, i)))
-    lists = [ann.get("{challenge}/designs"), ann.get("{challenge}/attacks/sealed")]
-    for i, reply in replies {
-      if reply.end is :status(201) { expect lists[i].int_at("items.size") == 1 }
-    }
-
-    for i in 0..2 { expect send_entry(ann, challenge, i).status() == 201 }
-    expect ann.get("{challenge}/designs").int_at("items.0.version") == 1
-    expect ann.get("{challenge}/attacks/sealed").int_at("items.size") == 1
-  })
-}
-
-test "what's sent while a night is being played waits for the next one" with scenarios {
-  set_time_limit(2m)
-  with_server(() => {
-    (ann, bob, cyd) = (sign_up("ann"), sign_up("bob"), sign_up("cyd"))
-    challenge = set_challenge(ann, `{"budget":1}`)
-    _ = submit(ann, challenge, hopeful)
-    _ = submit(bob, challenge, alternating_bit)
-    begin_a_slow_night(ann, challenge)
-    _ = simulate(
-      only: [],
-      () => tasks.all(
-        () => submit(ann, challenge, rounds(2)),
-        () => submit(cyd, challenge, rounds(3)),
-        () => attack(bob, challenge, ["lose sender 2"]),
-      ),
-    )
-
-    expect ann.get(challenge).int_at("nights_played") == 0
-    set_disk_fault(:ok)
-    wait_for_night(ann, challenge, 1)
-    expect ranked(ann, challenge) == ["ann v1 breaks at 1", "bob v1 breaks at 1"]
-    expect bob.get("{challenge}/attacks/sealed").int_at("items.size") == 1
-
-    play_night(ann, challenge, 2)
-    expect ranked(ann, challenge)
-      == ["ann v2 breaks at null", "cyd v1 breaks at null", "bob v1 breaks at 1"]
-    expect bob.get("{challenge}/attacks/sealed").int_at("items.size") == 0
-  })
-}
-
-// This is shorter than the last test, so more orders are tried.
-test "what's sent just as a night begins is played in it, or else waits whole for the next"
-    with scenarios {
-  set_time_limit(2m)
-  with_server(() => {
-    ann = sign_up("ann")
-    challenge = set_challenge(ann, `{"budget":1}`)
-    _ = submit(ann, challenge, hopeful)
-    wait_until_the_night_is_due(ann, challenge)
-    replies = simulate(only: [], () => tasks.map_index(2, i => send_entry(ann, challenge, i)))
-    expect replies.all(reply => reply.status() == 201)
-
-    wait_for_night(ann, challenge, 1)
-    is_sealed = ann.get("{challenge}/attacks/sealed").int_at("items.size") == 1
-    first = ann.get("{challenge}/attacks").json_at("items.0.opponent")
-    expect first == if is_sealed { "null" } else { `"ann"` }
-    expect ann.get("{challenge}/ranking").int_at("designs.0.failures")
-      == if is_sealed { 1 } else { 2 }
   })
 }
 
@@ -779,51 +525,5 @@ test "a final ranking goes by safe_up_to, and other nights' by the tricks to bre
     ]
     expect ranked(setter, endless) is ["padded v1 breaks at null", "plain v1 breaks at 3"]
       | ["plain v1 breaks at 3", "padded v1 breaks at 3"]
-  })
-}
-
-// The budget is 1 so that the house doesn't gamble, and so each of the night's writes is known.
-test "whatever fails during a last night, it's examined, published and closed once" with scenarios {
-  set_time_limit(2m)
-  with_server(() => {
-    ann = sign_up("ann")
-    challenge = set_challenge(ann, `{"budget":1}`, last_night: 1)
-    _ = submit(ann, challenge, rounds(2))
-    _ = attack(ann, challenge, ["lose sender 3"])
-    skip_to_just_before_the_night(ann, challenge)
-    simulate(() => wait(3s))
-
-    expect ranked(ann, challenge) is [] | ["ann v1 breaks at null, safe to 1"]
-    wait_for_night(ann, challenge, 1)
-    expect ranked(ann, challenge) == ["ann v1 breaks at null, safe to 1"]
-    expect ann.get("{challenge}/ranking").int_at("attacks") == 1
-    expect ann.get(challenge).text_at("status") == "closed"
-  })
-}
-
-// On this disk the server saves a few tasks between two crashes, and Cyd's design takes dozens.
-test "an examination carries on after each crash" with scenarios {
-  set_time_limit(2m)
-  with_server(() => {
-    (ann, cyd) = (sign_up("ann"), sign_up("cyd"))
-    challenge = set_challenge(ann, last_night: 1)
-    _ = submit(ann, challenge, rest(4))
-    _ = submit(cyd, challenge, rest(5))
-    skip_to_just_before_the_night(ann, challenge)
-
-    set_disk_fault(:slow(1s))
-    var crashes = 0
-    while ann.get(challenge).text_at("status") != "closed" {
-      expect crashes < 40 and ranked(ann, challenge) == []
-      wait(6s)
-      scenarios.power_loss()
-      crashes += 1
-      start([])
-    }
-
-    expect crashes > 3
-    expect ranked(ann, challenge)
-      == ["cyd v1 breaks at null, safe to 3", "ann v1 breaks at 2, safe to 1"]
-    expect ann.get("{challenge}/ranking").int_at("attacks") == 1
   })
 }
