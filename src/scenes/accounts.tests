@@ -1,4 +1,4 @@
-// Joining and logging in: who may, and under which names.
+// Joining, and logging in and out: who may, and under which names.
 import json
 import server/members
 import server/rules
@@ -6,7 +6,27 @@ import server/saved_state
 import server/scenarios { anonymous, as_user, checkpoint, start, wait }
 import ../main { with_server }
 import ../state { database }
-import ./steps { join, log_in, password_of, set_challenge }
+import ./steps { join, log_in, password_of, set_challenge, sign_up }
+
+test "logging out ends just the token that it's sent with" with scenarios {
+  with_server(() => {
+    first = sign_up("ann")
+    second = as_user("ann").with_login(log_in("ann"))
+    expect first.post("/logout", "").status() == 204
+    expect first.get("/challenges").status() == 401
+    expect second.get("/challenges").status() == 200
+  })
+}
+
+test "names that differ only in case are the same" with scenarios {
+  with_server(() => {
+    expect join("ann").status() == 200
+    expect join("ANN").status() == 409
+
+    login = json.object().put("name", "ANN").put("password", password_of("ann"))
+    expect anonymous().post("/login", login.finish()).status() == 200
+  })
+}
 
 test "a stranger can't take a name that looks like a member's" with scenarios {
   with_server(() => {

@@ -1,11 +1,28 @@
 // When nights come, through outages, changes to the clock and shortages of memory.
+import io
 import runtime
-import server/scenarios { anonymous, checkpoint, day, kill, move_clock, start, wait }
+import server/scenarios {
+  anonymous, checkpoint, day, kill, move_clock, set_disk_fault, start, wait,
+}
 import ../main { with_server }
 import ../samples { hopeful, plain, spaced }
 import ./steps {
   attack, play_night, ranked, set_challenge, sign_up, skip_to_just_before_the_night, submit,
   wait_for_night,
+}
+
+test "the server doesn't start with nights under a second apart, and makes no data folder"
+    with scenarios {
+  scenarios.run(main.main, autostart: false, () => {
+    // A scene begins with the folder "data", so this names another.
+    since = checkpoint()
+    expect scenarios.run_command("DATA=fresh NIGHT_EVERY=500ms").exit_code == 2
+    expect since.was_logged("NIGHT_EVERY: it has to be at least 1s")
+    expect not io.list_names(".").has("fresh")
+
+    start(["DATA=fresh", "NIGHT_EVERY=1s"])
+    expect io.list_names(".").has("fresh")
+  })
 }
 
 test "nights that were missed are made up for by one" with scenarios {
@@ -18,6 +35,30 @@ test "nights that were missed are made up for by one" with scenarios {
     wait(1m)
     expect ann.get(challenge).int_at("nights_played") == 1
     expect ann.get(challenge).text_at("next_night") == "2027-03-05T00:00:00.000Z"
+  })
+}
+
+test "a full disk is an outage, so even a last night begins as soon as there's room"
+    with scenarios {
+  with_server(() => {
+    (ann, bob) = (sign_up("ann"), sign_up("bob"))
+    challenge = set_challenge(ann, `{"budget":1}`, last_night: 1)
+    _ = submit(ann, challenge, plain)
+    due = ann.get(challenge).text_at("next_night")
+
+    set_disk_fault(:full)
+    expect submit(bob, challenge, plain).status() == 507
+    expect attack(bob, challenge, ["lose sender 1"]).status() == 507
+    skip_to_just_before_the_night(ann, challenge)
+    wait(1m)
+    waiting = ann.get(challenge)
+    expect waiting.text_at("status") == "open" and waiting.text_at("next_night") == due
+    expect anonymous().get("/healthz").status() == 200
+
+    set_disk_fault(:ok)
+    wait(1m)
+    expect ann.get(challenge).text_at("status") == "closed"
+    expect ranked(ann, challenge) == ["ann v1 breaks at null, safe to 1"]
   })
 }
 

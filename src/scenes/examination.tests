@@ -3,7 +3,8 @@ import json
 import server/scenarios
 import ../main { with_server }
 import ../samples {
-  padded, persistent, persistent_terms, plain, rest, spaced, third_time_terms, third_time_unlucky,
+  hopeful, padded, persistent, persistent_terms, plain, rest, spaced, third_time_terms,
+  third_time_unlucky,
 }
 import ../tables { Written }
 import ../terms { Terms }
@@ -139,5 +140,26 @@ test "a final ranking goes by safe_up_to, and other nights' by the tricks to bre
     ]
     expect ranked(setter, endless) is ["padded v1 breaks at null", "plain v1 breaks at 3"]
       | ["plain v1 breaks at 3", "padded v1 breaks at 3"]
+  })
+}
+
+test "a revision is as late as its own submission, and a version that it replaced isn't played"
+    with scenarios {
+  with_server(() => {
+    (ann, bob) = (sign_up("ann"), sign_up("bob"))
+    challenge = set_challenge(ann, `{"budget":1}`, last_night: 1)
+    one_parcel = Written { ..hopeful, sender: ["idle | start | send box with 1 |"] }
+    replaced = enter(ann, challenge, one_parcel)
+    for designer in [bob, ann] { _ = submit(designer, challenge, hopeful) }
+
+    play_night(ann, challenge, 1)
+    expect ann.get("{challenge}/ranking").json_at("final") == "true"
+    expect ranked(ann, challenge)
+      == ["bob v1 breaks at 1, safe to 0", "ann v2 breaks at 1, safe to 0"]
+
+    open = ann.get("{challenge}/attacks")
+    expect open.int_at("items.size") == 1 and open.json_at("items.0.opponent") == "null"
+    expect open.json_at("items.0.tricks") == `["lose sender 1"]`
+    expect ann.get("{replaced}/failures").json_at("items") == "[]"
   })
 }

@@ -9,6 +9,19 @@ import ./steps {
   sign_up, submit, wait_for_night, wait_until_the_night_is_due,
 }
 
+test "before its first night, a challenge's ranking is empty" with scenarios {
+  with_server(() => {
+    ann = sign_up("ann")
+    challenge = set_challenge(ann)
+    expect submit(ann, challenge, hopeful).status() == 201
+
+    ranking = ann.get("{challenge}/ranking")
+    expect ranking.int_at("night") == 0 and ranking.json_at("final") == "false"
+    expect ranking.json_at("published_at") == "null" and ranking.int_at("attacks") == 0
+    expect ranking.json_at("designs") == "[]" and ranking.json_at("opponents") == "[]"
+  })
+}
+
 test "a night publishes a shortened trace of each failure" with scenarios {
   with_server(() => {
     (ann, bob) = (sign_up("ann"), sign_up("bob"))
