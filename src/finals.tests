@@ -1,30 +1,13 @@
-import sim
-import tasks
+import ./contests { attack_with, contest, refuses, submit }
 import ./samples { rest, rounds, tricks }
-import ./state { Attack, Break, Calendar, Challenge, Credit, Person, Version }
-
-const bob = Person { id: "bob", name: "Bob" }
+import ./state { Break, Calendar, Credit }
 
 // The house's random schedules find nothing against REST 4 with this seed.
 const unlucky_seed = 0
 
 fn last_night(designs: [(Str, Written)]) -> State {
-  var state = State {}
-  challenge = Challenge {
-    setter: bob,
-    title: "T",
-    brief: "",
-    terms: Terms {},
-    set_at: Moment.epoch(),
-  }
-
-  state.challenges.insert("c", challenge)
-  state.calendars.insert("c", Calendar { nights: 0, next_night: none, last_night: 1 })
-  for (designer, written) in designs {
-    state.designers.insert(("c", designer), designer)
-    state.versions.insert(("c", designer, 1), Version { written, submitted_at: Moment.epoch() })
-  }
-
+  var state = contest(calendar: Calendar { nights: 0, next_night: none, last_night: 1 })
+  for (designer, written) in designs { submit(edit state, designer, written) }
   entrants = trials.entrants(state, "c")
   state.playing.insert("c", Night { number: 1, seed: unlucky_seed, entrants })
   state
@@ -43,7 +26,7 @@ fn State.examine(edit self) {
 test "an opponent keeps the point for a break that the examination betters" {
   var state = last_night([("ann", rest(4))])
   three = tricks(["delay sender 1 by 1", "delay receiver 1 by 1", "delay sender 2 by 6"])
-  state.add_attack("c", Attack { opponent: bob, tricks: three, night: 1 })
+  attack_with(edit state, three)
   state.play_trials()
   expect state.trial(("c", "ann", 1)).cheapest == Break { attack: 1, tricks: 3 }
 
@@ -66,32 +49,23 @@ test "a win joins the attacks once, and every design faces it" {
 test "a break that's already the cheapest isn't found again" {
   var state = last_night([("ann", rest(4))])
   two = tricks(["delay sender 1 by 2", "delay sender 2 by 6"])
-  state.add_attack("c", Attack { opponent: bob, tricks: two, night: 1 })
+  attack_with(edit state, two)
   state.play_trials()
   state.examine()
   expect state.attack_count("c") == 1 and state.examination(("c", "ann", 1)).safe_up_to() == 1
-}
-
-fn State.refuses(self, report: Report) -> Bool {
-  sim.allow_panics(1)
-  tasks.isolated(() => {
-    var after = copy self
-    record(edit after, report)
-  }) catch _ {
-    return true
-  }
-
-  false
 }
 
 test "a report is only recorded once, and for its own tables" {
   var state = last_night([("ann", rounds(4))])
   state.play_trials()
   task = next_task(state, "c") else panic("there's work")
-  expect state.refuses(Task { ..task, written: rest(5) }.carry_out())
-  expect state.refuses(Task { ..task, terms: Terms { max_delay: 1 } }.carry_out())
+  for other in [Task { ..task, written: rest(5) }, Task { ..task, terms: Terms { max_delay: 1 } }] {
+    report = other.carry_out()
+    expect refuses(state, after => record(edit after, report))
+  }
 
-  record(edit state, task.carry_out())
-  expect state.refuses(task.carry_out())
+  report = task.carry_out()
+  record(edit state, report)
+  expect refuses(state, after => record(edit after, report))
   expect next_task(state, "c")?.so_far.games == games_per_task
 }

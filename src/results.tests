@@ -1,22 +1,13 @@
+import ./contests { contest }
 import ./examination { Examination }
 import ./referee { Fault }
 import ./samples { hopeful, parsed, tricks }
 import ./shorten { Defeat }
-import ./state { Attack, Break, Calendar, Challenge, Entrant, Person, Ranking, Trial }
-import ./terms { Terms }
-
-fn contest(calendar: Calendar) -> State {
-  var state = State {}
-  setter = Person { id: "bob", name: "Bob" }
-  challenge = Challenge { setter, title: "T", brief: "", terms: Terms {}, set_at: Moment.epoch() }
-  state.challenges.insert("c", challenge)
-  state.calendars.insert("c", calendar)
-  state
-}
+import ./state { Attack, Break, Calendar, Entrant, Ranking, Trial }
 
 // Returns what's shown, after this many nights, of a failure that the second night found.
 fn shown(nights: Int, fault: Fault, phrases: [Str]) -> FailureView? {
-  var state = contest(Calendar { nights, next_night: none })
+  var state = contest(calendar: Calendar { nights, next_night: none })
   state.add_attack("c", Attack { opponent: none, tricks: [], night: 1 })
   failure = Failure { defeat: Defeat { fault, tricks: tricks(phrases) }, night: 2 }
   published(state, "c", parsed(hopeful), 1, failure)
@@ -33,7 +24,7 @@ test "a failure isn't shown with tricks that don't produce it" {
 }
 
 test "a final ranking that an earlier release published keeps its order" {
-  var state = contest(Calendar { nights: 2, next_night: none, last_night: 2 })
+  var state = contest(calendar: Calendar { nights: 2, next_night: none, last_night: 2 })
   var designs = List<Standing>()
   padded = Trial { notes: 23, ticks: 3, rows: 8 }
   plain = Trial { notes: 9, ticks: 1, rows: 6, cheapest: Break { attack: 1, tricks: 3 } }

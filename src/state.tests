@@ -1,20 +1,13 @@
 // These tests break each rule in `State.rules` on purpose. The routes never do, so nothing else
 // would notice if a rule were weakened or removed.
 import random
+import ./contests { ann, challenge_by, contest, submit }
 import ./samples { hopeful, tricks }
-
-const ann = Person { id: "ann", name: "Ann" }
-
-fn challenge_by(setter: Person) -> Challenge {
-  Challenge { setter, title: "Three parcels", brief: "", terms: Terms {}, set_at: Moment.epoch() }
-}
 
 // Returns a State in which Ann has set the challenge "c", and has a design in it.
 fn sample_state() -> State {
-  var state = State {}
-  state.challenges.insert("c", challenge_by(ann))
-  state.designers.insert(("c", "ann"), "Ann")
-  add_version(edit state, "ann", 1)
+  var state = contest(calendar: none)
+  submit(edit state, "ann", hopeful)
   state
 }
 

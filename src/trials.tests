@@ -1,6 +1,5 @@
 import random
-import sim
-import tasks
+import ./contests { attack_with, contest, refuses, submit }
 import ./drawn { draw, draw_schedule, draw_tables, Drawn }
 import ./mischief { Harm, Trick }
 import ./old_forms
@@ -8,29 +7,9 @@ import ./parts
 import ./samples {
   alternating_bit, counter, delays, repeats, hopeful, rounds, sleepy, sleepy_terms, tricks,
 }
-import ./state { Attack, Challenge, Person, Version }
 import ./tables { Lines, Side, Written }
 
-const bob = Person { id: "bob", name: "Bob" }
-
-fn contest(terms: Terms = Terms {}) -> State {
-  var state = State {}
-  challenge = Challenge { setter: bob, title: "Parcels", brief: "", terms, set_at: Moment.epoch() }
-  state.challenges.insert("c", challenge)
-  state
-}
-
-fn State.submit(edit self, designer: Str, written: Written) {
-  @designers.put(("c", designer), designer)
-  key: VersionKey = ("c", designer, @latest_version("c", designer) + 1)
-  @versions.insert(key, Version { written, submitted_at: Moment.epoch() })
-}
-
 fn schedule_of(phrases: [Text]) -> Schedule { tricks(phrases.map(phrase => phrase[..])) }
-
-fn State.attack_with(edit self, phrases: [Text]) {
-  @add_attack("c", Attack { opponent: bob, tricks: schedule_of(phrases), night: 1 })
-}
 
 fn State.begin_night(edit self) {
   @playing.put("c", Night { number: 1, seed: 0, entrants: entrants(self, "c") })
@@ -58,10 +37,10 @@ fn State.play_night(edit self) {
 
 test "every design faces every attack, however many tasks that takes" {
   var state = contest()
-  state.submit("ann", rounds(3))
-  state.submit("cyd", rounds(4))
+  submit(edit state, "ann", rounds(3))
+  submit(edit state, "cyd", rounds(4))
   for _ in 0..120 {
-    state.attack_with(["lose sender 2", "lose sender 5", "lose sender 8"])
+    attack_with(edit state, tricks(["lose sender 2", "lose sender 5", "lose sender 8"]))
   }
 
   state.play_night()
@@ -75,9 +54,9 @@ test "every design faces every attack, however many tasks that takes" {
 
 test "what the house finds is played against everyone, and is only added once" {
   var state = contest()
-  state.submit("ann", alternating_bit)
-  state.submit("cyd", hopeful)
-  state.submit("dee", hopeful)
+  submit(edit state, "ann", alternating_bit)
+  submit(edit state, "cyd", hopeful)
+  submit(edit state, "dee", hopeful)
   for _ in 0..2 { state.play_night() }
 
   found = state.attacks.all().values().map(attack => attack.tricks)
@@ -87,7 +66,7 @@ test "what the house finds is played against everyone, and is only added once" {
 
 test "a design that fails on its own is broken with no tricks" {
   var state = contest()
-  state.submit("ann", Written { ..hopeful, receiver: [] })
+  submit(edit state, "ann", Written { ..hopeful, receiver: [] })
   for _ in 0..2 { state.play_night() }
   expect state.attack_count("c") == 1
   expect state.trial(("c", "ann", 1)).cheapest == Break { attack: 1, tricks: 0 }
@@ -95,8 +74,8 @@ test "a design that fails on its own is broken with no tricks" {
 
 test "a revision faces an old attack's shortened form too" {
   var state = contest()
-  state.submit("ann", hopeful)
-  state.attack_with(["repeat sender 3 after 6"])
+  submit(edit state, "ann", hopeful)
+  attack_with(edit state, tricks(["repeat sender 3 after 6"]))
   state.play_night()
   shortened = tricks(["repeat sender 3 after 1"])
   expect state.failures.get(("c", "ann", 1, 1))?.defeat.tricks == shortened
@@ -107,8 +86,8 @@ test "a revision faces an old attack's shortened form too" {
     "idle | get box | deliver |",
     "idle | ring t | | deaf",
   ]
-  state.submit("ann", Written { ..hopeful, receiver })
-  state.submit("cyd", Written { ..hopeful, receiver })
+  submit(edit state, "ann", Written { ..hopeful, receiver })
+  submit(edit state, "cyd", Written { ..hopeful, receiver })
   state.play_night()
   expect state.failures.get(("c", "ann", 2, 1))?.defeat.tricks == shortened
   expect not state.failures.has(("c", "cyd", 1, 1))
@@ -122,11 +101,8 @@ test "no schedule that beat an earlier version beats a later one unnoticed" (
   designs = [hopeful, alternating_bit, rounds(2), rounds(3)]
   var state = contest(terms), winners = List<(Int, Schedule)>(), rng = random.new(Int(seed))
   for i, pick in picks {
-    state.submit("ann", designs[pick % 4])
-    for _ in 0..5 {
-      drawn = draw_schedule(edit rng, terms)
-      state.add_attack("c", Attack { opponent: bob, tricks: drawn, night: 1 })
-    }
+    submit(edit state, "ann", designs[pick % 4])
+    for _ in 0..5 { attack_with(edit state, draw_schedule(edit rng, terms)) }
 
     state.play_night()
     key: VersionKey = ("c", "ann", i + 1)
@@ -151,13 +127,13 @@ fn burst(parcels: [Int]) -> Written {
 
 test "an attack costs a revision as much as it costs a newcomer with the same tables" {
   var state = contest(Terms { goal: :at_least_once, parcels: 2, budget: 7 })
-  state.submit("ann", burst([1, 1, 1, 1, 2, 2, 2, 2]))
+  submit(edit state, "ann", burst([1, 1, 1, 1, 2, 2, 2, 2]))
   losses = List.filled_by(7, i => "lose sender {i + 1}")
-  state.attack_with(losses)
+  attack_with(edit state, schedule_of(losses))
   state.play_night()
 
   // The first four tricks still beat this, but now the last three do too.
-  for designer in ["ann", "cyd"] { state.submit(designer, burst([2, 2, 2, 2, 1, 1, 1])) }
+  for designer in ["ann", "cyd"] { submit(edit state, designer, burst([2, 2, 2, 2, 1, 1, 1])) }
   state.play_night()
   expect state.trial(("c", "cyd", 1)).cheapest == Break { attack: 1, tricks: 3 }
   expect state.trial(("c", "ann", 2)).cheapest == Break { attack: 1, tricks: 3 }
@@ -170,26 +146,26 @@ fn State.house_attacks(self) -> List<Schedule> {
 // Ann's first design has been played, and Bob's long delays were shortened to the shortest.
 fn after_long_delays() -> State {
   var state = contest(sleepy_terms)
-  state.submit("ann", sleepy(8))
-  state.attack_with(delays(8, 20))
+  submit(edit state, "ann", sleepy(8))
+  attack_with(edit state, schedule_of(delays(8, 20)))
   state.play_night()
   state
 }
 
 test "a shortened form isn't opened if its attack breaks the revision as cheaply" {
   var state = after_long_delays()
-  state.submit("ann", sleepy(each(7, 8)))
+  submit(edit state, "ann", sleepy(each(7, 8)))
   state.play_night()
   expect state.trial(("c", "ann", 2)).cheapest?.attack == 1 and state.house_attacks() == []
 }
 
 test "an old form is opened as it was shortened for the revision, once for all who share it" {
   var state = after_long_delays()
-  for designer in ["cyd", "dee"] { state.submit(designer, sleepy(8)) }
+  for designer in ["cyd", "dee"] { submit(edit state, designer, sleepy(8)) }
   state.play_night()
 
-  state.submit("ann", sleepy(8, nap: 3))
-  for designer in ["cyd", "dee"] { state.submit(designer, sleepy(7, nap: 3)) }
+  submit(edit state, "ann", sleepy(8, nap: 3))
+  for designer in ["cyd", "dee"] { submit(edit state, designer, sleepy(7, nap: 3)) }
   state.play_night()
   expect state.house_attacks() == [schedule_of(delays(7, 1)), schedule_of(delays(8, 1))]
 }
@@ -197,12 +173,12 @@ test "an old form is opened as it was shortened for the revision, once for all w
 test "a break that an earlier release saved is opened on the next night, if it's still ranked" {
   is_revised_again = each(false, true)
   var state = after_long_delays()
-  state.submit("ann", sleepy(8, nap: 3))
+  submit(edit state, "ann", sleepy(8, nap: 3))
   state.begin_night()
   state.finish_tasks()
   expect state.trial(("c", "ann", 2)).cheapest == Break { attack: 1, tricks: 8 }
 
-  if is_revised_again { state.submit("ann", sleepy(8)) }
+  if is_revised_again { submit(edit state, "ann", sleepy(8)) }
   state.play_night()
   expected: List<Schedule> = if is_revised_again { [] } else { [schedule_of(delays(8, 1))] }
   expect state.house_attacks() == expected
@@ -210,13 +186,13 @@ test "a break that an earlier release saved is opened on the next night, if it's
 
 test "an old form is opened if its attack breaks the revision too, but with more tricks" {
   var state = contest(Terms { goal: :at_least_once, parcels: 2, budget: 8 })
-  state.submit("ann", burst([1, 1, 1, 2, 2, 2, 2, 2]))
+  submit(edit state, "ann", burst([1, 1, 1, 2, 2, 2, 2, 2]))
   losses = List.filled_by(8, i => "lose sender {i + 1}")
-  state.attack_with(losses)
+  attack_with(edit state, schedule_of(losses))
   state.play_night()
 
   // The attack is shortened to its last five tricks now, and its old form has the first three.
-  state.submit("ann", burst([2, 2, 2, 1, 1, 1, 1, 1]))
+  submit(edit state, "ann", burst([2, 2, 2, 1, 1, 1, 1, 1]))
   state.play_night()
   expect state.trial(("c", "ann", 2)).cheapest == Break { attack: 1, tricks: 3 }
   expect state.house_attacks().last() == schedule_of(losses[..3])
@@ -241,13 +217,13 @@ fn second_burst_delays(ticks: Int) -> List<Text> { copy delays(13, ticks)[7..] }
 
 test "an old form isn't opened if a later attack breaks the revision more cheaply" {
   var state = contest(two_parcels)
-  state.submit("ann", two_bursts(8))
-  state.attack_with(delays(7, 20))
+  submit(edit state, "ann", two_bursts(8))
+  attack_with(edit state, schedule_of(delays(7, 20)))
   state.play_night()
 
-  state.submit("ann", two_bursts(6, nap: 3))
-  for _ in 0..attacks_per_task { state.attack_with([]) }
-  state.attack_with(second_burst_delays(2))
+  submit(edit state, "ann", two_bursts(6, nap: 3))
+  for _ in 0..attacks_per_task { attack_with(edit state, []) }
+  attack_with(edit state, schedule_of(second_burst_delays(2)))
   state.play_night()
   expect state.failures.get(("c", "ann", 2, 1))?.defeat.tricks.size == 7
   expect state.trial(("c", "ann", 2)).cheapest?.tricks == 6 and state.house_attacks() == []
@@ -255,13 +231,13 @@ test "an old form isn't opened if a later attack breaks the revision more cheapl
 
 test "an old form isn't opened if another design's breaks the revision more cheaply" {
   var state = contest(two_parcels)
-  state.submit("ann", two_bursts(8))
-  state.submit("cyd", two_bursts(6))
-  state.attack_with(delays(7, 20))
-  state.attack_with(second_burst_delays(20))
+  submit(edit state, "ann", two_bursts(8))
+  submit(edit state, "cyd", two_bursts(6))
+  attack_with(edit state, schedule_of(delays(7, 20)))
+  attack_with(edit state, schedule_of(second_burst_delays(20)))
   state.play_night()
 
-  for designer in ["ann", "cyd"] { state.submit(designer, two_bursts(6, nap: 3)) }
+  for designer in ["ann", "cyd"] { submit(edit state, designer, two_bursts(6, nap: 3)) }
   state.play_night()
   expect state.house_attacks() == [schedule_of(second_burst_delays(1))]
   expect state.trial(("c", "ann", 2)).cheapest == Break { attack: 3, tricks: 6 }
@@ -272,9 +248,9 @@ const counter_terms = Terms { parcels: 1, budget: 8, states: 32 }
 
 test "the smallest winning part is opened once, and every design faces it" {
   var state = contest(counter_terms)
-  for designer in ["ann", "cyd"] { state.submit(designer, counter(8, [5, 7])) }
-  state.submit("dee", counter(12, [5]))
-  state.attack_with(repeats(8))
+  for designer in ["ann", "cyd"] { submit(edit state, designer, counter(8, [5, 7])) }
+  submit(edit state, "dee", counter(12, [5]))
+  attack_with(edit state, schedule_of(repeats(8)))
   state.play_night()
 
   expect state.house_attacks() == [schedule_of(repeats(5))]
@@ -284,17 +260,17 @@ test "the smallest winning part is opened once, and every design faces it" {
 
 test "a part that gives another design its cheapest break has its own parts tried" {
   var state = contest(counter_terms)
-  state.submit("ann", counter(8, [7]))
+  submit(edit state, "ann", counter(8, [7]))
 
   // This survives eight repeats. Seven have it deliver from an empty note, and five use up its
   // postage.
   Written { sender, receiver } = counter(12, [5])
-  state.submit("cyd", Written {
+  submit(edit state, "cyd", Written {
     sender: sender + ["idle | get y | send b |"],
     receiver: receiver + ["c7 | ring t | send y |", "c7 | get b | deliver |"],
   })
 
-  state.attack_with(repeats(8))
+  attack_with(edit state, schedule_of(repeats(8)))
   state.play_night()
 
   expect state.house_attacks() == [schedule_of(repeats(7)), schedule_of(repeats(5))]
@@ -303,8 +279,8 @@ test "a part that gives another design its cheapest break has its own parts trie
 
 test "a part of a break that an earlier release saved is opened on the next night" {
   var state = contest(counter_terms)
-  state.submit("ann", counter(8, [6]))
-  state.attack_with(repeats(8))
+  submit(edit state, "ann", counter(8, [6]))
+  attack_with(edit state, schedule_of(repeats(8)))
   state.begin_night()
   state.finish_tasks()
   expect state.trial(("c", "ann", 1)).cheapest == Break { attack: 1, tricks: 8 }
@@ -338,14 +314,10 @@ test "after a night, no design looks tougher than it is against one trick or non
     for designer in ["ann", "cyd", "dee"] {
       if rng.chance(0.3) { continue }
       (sender, receiver) = draw_tables(edit rng, terms)
-      state.submit(designer, Drawn { ..first, sender, receiver }.written())
+      submit(edit state, designer, Drawn { ..first, sender, receiver }.written())
     }
 
-    state.add_attack("c", Attack {
-      opponent: bob,
-      tricks: draw_schedule(edit rng, terms),
-      night: 1,
-    })
+    attack_with(edit state, draw_schedule(edit rng, terms))
 
     state.play_night()
     for entrant in entrants(state, "c") {
@@ -366,34 +338,22 @@ fn State.next_report(self) -> Report {
   next_task(self, "c")?.carry_out() else panic("there's work")
 }
 
-fn State.refuses(self, report: Report) -> Bool {
-  sim.allow_panics(1)
-  tasks.isolated(() => {
-    var after = copy self
-    record(edit after, report)
-  }) catch _ {
-    return true
-  }
-
-  false
-}
-
 test "one design's search doesn't count as the next design's" {
   var state = contest()
-  for designer in ["ann", "cyd"] { state.submit(designer, hopeful) }
+  for designer in ["ann", "cyd"] { submit(edit state, designer, hopeful) }
   state.begin_night()
   anns = state.next_report()
   record(edit state, anns)
-  expect state.refuses(anns)
+  expect refuses(state, after => record(edit after, anns))
 }
 
 test "a night records no report twice, and none about a version that it isn't playing" {
   var state = contest(), out_of_turn = List<Report>()
-  for designer in ["ann", "cyd"] { state.submit(designer, hopeful) }
+  for designer in ["ann", "cyd"] { submit(edit state, designer, hopeful) }
   state.play_night()
 
   // These would have been due, if Ann hadn't revised her design.
-  state.attack_with(["lose sender 2"])
+  attack_with(edit state, tricks(["lose sender 2"]))
   var unrevised = copy state
   unrevised.begin_night()
   while next_task(unrevised, "c") is some(task) {
@@ -401,10 +361,10 @@ test "a night records no report twice, and none about a version that it isn't pl
     record(edit unrevised, task.carry_out())
   }
 
-  state.submit("ann", rounds(2))
+  submit(edit state, "ann", rounds(2))
   state.begin_night()
   while next_task(state, "c") is some(task) {
-    for report in out_of_turn { expect state.refuses(report) }
+    for report in out_of_turn { expect refuses(state, after => record(edit after, report)) }
     out_of_turn.push(task.carry_out())
     record(edit state, task.carry_out())
   }
