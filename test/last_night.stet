@@ -1,16 +1,12 @@
 // Has the built server examine two designs that have too many schedules to try, and kills it
 // partway. Meanwhile another challenge's nights have to go on.
-//
-// This starts in an empty folder, with the program's path in PROGRAM and its address in URL.
 import exec
 import json { Json }
-import settings
 import tasks
 import web
+import ./built_server { join, start, Tables }
 
-data Joined is Json { token: Text }
 data Challenge is Json { id: Text, status: Text, nights_played: Int }
-data Tables is Json { sender: List<Text>, receiver: List<Text> }
 data Entered is Json { version: Int }
 data Standing is Json { tricks_to_break: Int?, safe_up_to: Int? }
 data Ranking is Json { final: Bool, designs: List<Standing> }
@@ -27,29 +23,6 @@ fn flood() -> Tables {
   }
 }
 
-// Starts the server, and waits until it says that it's ready.
-fn start() -> exec.Child {
-  program = settings.program("PROGRAM") else panic("PROGRAM isn't set")
-  options = exec.Start {
-    output: :pipe,
-    error: :inherit,
-    overrides: exec.any_environment(),
-    settings: [exec.EnvVar { name: "NIGHT_EVERY", value: "1s" }],
-  }
-
-  :started(server) = exec.start(program, options) else panic("the server didn't start")
-  if Exec.stream(server, :output)?.next() is none { panic("the server didn't start") }
-  server
-}
-
-fn join(url: Url, name: Str) -> web.Client {
-  var api = web.Client { site: web.site(url) }
-  body = json.object().put("name", name).put("password", "a long password").finish()
-  token = api.post_json<Joined>("/join", body).token
-  api.auth = web.bearer_from_secret(copy token, url)
-  api
-}
-
 fn wait_until(api: web.Client, id: Str, is_ready: fn(Challenge) -> Bool) {
   for _ in 0..3_000 {
     if is_ready(api.get_json<Challenge>("/challenges/{id}")) { return }
@@ -60,9 +33,8 @@ fn wait_until(api: web.Client, id: Str, is_ready: fn(Challenge) -> Bool) {
 }
 
 fn main() {
-  url = settings.url("URL") else panic("URL isn't set")
-  var server = start()
-  (ann, cyd) = (join(url, "ann"), join(url, "cyd"))
+  var server = start(night_every: "1s")
+  (ann, cyd) = (join("ann"), join("cyd"))
   other = ann.post_json<Challenge>("/challenges", `{"title":"Another"}`).id
   id = ann.post_json<Challenge>("/challenges", flood_challenge).id
   _ = ann.post_json<Entered>("/challenges/{id}/designs", json.encode(flood()))
@@ -86,7 +58,7 @@ fn main() {
   }
 
   _ = exec.stop(server, :kill, 0s)
-  server = start()
+  server = start(night_every: "1s")
   wait_until(ann, id, it => it.status == "closed")
   ranking = ann.get_json<Ranking>("/challenges/{id}/ranking")
   unbroken = Standing { tricks_to_break: none, safe_up_to: 1 }

@@ -1,18 +1,14 @@
 // Runs the built server on real sockets and files. It enters a design that's as large and as busy
 // as the largest terms allow, kills the server, and waits for a night to rank the design.
-//
-// This starts in an empty folder, with the program's path in PROGRAM and its address in URL.
 import exec
 import json { Json }
-import settings
 import tasks
 import unix
 import web
+import ./built_server { join, start, Tables }
 
-data Joined is Json { token: Text }
 data Created is Json { id: Text }
 data Refusal is Json { error: Text }
-data Tables is Json { sender: List<Text>, receiver: List<Text> }
 data Entered is Json { designer_id: Text }
 data Standing is Json { tricks_to_break: Int?, failures: Int, notes: Int }
 data Ranking is Json { attacks: Int, designs: List<Standing> }
@@ -49,21 +45,6 @@ fn filled_up(rows: [Text]) -> List<Text> {
   (rows + spare).map(row => row.pad_end(200))
 }
 
-// Starts the server, and waits until it says that it's ready.
-fn start() -> exec.Child {
-  program = settings.program("PROGRAM") else panic("PROGRAM isn't set")
-  options = exec.Start {
-    output: :pipe,
-    error: :inherit,
-    overrides: exec.any_environment(),
-    settings: [exec.EnvVar { name: "NIGHT_EVERY", value: "2s" }],
-  }
-
-  :started(server) = exec.start(program, options) else panic("the server didn't start")
-  if Exec.stream(server, :output)?.next() is none { panic("the server didn't start") }
-  server
-}
-
 fn check_duplicate(api: web.Client, challenge: Str, tricks: List<Text>) {
   body = json.object().put("tricks", tricks).finish()
   request = web.Request { method: "POST", body: :json(body) }
@@ -85,10 +66,8 @@ fn wait_for_ranking(api: web.Client, challenge: Str) -> Standing {
 }
 
 fn main() {
-  url = settings.url("URL") else panic("URL isn't set")
-  var api = web.Client { site: web.site(url) }, server = start()
-  token = api.post_json<Joined>("/join", `{"name":"ann","password":"a long password"}`).token
-  api.auth = web.bearer_from_secret(copy token, url)
+  var server = start(night_every: "2s")
+  api = join("ann")
   challenge = api.post_json<Created>("/challenges", largest_challenge).id
 
   tables = json.encode(busiest_design())
@@ -105,7 +84,7 @@ fn main() {
   }
 
   _ = exec.stop(server, :kill, 0s)
-  server = start()
+  server = start(night_every: "2s")
   standing = wait_for_ranking(api, challenge)
   if standing.tricks_to_break != 3 or standing.failures < most_attacks or standing.notes != 200 {
     panic("the standing is wrong: {json.encode(standing)}")

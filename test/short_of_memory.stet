@@ -1,45 +1,14 @@
 // Fills the built server until it only just refuses designs and attacks. The store would still save
-// a small night then, which no scene can show, since a scene's memory is either ample or quite
-// full.
-//
-// This starts in an empty folder, with the program's path in PROGRAM and its address in URL.
+// a small night then, which no scene can show, since a scene's memory is either ample or full.
 import exec
 import json { Json }
-import settings
 import tasks
 import web
+import ./built_server { join, start, Tables }
 
-data Joined is Json { token: Text }
 data Challenge is Json { id: Text, nights_played: Int, next_night: Moment? }
-data Tables is Json { sender: List<Text>, receiver: List<Text> }
 
 const long_rows: List<Text> = List.filled_by(100, i => "s{i / 4} | get n{i % 4} | |".pad_end(200))
-
-// Starts the server, and waits until it says that it's ready.
-fn start(memory: Setting) -> exec.Child {
-  program = settings.program("PROGRAM") else panic("PROGRAM isn't set")
-  options = exec.Start {
-    output: :pipe,
-    error: :inherit,
-    overrides: exec.any_environment(),
-    settings: [
-      exec.EnvVar { name: "NIGHT_EVERY", value: "1s" },
-      exec.EnvVar { name: "STET_MEMORY", value: memory },
-    ],
-  }
-
-  :started(server) = exec.start(program, options) else panic("the server didn't start")
-  if Exec.stream(server, :output)?.next() is none { panic("the server didn't start") }
-  server
-}
-
-fn join(url: Url, name: Str) -> web.Client {
-  var api = web.Client { site: web.site(url) }
-  body = json.object().put("name", name).put("password", "a long password").finish()
-  token = api.post_json<Joined>("/join", body).token
-  api.auth = web.bearer_from_secret(copy token, url)
-  api
-}
 
 // Returns false if the server has no room for it.
 fn submit(api: web.Client, path: Url, body: Text) -> Bool {
@@ -49,10 +18,9 @@ fn submit(api: web.Client, path: Url, body: Text) -> Bool {
 }
 
 fn main() {
-  url = settings.url("URL") else panic("URL isn't set")
-  var server = start("128M")
-  members = List.filled_by(40, i => join(url, "member {i}"))
-  bob = join(url, "bob")
+  var server = start(night_every: "1s", memory: "128M")
+  members = List.filled_by(40, i => join("member {i}"))
+  bob = join("bob")
   small = bob.post_json<Challenge>("/challenges", `{"title":"Small"}`).id
   large = bob.post_json<Challenge>("/challenges", `{"title":"Large","terms":{"states":32}}`).id
 
@@ -76,7 +44,7 @@ fn main() {
   if bob.send("/healthz", web.Request {}).status() != 200 { panic("the server isn't healthy") }
 
   _ = exec.stop(server, :kill, 0s)
-  server = start("1G")
+  server = start(night_every: "1s", memory: "1G")
   if not submit(bob, "/challenges/{small}/attacks", `{"tricks":[]}`) {
     panic("there's still no room")
   }

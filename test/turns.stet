@@ -1,16 +1,12 @@
 // Has the built server examine one member's small challenge beside 20 of another's that take
 // minutes each. A scene's work takes no time, so only this shows how long the first has to wait.
-//
-// This starts in an empty folder, with the program's path in PROGRAM and its address in URL.
 import exec
 import json { Json }
-import settings
 import tasks
 import web
+import ./built_server { join, start, Tables }
 
-data Joined is Json { token: Text }
 data Challenge is Json { id: Text, status: Text }
-data Tables is Json { sender: List<Text>, receiver: List<Text> }
 data Entered is Json { version: Int }
 data Standing is Json { tricks_to_break: Int?, safe_up_to: Int? }
 data Ranking is Json { designs: List<Standing> }
@@ -39,29 +35,6 @@ const small_design = Tables {
   receiver: ["idle | get a | deliver | one"],
 }
 
-// Starts the server, and waits until it says that it's ready.
-fn start(night_every: Setting) -> exec.Child {
-  program = settings.program("PROGRAM") else panic("PROGRAM isn't set")
-  options = exec.Start {
-    output: :pipe,
-    error: :inherit,
-    overrides: exec.any_environment(),
-    settings: [exec.EnvVar { name: "NIGHT_EVERY", value: night_every }],
-  }
-
-  :started(server) = exec.start(program, options) else panic("the server didn't start")
-  if Exec.stream(server, :output)?.next() is none { panic("the server didn't start") }
-  server
-}
-
-fn join(url: Url, name: Str) -> web.Client {
-  var api = web.Client { site: web.site(url) }
-  body = json.object().put("name", name).put("password", "a long password").finish()
-  token = api.post_json<Joined>("/join", body).token
-  api.auth = web.bearer_from_secret(copy token, url)
-  api
-}
-
 fn set_and_enter(api: web.Client, challenge: Str, design: Tables) -> Text {
   id = api.post_json<Challenge>("/challenges", challenge).id
   _ = api.post_json<Entered>("/challenges/{id}/designs", json.encode(design))
@@ -71,15 +44,13 @@ fn set_and_enter(api: web.Client, challenge: Str, design: Tables) -> Text {
 fn status(api: web.Client, id: Str) -> Text { api.get_json<Challenge>("/challenges/{id}").status }
 
 fn main() {
-  url = settings.url("URL") else panic("URL isn't set")
-
   // No night comes until everything has been entered.
-  var server = start("87600h")
-  (ann, bob) = (join(url, "ann"), join(url, "bob"))
+  var server = start(night_every: "87600h")
+  (ann, bob) = (join("ann"), join("bob"))
   bobs = List.filled_by(20, _ => set_and_enter(bob, slow_challenge, slow_design))
   anns = set_and_enter(ann, small_challenge, small_design)
   _ = exec.stop(server, :kill, 0s)
-  server = start("1s")
+  server = start(night_every: "1s")
 
   // Alone, it takes a tenth of a second. Taking turns with each of Bob's took about a minute.
   give_up_at = Clock.monotonic() + 15s
