@@ -1,4 +1,5 @@
-// Designs and helpers that several modules' tests share. The designs are for the default terms.
+// Designs and tricks that several modules' tests share. A design is for the default terms unless
+// its comment names others.
 import ./mischief { Schedule, Trick }
 import ./tables { Design, Lines, Written }
 import ./terms { Terms }
@@ -6,6 +7,14 @@ import ./terms { Terms }
 pub fn tricks(phrases: [Str]) -> Schedule {
   phrases.map(phrase => Trick.read(phrase) else panic("a test's trick is well formed"))
 }
+
+// Delays each of the sender's first notes by the same number of ticks.
+pub fn delays(notes: Int, ticks: Int) -> List<Text> {
+  List.filled_by(notes, i => "delay sender {i + 1} by {ticks}")
+}
+
+// Repeats the sender's first note this many times.
+pub fn repeats(count: Int) -> List<Text> { List.filled(count, "repeat sender 1 after 1") }
 
 pub fn parsed(written: Written, terms: Terms = Terms {}) -> Design {
   tables.parse(terms, written) catch _ { panic("a test's design is well formed") }
@@ -54,14 +63,27 @@ pub fn rest(ticks: Int) -> Written {
   }
 }
 
-// Sends `count` rounds of all three parcels, each in its own type of note, so it takes `count`
-// tricks to break.
-pub fn rounds(count: Int) -> Written {
+// Sends `count` rounds of all three parcels, `gap` ticks apart. Each parcel has its own type of
+// note, so it takes `count` tricks to break. The rounds come after `junk` bursts of seven notes
+// that the receiver ignores.
+pub fn rounds(count: Int, gap: Int = 1, junk: Int = 0) -> Written {
+  bursts = junk + count
+  sender: Lines = List.filled_by(bursts, at => {
+    cue = if at == 0 { "idle | start" } else { "s{at} | ring t" }
+    round = "send a with 1, send b with 2, send c with 3"
+    actions = if at < junk {
+      "{"send z, ".repeat(7)}set t 1"
+    } else if at < bursts - 1 {
+      "{round}, set t {gap}"
+    } else {
+      round
+    }
+
+    "{cue} | {actions} | s{at + 1}"
+  })
+
   Written {
-    sender: List.filled_by(count, round => {
-      cue = if round == 0 { "idle | start" } else { "s{round} | ring again" }
-      "{cue} | send a with 1, send b with 2, send c with 3, set again 1 | s{round + 1}"
-    }),
+    sender,
     receiver: [
       "idle | get a | deliver | one",
       "one  | get b | deliver | two",
@@ -70,33 +92,13 @@ pub fn rounds(count: Int) -> Written {
   }
 }
 
-// Like `rounds`, but they're seven ticks apart, so no delay carries a note into the next. They come
-// after `junk` bursts of seven notes that the receiver ignores.
-pub fn spaced(count: Int, junk: Int = 0) -> Written {
-  bursts = junk + count
-  sender: Lines = List.filled_by(bursts, at => {
-    cue = if at == 0 { "idle | start" } else { "s{at} | ring t" }
-    round = "send a with 1, send b with 2, send c with 3"
-    actions = if at < junk {
-      "{"send z, ".repeat(7)}set t 1"
-    } else if at < bursts - 1 {
-      "{round}, set t 7"
-    } else {
-      round
-    }
-
-    "{cue} | {actions} | s{at + 1}"
-  })
-
-  Written { ..rounds(count), sender }
-}
-
-pub const plain = spaced(3)
+// With a gap of seven ticks, no delay carries a note into the next round.
+pub const plain = rounds(3, gap: 7)
 
 // Three losses break this too, but it has too many schedules of three tricks to try them all.
-pub const padded = spaced(3, junk: 2)
+pub const padded = rounds(3, gap: 7, junk: 2)
 
-// For one parcel. This sends several copies at once, and listens in tick 1. It's then deaf for
+// For `sleepy_terms`. This sends several copies at once, and listens in tick 1. It's then deaf for
 // good, or for `nap` ticks, in which case it survives long delays but not short ones.
 pub fn sleepy(copies: Int, nap: Int? = none) -> Written {
   sends = List.filled(copies, "send box with 1").join(", ")
@@ -116,17 +118,8 @@ pub fn sleepy(copies: Int, nap: Int? = none) -> Written {
 
 pub const sleepy_terms = Terms { goal: :at_least_once, parcels: 1, budget: 8, max_delay: 20 }
 
-// Delays each of the sender's first notes by the same number of ticks.
-pub fn delays(notes: Int, ticks: Int) -> List<Text> {
-  List.filled_by(notes, i => "delay sender {i + 1} by {ticks}")
-}
-
-// As many rows as a table can have, each as long as it can be. They do nothing, and need 26 states.
-const longest_table: Lines = List.filled_by(100, i => "s{i / 4} | get n{i % 4} | |".pad_end(200))
-
-pub const largest = Written { sender: longest_table, receiver: longest_table }
-
-// For one parcel, which it resends until it's acknowledged. There's time for four tries.
+// For `persistent_terms`. It resends its parcel until that's acknowledged, with time for four
+// tries.
 pub const persistent = Written {
   sender: [
     "idle | start  | send box with 1, set t 3 |",
@@ -138,7 +131,7 @@ pub const persistent = Written {
 
 pub const persistent_terms = Terms { goal: :at_least_once, parcels: 1, deadline: 10, max_delay: 1 }
 
-// Its only break within its terms is to repeat the first note twice.
+// For `third_time_terms`, within which its only break is to repeat the first note twice.
 pub const third_time_unlucky = Written {
   sender: ["idle | start | send a with 1, send b with 1, send b with 1 |"],
   receiver: [
@@ -151,8 +144,8 @@ pub const third_time_unlucky = Written {
 
 pub const third_time_terms = Terms { goal: :exactly_once, parcels: 1, budget: 2, max_delay: 1 }
 
-// For one parcel. Three repeats of the first note get it delivered twice, and two of them run the
-// receiver out of postage.
+// For the default terms with one parcel. Three repeats of the first note get it delivered twice,
+// and two of them run the receiver out of postage.
 pub const two_weaknesses = Written {
   sender: ["idle | start | send a with 1{", send b with 1".repeat(7)} |"],
   receiver: [
@@ -165,10 +158,8 @@ pub const two_weaknesses = Written {
   ],
 }
 
-pub fn repeats(count: Int) -> List<Text> { List.filled(count, "repeat sender 1 after 1") }
-
-// For one parcel. This counts the repeats of the first note, and delivers the parcel again at the
-// `most`th. If there are just as many as one of the `traps`, it commits a foul later on.
+// For `counter_terms`. This counts the repeats of the first note, and delivers the parcel again at
+// the `most`th. If there are just as many as one of the `traps`, it commits a foul later on.
 pub fn counter(most: Int, traps: [Int]) -> Written {
   first: Lines = [
     "idle | get a | deliver, set t 20 | c0",
@@ -180,3 +171,11 @@ pub fn counter(most: Int, traps: [Int]) -> Written {
   fouls: Lines = traps.map(count => "c{count} | ring t | send x, set t 1 |")
   Written { ..two_weaknesses, receiver: first + counts + fouls }
 }
+
+pub const counter_terms = Terms { parcels: 1, budget: 8, states: 32 }
+
+// As many rows as a table can have, each as long as it can be. They do nothing.
+const longest_table: Lines = List.filled_by(100, i => "s{i / 4} | get n{i % 4} | |".pad_end(200))
+
+// For terms that allow 26 states or more.
+pub const largest = Written { sender: longest_table, receiver: longest_table }

@@ -5,7 +5,8 @@ import ./mischief { Harm, Trick }
 import ./old_forms
 import ./parts
 import ./samples {
-  alternating_bit, counter, delays, repeats, hopeful, rounds, sleepy, sleepy_terms, tricks,
+  alternating_bit, counter, counter_terms, delays, repeats, hopeful, rounds, sleepy, sleepy_terms,
+  tricks,
 }
 import ./tables { Lines, Side, Written }
 
@@ -243,8 +244,6 @@ test "an old form isn't opened if another design's breaks the revision more chea
   expect state.trial(("c", "ann", 2)).cheapest == Break { attack: 3, tricks: 6 }
   expect state.trial(("c", "cyd", 2)).cheapest == Break { attack: 2, tricks: 6 }
 }
-
-const counter_terms = Terms { parcels: 1, budget: 8, states: 32 }
 
 test "the smallest winning part is opened once, and every design faces it" {
   var state = contest(counter_terms)

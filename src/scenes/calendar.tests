@@ -5,7 +5,7 @@ import server/scenarios {
   anonymous, checkpoint, day, kill, move_clock, set_disk_fault, start, wait,
 }
 import ../main { with_server }
-import ../samples { hopeful, plain, spaced }
+import ../samples { hopeful, plain, rounds }
 import ./steps {
   attack, play_night, ranked, set_challenge, sign_up, skip_to_just_before_the_night, submit,
   wait_for_night,
@@ -133,7 +133,7 @@ test "a last night that falls due while memory is short waits for its next usual
 
     since = checkpoint()
     runtime.simulate_memory_shortage(true)
-    expect submit(bob, challenge, spaced(4)).status() == 507
+    expect submit(bob, challenge, rounds(4, gap: 7)).status() == 507
     expect attack(bob, challenge, ["lose sender 2"]).status() == 507
     wait(65s)
     skipped = bob.get(challenge)
@@ -146,7 +146,7 @@ test "a last night that falls due while memory is short waits for its next usual
     runtime.simulate_memory_shortage(false)
     start([])
     wait(30s)
-    expect submit(bob, challenge, spaced(4)).status() == 201
+    expect submit(bob, challenge, rounds(4, gap: 7)).status() == 201
 
     wait_for_night(ann, challenge, 1)
     expect ranked(ann, challenge)

@@ -5,9 +5,10 @@ import server/scenarios { day, TestClient, wait }
 import ../game { play }
 import ../main { with_server }
 import ../mischief { Schedule }
-import ../samples { counter, delays, parsed, repeats, sleepy, sleepy_terms, two_weaknesses }
+import ../samples {
+  counter, counter_terms, delays, parsed, repeats, sleepy, sleepy_terms, two_weaknesses,
+}
 import ../tables { Written }
-import ../terms { Terms }
 import ./steps { attack, enter, play_night, practice, ranked, set_challenge, sign_up, submit }
 
 // Plays a night in which Bob's long delays break Ann's design, and are shortened to the shortest.
@@ -156,10 +157,9 @@ test "no smaller part of a ranked design's cheapest break also breaks it" (seed:
   set_time_limit(2m)
   with_server(() => {
     var rng = random.new(Int(seed)), entered = Map<Text, Written>()
-    terms = Terms { parcels: 1, budget: 8, states: 32 }
     names: List<Text> = ["ann", "bob", "cyd"]
     members = names.map(name => sign_up(name))
-    challenge = set_challenge(members[0], json.encode(terms))
+    challenge = set_challenge(members[0], json.encode(counter_terms))
     for night in 1..=2 {
       for i, name in names {
         if night > 1 and rng.chance(0.5) { continue }
@@ -184,14 +184,14 @@ test "no smaller part of a ranked design's cheapest break also breaks it" (seed:
         number = ranking.json_at("designs.{at}.broken_by_attack").to_int() else continue
         failure = members[0].get("{challenge}/designs/{id}/{version}/failures/{number}")
         whole = json.decode<Schedule>(failure.json_at("tricks"))
-        design = parsed(entered[ranking.text_at("designs.{at}.designer")], terms)
+        design = parsed(entered[ranking.text_at("designs.{at}.designer")], counter_terms)
         for chosen in 0..(1 << whole.size) - 1 {
           var part: Schedule = []
           for i, trick in whole {
             if ((chosen >> i) & 1) == 1 { part.push(trick) }
           }
 
-          expect play(terms, design, part).fault is none
+          expect play(counter_terms, design, part).fault is none
         }
       }
     }

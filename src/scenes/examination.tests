@@ -3,7 +3,7 @@ import json
 import server/scenarios
 import ../main { with_server }
 import ../samples {
-  hopeful, padded, persistent, persistent_terms, plain, rest, spaced, third_time_terms,
+  hopeful, padded, persistent, persistent_terms, plain, rest, rounds, third_time_terms,
   third_time_unlucky,
 }
 import ../tables { Written }
@@ -119,10 +119,10 @@ test "a final ranking goes by safe_up_to, and other nights' by the tricks to bre
     short = Written { ..plain, sender: ["idle | start | send a with 1 |"] }
     for (name, written) in [
       ("short", short),
-      ("once", spaced(1)),
+      ("once", rounds(1, gap: 7)),
       ("padded", padded),
       ("plain", plain),
-      ("four", spaced(4)),
+      ("four", rounds(4, gap: 7)),
     ] {
       member = sign_up(name)
       _ = submit(member, ending, written)
