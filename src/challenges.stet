@@ -3,7 +3,7 @@ import error
 import json { Json }
 import server/http { Created, Later, Reply, Request, Response, SignedIn }
 import server/verbs { Verbs }
-import ./nights
+import ./calendars
 import ./pages { Page, Wanted }
 import ./state { author, Brief, Calendar, Challenge, database, NightNumber, State, Status, Title }
 import ./terms { Terms }
@@ -61,7 +61,7 @@ fn set(caller: SignedIn<Text>, request: Request, new: NewChallenge) -> Response 
     id = tx.new_id()
     challenge = Challenge { setter: author(tx), title, brief, terms, set_at: tx.now }
     state.challenges.insert(id, challenge)
-    nights.add_calendar(edit state, id, last_night, tx.now)
+    calendars.add_calendar(edit state, id, last_night, tx.now)
     Created(view(state, id)).respond()
   })
 }

@@ -12,6 +12,7 @@ import server/private_rows
 import server/saved_state
 import ./accounts
 import ./attacks
+import ./calendars
 import ./challenges
 import ./designs
 import ./nights
@@ -24,7 +25,7 @@ claim never uses private_rows.read_as except [attacks.reader_for, nights.open_at
 claim never uses private_rows.Private.read_for_index
 
 // Only `begin_or_skip` begins a night, so its claim about memory covers them all.
-claim never uses nights.begin except [nights.begin_or_skip]
+claim never uses nights.begin except [calendars.begin_or_skip]
 
 // A new member's name is in printable ASCII. package.stet leaves no other way to add or rename one.
 claim before members.sign_up_and_log_in(_, login, _, _) {
@@ -41,6 +42,7 @@ fn add_routes(edit router: http.Router<Text>) {
   attacks.add_routes(edit router)
   practice.add_routes(edit router)
   results.add_routes(edit router)
+  calendars.add_work(edit router)
   nights.add_work(edit router)
   router.health("/healthz", () => true)
 }
@@ -55,7 +57,7 @@ fn main() {
   system.private_file_modes()  // so that this machine's other users can't read what it saves
   host = settings.host("HOST") else "127.0.0.1"
   port = settings.port("PORT") else 8080
-  rhythm = nights.read_rhythm()
+  rhythm = calendars.read_rhythm()
   admission = accounts.read_admission()
   http_config = http.Config { max_body: 65_536, logged_params: ["challenge"] }
 
