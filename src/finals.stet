@@ -5,7 +5,7 @@
 import ./examination { Examination }
 import ./mischief { Schedule }
 import ./ranking
-import ./state { is_true_examination, Night, State, VersionKey }
+import ./state { Entrant, is_true_examination, Night, State, VersionKey }
 import ./tables { Written }
 import ./terms { Budget, Terms }
 import ./trials { house_allowance }
@@ -26,28 +26,39 @@ pub type Report { task: Task, reached: Examination, win: Schedule? }
   }
 
 // Returns whether this is a last night whose examination hasn't begun.
-pub fn is_due(state: State, challenge: Str) -> Bool {
+pub fn has_yet_to_begin(state: State, challenge: Str) -> Bool {
   require state.playing.has(challenge)
 
   state.calendar(challenge).status() is :judging and state.night(challenge).points is none
 }
 
-// The opponents' points are settled first, so that the house's wins can't take any away.
+// The opponents' points are settled first, so that the house's wins can't take any away. That the
+// night has them is also what shows that its examination has begun.
 pub fn begin(edit state: State, challenge: Str) {
   require state.playing.has(challenge)
+
+  if not has_yet_to_begin(state, challenge) { panic("only a last night is examined, and once") }
 
   points = ranking.credits(state, challenge)
   state.playing.put(challenge, Night { ..state.night(challenge), points })
 }
 
-// Returns none once every entrant has been examined.
+pub fn is_under_way(state: State, challenge: Str) -> Bool {
+  next_entrant(state, challenge) is not none
+}
+
+// Returns none before the examination begins, and once every entrant has been examined.
+fn next_entrant(state: State, challenge: Str) -> Entrant? {
+  night = state.night(challenge)
+  if night.points is none { return none }
+  night.entrants.first_where(it => not state.examination(it.key(challenge)).is_over)
+}
+
+// Returns none unless the examination is under way.
 pub fn next_task(state: State, challenge: Str) -> Task? {
   require state.playing.has(challenge)
 
-  entrants = state.night(challenge).entrants
-  key = (try entrants.first_where(it => not state.examination(it.key(challenge)).is_over)).key(
-    challenge
-  )
+  key = (try next_entrant(state, challenge)).key(challenge)
   terms = state.terms(challenge)
   Task {
     key,

@@ -1,5 +1,6 @@
-// Each challenge's night. One change begins it, a chain of jobs plays it, and one change publishes
-// it. Each job saves its results and adds the next, so a restart carries on where it was.
+// Runs a challenge's night. One change begins it, and then a chain of jobs takes it a step at a
+// time, in the order that `next_step` gives. Each job saves its step and adds the next job, so a
+// restart carries on where it was.
 import cores
 import error
 import tasks
@@ -14,32 +15,7 @@ import ./old_forms
 import ./parts
 import ./ranking
 import ./state { Attack, database, Night, Person, State }
-import ./trials { Report }
-
-pub fn add_work(edit router: http.Router<Text>) {
-  router.background(() => NightWork {}.run(database, :exact, work, save, work_options))
-  router.background(
-    () => ExaminationWork {}.run(database, :exact, examine, save_examined, work_options)
-  )
-}
-
-// A job holds its challenge's id, and a challenge has one job at a time. The job's owner is the
-// setter, so that setters take turns however many challenges each has.
-data NightWork {}
-NightWork is jobs.Queue { name = "night" }
-
-// An examination can take hours, so it has a queue of its own, where it holds up no other night.
-data ExaminationWork {}
-ExaminationWork is jobs.Queue { name = "examination" }
-
-// Giving up would stop a challenge for good. The limits leave room for the slowest designs.
-const work_options = jobs.Options {
-  give_up: :not_ever,
-  max_concurrent: 2,
-  max_concurrent_per_owner: 1,
-  try_timeout: 10m,
-  limits: tasks.Limits { cpu: :total(5m) },
-}
+import ./trials
 
 // Fixes who and what tonight will play. Whatever is submitted from now on waits for the next night,
 // or is refused if there's none. `seed` is for the house's random schedules.
@@ -48,10 +24,6 @@ pub fn begin(edit state: State, challenge: Str, seed: Int) {
   open_attacks(edit state, challenge, number)
   entrants = trials.entrants(state, challenge)
   state.playing.insert(challenge, Night { number, seed, entrants })
-}
-
-pub fn add_job(state: State, edit tx: Tx, challenge: Str) {
-  NightWork {}.add(edit tx, state.setter_id(challenge), challenge)
 }
 
 // Makes a challenge's sealed attacks public, in the order that they came.
@@ -74,55 +46,56 @@ pub fn open_attacks(edit state: State, challenge: Str, night: Int) {
   }
 }
 
-// What one job of a night has to save.
-type Step = record(Report) | open(List<Schedule>) | finish
+// What one job has to save.
+type Step =
+  | record_trial(trials.Report)
+  | open(List<Schedule>)
+  | begin_examination
+  | record_examination(finals.Report)
+  | publish
 
-// Does the night's next task. Once there are none, it looks for an old form to open, or else for
-// parts of the cheapest breaks, which gives every entrant another.
-fn work(job: jobs.Job<Text>) -> Step {
-  if trials.next_task(database.state(), job.value) is some(task) {
-    return :record(compute(() => task.carry_out()))
+// The order of a night. Each step is the first of these that has anything to do, so whatever joins
+// the attacks is faced by every entrant before the night goes further.
+//
+// It takes a way to read the State, since that mustn't be held while `compute` waits.
+fn next_step(state: fn() -> Frozen<State>, challenge: Str) -> Step {
+  // 1. Once the examination has begun, at 5, it goes on until every entrant has been examined.
+  if finals.next_task(state(), challenge) is some(task) {
+    return :record_examination(compute(() => task.carry_out()))
   }
 
-  revisions = old_forms.review(database.state(), job.value)
+  // 2. The house searches each entrant, and then each entrant faces every open attack.
+  if trials.next_task(state(), challenge) is some(task) {
+    return :record_trial(compute(() => task.carry_out()))
+  }
+
+  // 3. An old form that gave a revision its cheapest break joins the attacks.
+  revisions = old_forms.review(state(), challenge)
   if compute(() => revisions.next_to_open()) is some(tricks) { return :open([tricks]) }
 
-  breaks = parts.review(database.state(), job.value)
+  // 4. So does a smallest winning part of each cheapest break.
+  breaks = parts.review(state(), challenge)
   wins = compute(() => breaks.to_open())
-  if wins.is_empty() { :finish } else { :open(wins) }
+  if not wins.is_empty() { return :open(wins) }
+
+  // 5. A last night begins its examination.
+  if finals.has_yet_to_begin(state(), challenge) { return :begin_examination }
+
+  // 6. The night is published.
+  :publish
 }
 
 fn compute<R: Copy + Owned>(f: pure fn() -> R) -> R {
   cores.compute(f) else fail error.unavailable("the task was cut short")
 }
 
-fn save(edit state: State, edit tx: Tx, challenge: Text, step: Step) {
+fn take_step(edit state: State, challenge: Str, step: Step, now: Moment) {
   match step {
-    :record(report) => trials.record(edit state, report)
+    :record_trial(report) => trials.record(edit state, report)
     :open(wins) => for tricks in wins { state.add_house_attack(challenge, tricks) }
-    :finish if finals.is_due(state, challenge) => {
-      finals.begin(edit state, challenge)
-      return ExaminationWork {}.add(edit tx, state.setter_id(challenge), challenge)
-    }
-    :finish => return publish(edit state, challenge, tx.now)
-  }
-
-  NightWork {}.add(edit tx, state.setter_id(challenge), challenge)
-}
-
-// Returns none once every entrant has been examined.
-fn examine(job: jobs.Job<Text>) -> finals.Report? {
-  task = try finals.next_task(database.state(), job.value)
-  compute(() => task.carry_out())
-}
-
-// After the examination the night's own work goes on, so that every entrant faces what was found.
-fn save_examined(edit state: State, edit tx: Tx, challenge: Text, report: finals.Report?) {
-  if report is some(examined) {
-    finals.record(edit state, examined)
-    ExaminationWork {}.add(edit tx, state.setter_id(challenge), challenge)
-  } else {
-    NightWork {}.add(edit tx, state.setter_id(challenge), challenge)
+    :begin_examination => finals.begin(edit state, challenge)
+    :record_examination(report) => finals.record(edit state, report)
+    :publish => publish(edit state, challenge, now)
   }
 }
 
@@ -132,4 +105,43 @@ fn publish(edit state: State, challenge: Str, now: Moment) {
   state.rankings.put(challenge, ranking.of_night(state, challenge, now))
   state.playing.remove(challenge)
   calendars.mark_over(edit state, challenge, night.number, now)
+}
+
+// A job holds its challenge's id, and a challenge has one job at a time.
+data NightWork {}
+NightWork is jobs.Queue { name = "night" }
+
+// An examination can take hours, so it has a queue of its own, where it holds up no other night.
+data ExaminationWork {}
+ExaminationWork is jobs.Queue { name = "examination" }
+
+// Giving up would stop a challenge for good. The limits leave room for the slowest designs.
+const work_options = jobs.Options {
+  give_up: :not_ever,
+  max_concurrent: 2,
+  max_concurrent_per_owner: 1,
+  try_timeout: 10m,
+  limits: tasks.Limits { cpu: :total(5m) },
+}
+
+pub fn add_work(edit router: http.Router<Text>) {
+  router.background(() => NightWork {}.run(database, :exact, work, save, work_options))
+  router.background(() => ExaminationWork {}.run(database, :exact, work, save, work_options))
+}
+
+// The job's owner is the setter, so that setters take turns however many challenges each has.
+pub fn add_job(state: State, edit tx: Tx, challenge: Str) {
+  setter = state.setter_id(challenge)
+  if finals.is_under_way(state, challenge) {
+    ExaminationWork {}.add(edit tx, setter, challenge)
+  } else {
+    NightWork {}.add(edit tx, setter, challenge)
+  }
+}
+
+fn work(job: jobs.Job<Text>) -> Step { next_step(() => database.state(), job.value) }
+
+fn save(edit state: State, edit tx: Tx, challenge: Text, step: Step) {
+  take_step(edit state, challenge, step, tx.now)
+  if step is not :publish { add_job(state, edit tx, challenge) }
 }

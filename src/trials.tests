@@ -2,8 +2,7 @@ import random
 import ./contests { attack_with, contest, refuses, submit }
 import ./drawn { draw, draw_schedule, draw_tables, Drawn }
 import ./mischief { Harm, Trick }
-import ./old_forms
-import ./parts
+import ./nights { begin_night, play_night, play_only_the_trials }
 import ./samples {
   alternating_bit, counter, counter_terms, delays, repeats, hopeful, rounds, sleepy, sleepy_terms,
   tricks,
@@ -11,30 +10,6 @@ import ./samples {
 import ./tables { Lines, Side, Written }
 
 fn schedule_of(phrases: [Text]) -> Schedule { tricks(phrases.map(phrase => phrase[..])) }
-
-fn State.begin_night(edit self) {
-  @playing.put("c", Night { number: 1, seed: 0, entrants: entrants(self, "c") })
-}
-
-fn State.finish_tasks(edit self) {
-  while next_task(self, "c") is some(task) { record(edit self, task.carry_out()) }
-}
-
-fn State.play_night(edit self) {
-  @begin_night()
-  loop {
-    @finish_tasks()
-    old_form = old_forms.review(self, "c").next_to_open()
-    wins: List<Schedule> = if old_form is some(it) {
-      [it]
-    } else {
-      parts.review(self, "c").to_open()
-    }
-
-    if wins.is_empty() { break }
-    for win in wins { @add_house_attack("c", win) }
-  }
-}
 
 test "every design faces every attack, however many tasks that takes" {
   var state = contest()
@@ -44,7 +19,7 @@ test "every design faces every attack, however many tasks that takes" {
     attack_with(edit state, tricks(["lose sender 2", "lose sender 5", "lose sender 8"]))
   }
 
-  state.play_night()
+  play_night(edit state)
 
   total = state.attack_count("c")
   expect state.trial(("c", "ann", 1)).faced == total and state.trial(("c", "cyd", 1)).faced == total
@@ -58,7 +33,7 @@ test "what the house finds is played against everyone, and is only added once" {
   submit(edit state, "ann", alternating_bit)
   submit(edit state, "cyd", hopeful)
   submit(edit state, "dee", hopeful)
-  for _ in 0..2 { state.play_night() }
+  for _ in 0..2 { play_night(edit state) }
 
   found = state.attacks.all().values().map(attack => attack.tricks)
   expect found == [tricks(["repeat sender 1 after 3"]), tricks(["lose sender 1"])]
@@ -68,7 +43,7 @@ test "what the house finds is played against everyone, and is only added once" {
 test "a design that fails on its own is broken with no tricks" {
   var state = contest()
   submit(edit state, "ann", Written { ..hopeful, receiver: [] })
-  for _ in 0..2 { state.play_night() }
+  for _ in 0..2 { play_night(edit state) }
   expect state.attack_count("c") == 1
   expect state.trial(("c", "ann", 1)).cheapest == Break { attack: 1, tricks: 0 }
 }
@@ -77,7 +52,7 @@ test "a revision faces an old attack's shortened form too" {
   var state = contest()
   submit(edit state, "ann", hopeful)
   attack_with(edit state, tricks(["repeat sender 3 after 6"]))
-  state.play_night()
+  play_night(edit state)
   shortened = tricks(["repeat sender 3 after 1"])
   expect state.failures.get(("c", "ann", 1, 1))?.defeat.tricks == shortened
 
@@ -89,7 +64,7 @@ test "a revision faces an old attack's shortened form too" {
   ]
   submit(edit state, "ann", Written { ..hopeful, receiver })
   submit(edit state, "cyd", Written { ..hopeful, receiver })
-  state.play_night()
+  play_night(edit state)
   expect state.failures.get(("c", "ann", 2, 1))?.defeat.tricks == shortened
   expect not state.failures.has(("c", "cyd", 1, 1))
 }
@@ -105,7 +80,7 @@ test "no schedule that beat an earlier version beats a later one unnoticed" (
     submit(edit state, "ann", designs[pick % 4])
     for _ in 0..5 { attack_with(edit state, draw_schedule(edit rng, terms)) }
 
-    state.play_night()
+    play_night(edit state)
     key: VersionKey = ("c", "ann", i + 1)
     for (attack, schedule) in winners {
       if play(terms, state.design(key), schedule).fault is none { continue }
@@ -131,11 +106,11 @@ test "an attack costs a revision as much as it costs a newcomer with the same ta
   submit(edit state, "ann", burst([1, 1, 1, 1, 2, 2, 2, 2]))
   losses = List.filled_by(7, i => "lose sender {i + 1}")
   attack_with(edit state, schedule_of(losses))
-  state.play_night()
+  play_night(edit state)
 
   // The first four tricks still beat this, but now the last three do too.
   for designer in ["ann", "cyd"] { submit(edit state, designer, burst([2, 2, 2, 2, 1, 1, 1])) }
-  state.play_night()
+  play_night(edit state)
   expect state.trial(("c", "cyd", 1)).cheapest == Break { attack: 1, tricks: 3 }
   expect state.trial(("c", "ann", 2)).cheapest == Break { attack: 1, tricks: 3 }
 }
@@ -149,25 +124,25 @@ fn after_long_delays() -> State {
   var state = contest(sleepy_terms)
   submit(edit state, "ann", sleepy(8))
   attack_with(edit state, schedule_of(delays(8, 20)))
-  state.play_night()
+  play_night(edit state)
   state
 }
 
 test "a shortened form isn't opened if its attack breaks the revision as cheaply" {
   var state = after_long_delays()
   submit(edit state, "ann", sleepy(each(7, 8)))
-  state.play_night()
+  play_night(edit state)
   expect state.trial(("c", "ann", 2)).cheapest?.attack == 1 and state.house_attacks() == []
 }
 
 test "an old form is opened as it was shortened for the revision, once for all who share it" {
   var state = after_long_delays()
   for designer in ["cyd", "dee"] { submit(edit state, designer, sleepy(8)) }
-  state.play_night()
+  play_night(edit state)
 
   submit(edit state, "ann", sleepy(8, nap: 3))
   for designer in ["cyd", "dee"] { submit(edit state, designer, sleepy(7, nap: 3)) }
-  state.play_night()
+  play_night(edit state)
   expect state.house_attacks() == [schedule_of(delays(7, 1)), schedule_of(delays(8, 1))]
 }
 
@@ -175,12 +150,11 @@ test "a break that an earlier release saved is opened on the next night, if it's
   is_revised_again = each(false, true)
   var state = after_long_delays()
   submit(edit state, "ann", sleepy(8, nap: 3))
-  state.begin_night()
-  state.finish_tasks()
+  play_only_the_trials(edit state)
   expect state.trial(("c", "ann", 2)).cheapest == Break { attack: 1, tricks: 8 }
 
   if is_revised_again { submit(edit state, "ann", sleepy(8)) }
-  state.play_night()
+  play_night(edit state)
   expected: List<Schedule> = if is_revised_again { [] } else { [schedule_of(delays(8, 1))] }
   expect state.house_attacks() == expected
 }
@@ -190,11 +164,11 @@ test "an old form is opened if its attack breaks the revision too, but with more
   submit(edit state, "ann", burst([1, 1, 1, 2, 2, 2, 2, 2]))
   losses = List.filled_by(8, i => "lose sender {i + 1}")
   attack_with(edit state, schedule_of(losses))
-  state.play_night()
+  play_night(edit state)
 
   // The attack is shortened to its last five tricks now, and its old form has the first three.
   submit(edit state, "ann", burst([2, 2, 2, 1, 1, 1, 1, 1]))
-  state.play_night()
+  play_night(edit state)
   expect state.trial(("c", "ann", 2)).cheapest == Break { attack: 1, tricks: 3 }
   expect state.house_attacks().last() == schedule_of(losses[..3])
 }
@@ -220,12 +194,12 @@ test "an old form isn't opened if a later attack breaks the revision more cheapl
   var state = contest(two_parcels)
   submit(edit state, "ann", two_bursts(8))
   attack_with(edit state, schedule_of(delays(7, 20)))
-  state.play_night()
+  play_night(edit state)
 
   submit(edit state, "ann", two_bursts(6, nap: 3))
   for _ in 0..attacks_per_task { attack_with(edit state, []) }
   attack_with(edit state, schedule_of(second_burst_delays(2)))
-  state.play_night()
+  play_night(edit state)
   expect state.failures.get(("c", "ann", 2, 1))?.defeat.tricks.size == 7
   expect state.trial(("c", "ann", 2)).cheapest?.tricks == 6 and state.house_attacks() == []
 }
@@ -236,10 +210,10 @@ test "an old form isn't opened if another design's breaks the revision more chea
   submit(edit state, "cyd", two_bursts(6))
   attack_with(edit state, schedule_of(delays(7, 20)))
   attack_with(edit state, schedule_of(second_burst_delays(20)))
-  state.play_night()
+  play_night(edit state)
 
   for designer in ["ann", "cyd"] { submit(edit state, designer, two_bursts(6, nap: 3)) }
-  state.play_night()
+  play_night(edit state)
   expect state.house_attacks() == [schedule_of(second_burst_delays(1))]
   expect state.trial(("c", "ann", 2)).cheapest == Break { attack: 3, tricks: 6 }
   expect state.trial(("c", "cyd", 2)).cheapest == Break { attack: 2, tricks: 6 }
@@ -250,7 +224,7 @@ test "the smallest winning part is opened once, and every design faces it" {
   for designer in ["ann", "cyd"] { submit(edit state, designer, counter(8, [5, 7])) }
   submit(edit state, "dee", counter(12, [5]))
   attack_with(edit state, schedule_of(repeats(8)))
-  state.play_night()
+  play_night(edit state)
 
   expect state.house_attacks() == [schedule_of(repeats(5))]
   expect state.trials.all().values().all(it => it.cheapest == Break { attack: 2, tricks: 5 })
@@ -270,7 +244,7 @@ test "a part that gives another design its cheapest break has its own parts trie
   })
 
   attack_with(edit state, schedule_of(repeats(8)))
-  state.play_night()
+  play_night(edit state)
 
   expect state.house_attacks() == [schedule_of(repeats(7)), schedule_of(repeats(5))]
   expect state.trial(("c", "cyd", 1)).cheapest == Break { attack: 3, tricks: 5 }
@@ -280,11 +254,10 @@ test "a part of a break that an earlier release saved is opened on the next nigh
   var state = contest(counter_terms)
   submit(edit state, "ann", counter(8, [6]))
   attack_with(edit state, schedule_of(repeats(8)))
-  state.begin_night()
-  state.finish_tasks()
+  play_only_the_trials(edit state)
   expect state.trial(("c", "ann", 1)).cheapest == Break { attack: 1, tricks: 8 }
 
-  state.play_night()
+  play_night(edit state)
   expect state.trial(("c", "ann", 1)).cheapest == Break { attack: 2, tricks: 6 }
 }
 
@@ -318,7 +291,7 @@ test "after a night, no design looks tougher than it is against one trick or non
 
     attack_with(edit state, draw_schedule(edit rng, terms))
 
-    state.play_night()
+    play_night(edit state)
     for entrant in entrants(state, "c") {
       design = state.design(entrant.key("c"))
       cheapest = state.trial(entrant.key("c")).cheapest?.tricks
@@ -340,7 +313,7 @@ fn State.next_report(self) -> Report {
 test "one design's search doesn't count as the next design's" {
   var state = contest()
   for designer in ["ann", "cyd"] { submit(edit state, designer, hopeful) }
-  state.begin_night()
+  begin_night(edit state)
   anns = state.next_report()
   record(edit state, anns)
   expect refuses(state, after => record(edit after, anns))
@@ -349,19 +322,19 @@ test "one design's search doesn't count as the next design's" {
 test "a night records no report twice, and none about a version that it isn't playing" {
   var state = contest(), out_of_turn = List<Report>()
   for designer in ["ann", "cyd"] { submit(edit state, designer, hopeful) }
-  state.play_night()
+  play_night(edit state)
 
   // These would have been due, if Ann hadn't revised her design.
   attack_with(edit state, tricks(["lose sender 2"]))
   var unrevised = copy state
-  unrevised.begin_night()
+  begin_night(edit unrevised)
   while next_task(unrevised, "c") is some(task) {
     if task.key.1 == "ann" { out_of_turn.push(task.carry_out()) }
     record(edit unrevised, task.carry_out())
   }
 
   submit(edit state, "ann", rounds(2))
-  state.begin_night()
+  begin_night(edit state)
   while next_task(state, "c") is some(task) {
     for report in out_of_turn { expect refuses(state, after => record(edit after, report)) }
     out_of_turn.push(task.carry_out())
