@@ -70,7 +70,7 @@ pub fn next_task(state: State, challenge: Str) -> Task? {
 }
 
 pub fn Task.carry_out(self) -> Report {
-  design = tables.parse(@terms, @written) catch _ { panic("it was checked when it came") }
+  design = tables.parse_accepted(@terms, @written)
   var reached = @so_far
   win = reached.carry_on(@terms, design, @allowance, games_per_task)
   Report { task: self, reached, win }

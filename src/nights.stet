@@ -8,6 +8,7 @@ import server/http
 import server/jobs
 import server/private_rows
 import server/saved_state { Tx }
+import ./breaks
 import ./calendars
 import ./finals
 import ./mischief { Schedule }
@@ -70,12 +71,11 @@ fn next_step(state: fn() -> Frozen<State>, challenge: Str) -> Step {
   }
 
   // 3. An old form that gave a revision its cheapest break joins the attacks.
-  revisions = old_forms.review(state(), challenge)
-  if compute(() => revisions.next_to_open()) is some(tricks) { return :open([tricks]) }
+  review = breaks.review(state(), challenge)
+  if compute(() => old_forms.next_to_open(review)) is some(tricks) { return :open([tricks]) }
 
   // 4. So does a smallest winning part of each cheapest break.
-  breaks = parts.review(state(), challenge)
-  wins = compute(() => breaks.to_open())
+  wins = compute(() => parts.to_open(review))
   if not wins.is_empty() { return :open(wins) }
 
   // 5. A last night begins its examination.

@@ -1,35 +1,19 @@
 // A failure's tricks are only shortened so far as they cause that same failure, and fewer of them
 // may cause another. So before a night is published, a smallest part of each design's cheapest
 // break that still beats it joins the open attacks, which every design faces.
+import ./breaks { Review }
 import ./examination { beats, includes }
 import ./game { play }
 import ./mischief { is_within_budget, Schedule, Trick }
-import ./state { State }
-import ./tables { Design, Written }
+import ./tables { Design }
 import ./terms { Terms }
 import ./timetable { only_sent_notes_matter }
 
-// Like a trial's task, this is read from the State and carried out away from it.
-pub data Review { terms: Terms, breaks: List<(Written, Schedule)> }
-
-// Returns the cheapest breaks of tonight's entrants, which have to have faced every attack.
-pub fn review(state: State, challenge: Str) -> Review {
-  require state.playing.has(challenge)
-
-  breaks = state.night(challenge).entrants.filter_map(entrant => {
-    key = entrant.key(challenge)
-    cheapest = try state.trial(key).cheapest
-    (state.version(key).written, state.shortened(key, cheapest))
-  })
-
-  Review { terms: state.terms(challenge), breaks }
-}
-
 // None of these is open yet, or its design would have a cheaper break already.
-pub fn Review.to_open(self) -> List<Schedule> {
-  @breaks.filter_map(((written, tricks)) => {
-    design = tables.parse(@terms, written) catch _ { panic("it was checked when it came") }
-    smallest_winning_part(@terms, design, tricks)
+pub fn to_open(review: Review) -> List<Schedule> {
+  review.breaks.filter_map(cheapest => {
+    design = tables.parse_accepted(review.terms, cheapest.written)
+    smallest_winning_part(review.terms, design, cheapest.shortened)
   })
 }
 

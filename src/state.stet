@@ -189,7 +189,7 @@ pub fn State.version(self, key: VersionKey) -> Version {
 
 pub fn State.design(self, key: VersionKey) -> Design {
   version = @version(key)
-  tables.parse(@terms(key.0), version.written) catch _ { panic("it was checked when it came") }
+  tables.parse_accepted(@terms(key.0), version.written)
 }
 
 pub fn State.night(self, challenge: Str) -> Night {

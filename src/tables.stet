@@ -78,6 +78,11 @@ pub fn parse(terms: Terms, written: Written) -> Design {
   Design { note_types: note_types.known, sender, receiver }
 }
 
+// Reads a design that has already been accepted under these terms, and so has no mistake.
+pub fn parse_accepted(terms: Terms, written: Written) -> Design {
+  parse(terms, written) catch _ { panic("it was checked when it came") }
+}
+
 type Names { known: List<Text> = [], room: Int, when_full: Problem }
 
 // Returns a name's number, and gives it one if it's new.

@@ -104,7 +104,7 @@ fn bout(state: State, key: VersionKey, attack: Int) -> Bout {
 }
 
 pub fn Task.carry_out(self) -> Report {
-  design = tables.parse(@terms, @written) catch _ { panic("it was checked when it came") }
+  design = tables.parse_accepted(@terms, @written)
   findings: Findings = match @work {
     :search(allowance, seed) => {
       win = if allowance is some(most) { house.search(@terms, design, most, seed) } else { none }
