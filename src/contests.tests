@@ -35,6 +35,10 @@ pub fn attack_with(edit state: State, tricks: Schedule) {
   state.add_attack("c", Attack { opponent: bob, tricks, night: 1 })
 }
 
+pub fn house_attacks(state: State) -> List<Schedule> {
+  state.attacks.all().values().filter(it => it.opponent is none).map(it => it.tricks)
+}
+
 // Returns whether this edit panics. It's tried on a copy.
 pub fn refuses(state: State, make_edit: concurrent fn(edit State)) -> Bool {
   sim.allow_panics(1)

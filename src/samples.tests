@@ -8,6 +8,8 @@ pub fn tricks(phrases: [Str]) -> Schedule {
   phrases.map(phrase => Trick.read(phrase) else panic("a test's trick is well formed"))
 }
 
+pub fn schedule_of(phrases: [Text]) -> Schedule { tricks(phrases.map(phrase => phrase[..])) }
+
 // Delays each of the sender's first notes by the same number of ticks.
 pub fn delays(notes: Int, ticks: Int) -> List<Text> {
   List.filled_by(notes, i => "delay sender {i + 1} by {ticks}")
@@ -24,6 +26,13 @@ pub fn parsed(written: Written, terms: Terms = Terms {}) -> Design {
 pub const hopeful = Written {
   sender: ["idle | start | send box with 1, send box with 2, send box with 3 |"],
   receiver: ["idle | get box | deliver |"],
+}
+
+// Sends these parcels at once, each in a note of its own, so it's for terms with just those
+// parcels.
+pub fn burst(parcels: [Int]) -> Written {
+  sends = parcels.map(parcel => "send box with {parcel}").join(", ")
+  Written { ..hopeful, sender: ["idle | start | {sends} |"] }
 }
 
 // The alternating bit protocol. It survives losses, but not a stale copy of parcel 1.

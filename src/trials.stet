@@ -12,7 +12,7 @@ import ./state { Break, Entrant, Failure, fault_of, Night, State, Trial, Version
 import ./tables { Design, Written }
 import ./terms { Budget, max_budget, Terms }
 
-const attacks_per_task = 50
+pub const attacks_per_task = 50
 
 pub data Task { key: VersionKey, terms: Terms, written: Written, work: Work }
 

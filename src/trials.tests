@@ -2,14 +2,9 @@ import random
 import ./contests { attack_with, contest, refuses, submit }
 import ./drawn { draw, draw_schedule, draw_tables, Drawn }
 import ./mischief { Harm, Trick }
-import ./nights { begin_night, play_night, play_only_the_trials }
-import ./samples {
-  alternating_bit, counter, counter_terms, delays, repeats, hopeful, rounds, sleepy, sleepy_terms,
-  tricks,
-}
+import ./nights { begin_night, play_night }
+import ./samples { alternating_bit, burst, hopeful, rounds, schedule_of, tricks }
 import ./tables { Lines, Side, Written }
-
-fn schedule_of(phrases: [Text]) -> Schedule { tricks(phrases.map(phrase => phrase[..])) }
 
 test "every design faces every attack, however many tasks that takes" {
   var state = contest()
@@ -95,12 +90,6 @@ test "no schedule that beat an earlier version beats a later one unnoticed" (
   }
 }
 
-// Sends these parcels at once, each in a note of its own.
-fn burst(parcels: [Int]) -> Written {
-  sends = parcels.map(parcel => "send box with {parcel}").join(", ")
-  Written { ..hopeful, sender: ["idle | start | {sends} |"] }
-}
-
 test "an attack costs a revision as much as it costs a newcomer with the same tables" {
   var state = contest(Terms { goal: :at_least_once, parcels: 2, budget: 7 })
   submit(edit state, "ann", burst([1, 1, 1, 1, 2, 2, 2, 2]))
@@ -113,152 +102,6 @@ test "an attack costs a revision as much as it costs a newcomer with the same ta
   play_night(edit state)
   expect state.trial(("c", "cyd", 1)).cheapest == Break { attack: 1, tricks: 3 }
   expect state.trial(("c", "ann", 2)).cheapest == Break { attack: 1, tricks: 3 }
-}
-
-fn State.house_attacks(self) -> List<Schedule> {
-  @attacks.all().values().filter(it => it.opponent is none).map(it => it.tricks)
-}
-
-// Ann's first design has been played, and Bob's long delays were shortened to the shortest.
-fn after_long_delays() -> State {
-  var state = contest(sleepy_terms)
-  submit(edit state, "ann", sleepy(8))
-  attack_with(edit state, schedule_of(delays(8, 20)))
-  play_night(edit state)
-  state
-}
-
-test "a shortened form isn't opened if its attack breaks the revision as cheaply" {
-  var state = after_long_delays()
-  submit(edit state, "ann", sleepy(each(7, 8)))
-  play_night(edit state)
-  expect state.trial(("c", "ann", 2)).cheapest?.attack == 1 and state.house_attacks() == []
-}
-
-test "an old form is opened as it was shortened for the revision, once for all who share it" {
-  var state = after_long_delays()
-  for designer in ["cyd", "dee"] { submit(edit state, designer, sleepy(8)) }
-  play_night(edit state)
-
-  submit(edit state, "ann", sleepy(8, nap: 3))
-  for designer in ["cyd", "dee"] { submit(edit state, designer, sleepy(7, nap: 3)) }
-  play_night(edit state)
-  expect state.house_attacks() == [schedule_of(delays(7, 1)), schedule_of(delays(8, 1))]
-}
-
-test "a break that an earlier release saved is opened on the next night, if it's still ranked" {
-  is_revised_again = each(false, true)
-  var state = after_long_delays()
-  submit(edit state, "ann", sleepy(8, nap: 3))
-  play_only_the_trials(edit state)
-  expect state.trial(("c", "ann", 2)).cheapest == Break { attack: 1, tricks: 8 }
-
-  if is_revised_again { submit(edit state, "ann", sleepy(8)) }
-  play_night(edit state)
-  expected: List<Schedule> = if is_revised_again { [] } else { [schedule_of(delays(8, 1))] }
-  expect state.house_attacks() == expected
-}
-
-test "an old form is opened if its attack breaks the revision too, but with more tricks" {
-  var state = contest(Terms { goal: :at_least_once, parcels: 2, budget: 8 })
-  submit(edit state, "ann", burst([1, 1, 1, 2, 2, 2, 2, 2]))
-  losses = List.filled_by(8, i => "lose sender {i + 1}")
-  attack_with(edit state, schedule_of(losses))
-  play_night(edit state)
-
-  // The attack is shortened to its last five tricks now, and its old form has the first three.
-  submit(edit state, "ann", burst([2, 2, 2, 1, 1, 1, 1, 1]))
-  play_night(edit state)
-  expect state.trial(("c", "ann", 2)).cheapest == Break { attack: 1, tricks: 3 }
-  expect state.house_attacks().last() == schedule_of(losses[..3])
-}
-
-// Sends parcel 1 in notes 1 to 7, and then parcel 2 in this many more, to a receiver that stops
-// listening after tick 2.
-fn two_bursts(copies: Int, nap: Int? = none) -> Written {
-  Written {
-    sender: [
-      "idle | start | {"send box with 1, ".repeat(7)} set t 1 |",
-      "idle | ring t | {List.filled(copies, "send box with 2").join(", ")} |",
-    ],
-    receiver: sleepy(1, nap).receiver.map(row => row.replace("start | set t 1", "start | set t 2")),
-  }
-}
-
-const two_parcels = Terms { ..sleepy_terms, parcels: 2 }
-
-// Delays six notes that have parcel 2.
-fn second_burst_delays(ticks: Int) -> List<Text> { copy delays(13, ticks)[7..] }
-
-test "an old form isn't opened if a later attack breaks the revision more cheaply" {
-  var state = contest(two_parcels)
-  submit(edit state, "ann", two_bursts(8))
-  attack_with(edit state, schedule_of(delays(7, 20)))
-  play_night(edit state)
-
-  submit(edit state, "ann", two_bursts(6, nap: 3))
-  for _ in 0..attacks_per_task { attack_with(edit state, []) }
-  attack_with(edit state, schedule_of(second_burst_delays(2)))
-  play_night(edit state)
-  expect state.failures.get(("c", "ann", 2, 1))?.defeat.tricks.size == 7
-  expect state.trial(("c", "ann", 2)).cheapest?.tricks == 6 and state.house_attacks() == []
-}
-
-test "an old form isn't opened if another design's breaks the revision more cheaply" {
-  var state = contest(two_parcels)
-  submit(edit state, "ann", two_bursts(8))
-  submit(edit state, "cyd", two_bursts(6))
-  attack_with(edit state, schedule_of(delays(7, 20)))
-  attack_with(edit state, schedule_of(second_burst_delays(20)))
-  play_night(edit state)
-
-  for designer in ["ann", "cyd"] { submit(edit state, designer, two_bursts(6, nap: 3)) }
-  play_night(edit state)
-  expect state.house_attacks() == [schedule_of(second_burst_delays(1))]
-  expect state.trial(("c", "ann", 2)).cheapest == Break { attack: 3, tricks: 6 }
-  expect state.trial(("c", "cyd", 2)).cheapest == Break { attack: 2, tricks: 6 }
-}
-
-test "the smallest winning part is opened once, and every design faces it" {
-  var state = contest(counter_terms)
-  for designer in ["ann", "cyd"] { submit(edit state, designer, counter(8, [5, 7])) }
-  submit(edit state, "dee", counter(12, [5]))
-  attack_with(edit state, schedule_of(repeats(8)))
-  play_night(edit state)
-
-  expect state.house_attacks() == [schedule_of(repeats(5))]
-  expect state.trials.all().values().all(it => it.cheapest == Break { attack: 2, tricks: 5 })
-  expect state.failures.get(("c", "ann", 1, 1))?.defeat.tricks == schedule_of(repeats(8))
-}
-
-test "a part that gives another design its cheapest break has its own parts tried" {
-  var state = contest(counter_terms)
-  submit(edit state, "ann", counter(8, [7]))
-
-  // This survives eight repeats. Seven have it deliver from an empty note, and five use up its
-  // postage.
-  Written { sender, receiver } = counter(12, [5])
-  submit(edit state, "cyd", Written {
-    sender: sender + ["idle | get y | send b |"],
-    receiver: receiver + ["c7 | ring t | send y |", "c7 | get b | deliver |"],
-  })
-
-  attack_with(edit state, schedule_of(repeats(8)))
-  play_night(edit state)
-
-  expect state.house_attacks() == [schedule_of(repeats(7)), schedule_of(repeats(5))]
-  expect state.trial(("c", "cyd", 1)).cheapest == Break { attack: 3, tricks: 5 }
-}
-
-test "a part of a break that an earlier release saved is opened on the next night" {
-  var state = contest(counter_terms)
-  submit(edit state, "ann", counter(8, [6]))
-  attack_with(edit state, schedule_of(repeats(8)))
-  play_only_the_trials(edit state)
-  expect state.trial(("c", "ann", 1)).cheapest == Break { attack: 1, tricks: 8 }
-
-  play_night(edit state)
-  expect state.trial(("c", "ann", 1)).cheapest == Break { attack: 2, tricks: 6 }
 }
 
 // Tries every trick on every note that the postage allows, whether or not it's ever sent.

@@ -9,7 +9,7 @@ import server/saved_state
 import server/scenarios { kill, Reply, start, TestClient, wait }
 import server/verbs { Verbs }
 import ../main { with_server }
-import ../samples { alternating_bit, hopeful }
+import ../samples { alternating_bit, hopeful, schedule_of }
 import ../state { author, database, Sealed }
 import ./steps {
   attack, enter, is_refused_as_closed, play_night, set_challenge, sign_up, submit, wait_for_night,
@@ -212,7 +212,7 @@ fn take_copies(_program: Str) -> u8 {
 
 fn seal_pair(caller: http.SignedIn<Text>, request: http.Request, challenge: Str) -> http.Response {
   database.write(request, caller, (state, tx) => {
-    sealed = Sealed { opponent: author(tx).name, tricks: samples.tricks(pair.map(it => it[..])) }
+    sealed = Sealed { opponent: author(tx).name, tricks: schedule_of(pair) }
     state.sealed.insert((challenge, tx.new_id()), private_rows.Private(tx.user_id, sealed))
     http.empty(204)
   })
