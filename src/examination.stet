@@ -6,9 +6,9 @@
 // a note that's sent under the ones before. That reaches each schedule that matters just once.
 part proofs/examination
 
-import ./game { play }
+import ./game { beats, play }
 import ./house { notes_in }
-import ./mischief { Harm, is_within_budget, Schedule, Trick }
+import ./mischief { Harm, includes, is_within_budget, Schedule, Trick }
 import ./tables { Design, Side }
 import ./terms { Budget, Terms }
 import ./timetable { only_sent_notes_matter, sends }
@@ -32,14 +32,6 @@ pub data Choice { at: Size = 0, harm: Harm = :lose }
 
 // Returns none if not even the game with no tricks has been passed.
 pub fn Examination.safe_up_to(self) -> Budget? { Budget.of(@size - 1) }
-
-pub spec fn beats(terms: Terms, design: Design, schedule: Schedule) -> Bool {
-  if is_within_budget(terms, schedule) and play(terms, design, schedule) returns outcome {
-    return outcome.fault is not none
-  }
-
-  false
-}
 
 // No smaller schedule beats the design, and the branches still lead to any of this size that does.
 pub spec fn Examination.is_sound(self, terms: Terms, design: Design) -> Bool {

@@ -88,6 +88,15 @@ pub fn play(terms: Terms, design: Design, schedule: Schedule) -> Outcome {
   }
 }
 
+// The schedule is within the terms, and the design fails under it.
+pub spec fn beats(terms: Terms, design: Design, schedule: Schedule) -> Bool {
+  if is_within_budget(terms, schedule) and play(terms, design, schedule) returns outcome {
+    return outcome.fault is not none
+  }
+
+  false
+}
+
 // Why a game ended early.
 type Stop = breach | empty_handed | out_of_postage(Side)
 

@@ -72,6 +72,11 @@ pub fn are_same(a: Schedule, b: Schedule) -> Bool {
     and a.all(trick => a.count(it => it == trick) == b.count(it => it == trick))
 }
 
+// The whole has each of the part's tricks, at least as often.
+pub spec fn includes(whole: [Trick], part: [Trick]) -> Bool {
+  every trick: Trick { part.count_of(trick) <= whole.count_of(trick) }
+}
+
 // Returns how many ticks each copy of a note takes to arrive, which is 1 if it's left alone. A
 // repeat's copy arrives whatever happens to the original, and of two delays the longer counts.
 pub fn journeys(schedule: [Trick], side: Side, note: Int) -> List<Int> {

@@ -1,10 +1,11 @@
 // A failure's tricks are only shortened so far as they cause that same failure, and fewer of them
 // may cause another. So before a night is published, a smallest part of each design's cheapest
 // break that still beats it joins the open attacks, which every design faces.
+part proofs/parts
+
 import ./breaks { Review }
-import ./examination { beats, includes }
-import ./game { play }
-import ./mischief { is_within_budget, Schedule, Trick }
+import ./game { beats, play }
+import ./mischief { includes, is_within_budget, Schedule, Trick }
 import ./tables { Design }
 import ./terms { Terms }
 import ./timetable { only_sent_notes_matter }
@@ -58,42 +59,6 @@ fn parts_of(tricks: Schedule) -> List<Schedule> {
   rest: Schedule = copy tricks[..tricks.size - 1]
   without = parts_of(rest)
   with_last: List<Schedule> = without.map(part => part + [last])
-  prove every wanted: Schedule {
-    if includes(tricks, wanted) {
-      has_in_any_order(without, wanted) or has_in_any_order(with_last, wanted)
-    }
-  } by {
-    if wanted.find(last) is some(at) {
-      spec fewer: Schedule = wanted.without(at)
-      prove if includes(tricks, wanted) { includes(rest, fewer) }
-      prove every i in 0..without.size {
-        if is_reordering(without[i], fewer) { is_reordering(with_last[i], wanted) }
-      }
-    } else {
-      prove if includes(tricks, wanted) { includes(rest, wanted) }
-    }
-  }
-
+  proof every_part_is_listed(tricks, last, without, with_last)
   without + with_last
-}
-
-spec fn has_in_any_order(schedules: [Schedule], wanted: Schedule) -> Bool {
-  any schedule in schedules { is_reordering(schedule, wanted) }
-}
-
-spec fn is_reordering(a: Schedule, b: Schedule) -> Bool {
-  a.size == b.size and every trick: Trick { a.count_of(trick) == b.count_of(trick) }
-}
-
-proof fn order_is_ignored(terms: Terms, design: Design, tricks: Schedule) {
-  claim every other: Schedule {
-    if is_within_budget(terms, tricks)
-        and play(terms, design, tricks) returns outcome
-        and outcome.fault is none
-        and is_reordering(tricks, other) {
-      not beats(terms, design, other)
-    }
-  } by {
-    if is_within_budget(terms, other) { only_sent_notes_matter(terms, design, tricks, other) }
-  }
 }

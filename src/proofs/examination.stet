@@ -32,10 +32,6 @@ spec fn Branch.leads_to(self, schedule: Schedule) -> Bool {
   }
 }
 
-pub spec fn includes(whole: [Trick], part: [Trick]) -> Bool {
-  every trick: Trick { part.count_of(trick) <= whole.count_of(trick) }
-}
-
 spec fn Branch.has_tried(self, trick: Trick) -> Bool {
   any at in 0..@notes.size {
     @notes[at] == (trick.side, trick.note) and @next.is_after(at, trick.harm)
