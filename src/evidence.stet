@@ -129,8 +129,8 @@ pub spec fn State.is_sound(self) -> Bool {
 
 pub proof fn a_new_store_is_sound() { claim State {}.is_sound() }
 
-// This is what a place in a ranking means, since `guard_ranking` checks the second `require`. If an
-// attack beat an earlier version, and it or its shortened form still wins, then the revision is
+// This is what a place in a ranking means, since `guard_rankings` checks the second `require`. If
+// an attack beat an earlier version, and it or its shortened form still wins, then the revision is
 // ranked as breaking to that many tricks or fewer.
 pub proof fn a_revision_answers_for_its_past(
   state: State,

@@ -70,9 +70,10 @@ pub State is saved_state.Stored {
     proved require kept_in_time
 
     guard_quotas(before, after, edit tx)
-    guard_ranking(before, after, edit tx)
     guard_publishing(before, after, edit tx)
-    guard_ending(before, after, edit tx)
+    guard_rankings(before, after, edit tx)
+    guard_last_nights(before, after, edit tx)
+    guard_closed_challenges(before, after, edit tx)
 
     // Only the tests that break a rule on purpose skip this.
     if not tx.skips_proof {
@@ -118,17 +119,16 @@ pub fn Attack.was_sealed_as(self, stored: Private<Sealed>) -> Bool {
 }
 
 inline fn submits_in_time(before: State, after: State) -> Bool {
-  after.designers.all_changes(before.designers, ((id, _), _, _) => is_open(before, id))
-    and after.versions.all_changes(before.versions, ((id, _, _), _, _) => is_open(before, id))
-    and after.sealed.all_changes(before.sealed, ((id, _), _, _) => is_open(before, id))
+  after.designers.all_changes(before.designers, ((id, _), _, _) => takes_entries(before, id))
+    and after.versions.all_changes(before.versions, ((id, _, _), _, _) => takes_entries(before, id))
+    and after.sealed.all_changes(before.sealed, ((id, _), _, _) => takes_entries(before, id))
 }
 
-fn is_open(state: State, challenge: Str) -> Bool {
-  state.calendars.get(challenge)?.status() is not some(:judging | :closed)
-}
+fn takes_entries(state: State, challenge: Str) -> Bool { status_of(state, challenge) is :open }
 
-fn is_closed(state: State, challenge: Str) -> Bool {
-  state.calendars.get(challenge)?.status() is some(:closed)
+// A challenge has no calendar before the change that sets it.
+fn status_of(state: State, challenge: Str) -> Status {
+  state.calendars.get(challenge)?.status() else :open
 }
 
 fn guard_quotas(before: State, after: State, edit tx: Tx) {
@@ -185,18 +185,6 @@ fn State.attacks_by(self, challenge: Str, opponent: Str) -> Int {
     + @attacks.count_by(it => it.opponent, (challenge, opponent))
 }
 
-fn guard_ranking(before: State, after: State, edit tx: Tx) {
-  // Attacks are never removed, so all of them include each one that beat an earlier version.
-  all_faced = after.rankings.all_changes(before.rankings, (challenge, _, ranking) => {
-    (ranking else return false).designs.all(standing => {
-      after.trials.get(standing.entrant.key(challenge)) == standing.trial
-        and standing.trial.faced == after.attack_count(challenge)
-    })
-  })
-
-  tx.guard_rule("a version is only ranked once it has faced every attack", all_faced)
-}
-
 // A night's failures show once its calendar has counted it, so that has to come with its ranking.
 fn guard_publishing(before: State, after: State, edit tx: Tx) {
   is_whole = after.rankings.all_changes(before.rankings, (challenge, _, _) => {
@@ -231,7 +219,66 @@ fn publishes_night(before: State, after: State, challenge: Str) -> Bool {
     and night.entrants.all(entrant => ranked.has(entrant))
 }
 
-fn guard_ending(before: State, after: State, edit tx: Tx) {
+fn guard_rankings(before: State, after: State, edit tx: Tx) {
+  // Attacks are never removed, so all of them include each one that beat an earlier version.
+  all_faced = after.rankings.all_changes(before.rankings, (challenge, _, ranking) => {
+    (ranking else return false).designs.all(standing => {
+      after.trials.get(standing.entrant.key(challenge)) == standing.trial
+        and standing.trial.faced == after.attack_count(challenge)
+    })
+  })
+
+  tx.guard_rule("a version is only ranked once it has faced every attack", all_faced)
+  tx.guard_rule(
+    "a final ranking leaves out nothing that was accepted",
+    all_new_final_rankings(before, after, leaves_nothing_out),
+  )
+
+  tx.guard_rule(
+    "a final ranking waits for every design's examination",
+    all_new_final_rankings(before, after, is_all_examined),
+  )
+
+  tx.guard_rule(
+    "a final ranking places no design above a safer one",
+    all_new_final_rankings(before, after, never_gets_safer),
+  )
+}
+
+fn all_new_final_rankings(
+  before: State,
+  after: State,
+  passes: pure fn(State, Str, Ranking) -> Bool,
+) -> Bool {
+  after.rankings.all_changes(before.rankings, (challenge, _, ranking) => {
+    status_of(after, challenge) is not :closed
+      or passes(after, challenge, ranking else return false)
+  })
+}
+
+// The rule for every ranking checks that these versions have faced every open attack.
+fn leaves_nothing_out(state: State, challenge: Str, ranking: Ranking) -> Bool {
+  ranked = Set.of(ranking.designs.map(standing => standing.entrant))
+  state.sealed.count_under(challenge) == 0
+    and state.designers.all().under(challenge).keys().all(((_, designer)) => {
+      ranked.has(Entrant { designer, version: state.latest_version(challenge, designer) })
+    })
+}
+
+fn is_all_examined(state: State, challenge: Str, ranking: Ranking) -> Bool {
+  ranking.designs.all(standing => state.examination(standing.entrant.key(challenge)).is_over)
+}
+
+// A design that fails with no tricks has no `safe_up_to`. It belongs below one that's safe up to 0,
+// so it counts as -1.
+fn never_gets_safer(state: State, challenge: Str, ranking: Ranking) -> Bool {
+  ranking.designs
+    .map(standing => state.examination(standing.entrant.key(challenge)).safe_up_to() else -1)
+    .reversed()
+    .is_sorted()
+}
+
+fn guard_last_nights(before: State, after: State, edit tx: Tx) {
   is_fixed = after.calendars.all_changes(before.calendars, (_, old_row, new_row) => {
     old_row?.last_night is none or new_row?.last_night == old_row?.last_night
   })
@@ -247,58 +294,25 @@ fn guard_ending(before: State, after: State, edit tx: Tx) {
   })
 
   tx.guard_rule("only its setter ends a challenge, and with notice", is_announced)
+}
 
-  is_complete = after.rankings.all_changes(before.rankings, (challenge, _, ranking) => {
-    not is_closed(after, challenge)
-      or leaves_nothing_out(after, challenge, ranking else return false)
-  })
-
-  tx.guard_rule("a final ranking leaves out nothing that was accepted", is_complete)
-
-  are_examined = after.rankings.all_changes(before.rankings, (challenge, _, ranking) => {
-    not is_closed(after, challenge) or (ranking else return false).designs.all(standing => {
-      after.examination(standing.entrant.key(challenge)).is_over
-    })
-  })
-
-  tx.guard_rule("a final ranking waits for every design's examination", are_examined)
-
-  is_safest_first = after.rankings.all_changes(before.rankings, (challenge, _, ranking) => {
-    not is_closed(after, challenge)
-      or (ranking else return false).designs
-        .map(standing => after.examination(standing.entrant.key(challenge)).safe_up_to() else -1)
-        .reversed()
-        .is_sorted()
-  })
-
-  tx.guard_rule("a final ranking places no design above a safer one", is_safest_first)
-
-  // Other rules cover the challenge's own row, and what members submit.
+// Other rules cover the challenge's own row, and what members submit.
+fn guard_closed_challenges(before: State, after: State, edit tx: Tx) {
   is_left_alone = after.calendars.all_changes(
     before.calendars,
-    (id, _, _) => not is_closed(before, id),
+    (id, _, _) => may_change(before, id),
   )
-    and after.playing.all_changes(before.playing, (id, _, _) => not is_closed(before, id))
-    and after.rankings.all_changes(before.rankings, (id, _, _) => not is_closed(before, id))
-    and after.attacks.all_changes(before.attacks, ((id, _), _, _) => not is_closed(before, id))
-    and after.trials.all_changes(before.trials, ((id, _, _), _, _) => not is_closed(before, id))
-    and after.failures.all_changes(
-      before.failures,
-      ((id, _, _, _), _, _) => not is_closed(before, id),
-    )
+    and after.playing.all_changes(before.playing, (id, _, _) => may_change(before, id))
+    and after.rankings.all_changes(before.rankings, (id, _, _) => may_change(before, id))
+    and after.attacks.all_changes(before.attacks, ((id, _), _, _) => may_change(before, id))
+    and after.trials.all_changes(before.trials, ((id, _, _), _, _) => may_change(before, id))
+    and after.failures.all_changes(before.failures, ((id, _, _, _), _, _) => may_change(before, id))
     and after.examinations.all_changes(
       before.examinations,
-      ((id, _, _), _, _) => not is_closed(before, id),
+      ((id, _, _), _, _) => may_change(before, id),
     )
 
   tx.guard_rule("nothing in a closed challenge changes", is_left_alone)
 }
 
-// `guard_ranking` checks that these versions have faced every open attack.
-fn leaves_nothing_out(state: State, challenge: Str, ranking: Ranking) -> Bool {
-  ranked = Set.of(ranking.designs.map(standing => standing.entrant))
-  state.sealed.count_under(challenge) == 0
-    and state.designers.all().under(challenge).keys().all(((_, designer)) => {
-      ranked.has(Entrant { designer, version: state.latest_version(challenge, designer) })
-    })
-}
+fn may_change(state: State, challenge: Str) -> Bool { status_of(state, challenge) is not :closed }
