@@ -16,11 +16,13 @@ pub spec fn fault_of(terms: Terms, written: Written, schedule: Schedule) -> Faul
 }
 
 pub spec fn State.fault_under(self, key: VersionKey, schedule: Schedule) -> Fault? {
-  fault_of((try @challenges.row(key.0)).terms, (try @versions.row(key)).written, schedule)
+  (challenge, _, _) = key
+  fault_of((try @challenges.row(challenge)).terms, (try @versions.row(key)).written, schedule)
 }
 
 pub spec fn State.defeat(self, key: VersionKey, attack: Int) -> Defeat? {
-  @failures.row((key.0, key.1, key.2, attack))?.defeat
+  (challenge, designer, version) = key
+  @failures.row((challenge, designer, version, attack))?.defeat
 }
 
 // Each failure is one that its attack causes, in the version that it's saved under, and its
@@ -37,9 +39,10 @@ pub spec fn State.has_true_failures(self) -> Bool {
 
 // The attack causes this fault, either itself or as it was shortened for an earlier version.
 pub spec fn State.causes(self, key: VersionKey, attack: Int, fault: Fault) -> Bool {
-  (@attacks.row((key.0, attack)) is some(row) and @fault_under(key, row.tricks) == fault)
-    or any earlier in 1..key.2 {
-      @defeat((key.0, key.1, earlier), attack) is some(past)
+  (challenge, designer, version) = key
+  (@attacks.row((challenge, attack)) is some(row) and @fault_under(key, row.tricks) == fault)
+    or any earlier in 1..version {
+      @defeat((challenge, designer, earlier), attack) is some(past)
         and @fault_under(key, past.tricks) == fault
     }
 }
@@ -69,8 +72,9 @@ pub spec fn State.is_scored_as(self, key: VersionKey, trial: Trial?) -> Bool {
 // Each version has really faced the attacks that its trial counts.
 pub spec fn State.has_true_counts(self) -> Bool {
   every key: VersionKey {
+    (challenge, _, _) = key
     if @trials.row(key) is some(trial) {
-      @challenges.row(key.0) is not none
+      @challenges.row(challenge) is not none
         and @versions.row(key) is not none
         and every attack in 1..=trial.faced { @has_faced(key, attack) }
     }
@@ -79,10 +83,11 @@ pub spec fn State.has_true_counts(self) -> Bool {
 
 // The version has faced this attack, and each shortened form of it that beat an earlier version.
 pub spec fn State.has_faced(self, key: VersionKey, attack: Int) -> Bool {
-  @attacks.row((key.0, attack)) is some(row)
+  (challenge, designer, version) = key
+  @attacks.row((challenge, attack)) is some(row)
     and @answers_for(key, attack, row.tricks)
-    and every earlier in 1..key.2 {
-      if @defeat((key.0, key.1, earlier), attack) is some(defeat) {
+    and every earlier in 1..version {
+      if @defeat((challenge, designer, earlier), attack) is some(defeat) {
         @answers_for(key, attack, defeat.tricks)
       }
     }
@@ -98,7 +103,8 @@ pub spec fn State.answers_for(self, key: VersionKey, attack: Int, schedule: Sche
 // A challenge's attacks are numbered from 1 with no gaps, so a count of them covers them all.
 pub spec fn State.has_numbered_attacks(self) -> Bool {
   every key: AttackKey {
-    if @attacks.row(key) is not none { 1 <= key.1 <= @attacks.count_in(:under(key.0)) }
+    (challenge, number) = key
+    if @attacks.row(key) is not none { 1 <= number <= @attacks.count_in(:under(challenge)) }
   }
 }
 
@@ -111,10 +117,11 @@ pub spec fn is_true_examination(terms: Terms, written: Written, examination: Exa
 
 pub spec fn State.has_true_examinations(self) -> Bool {
   every key: VersionKey {
+    (challenge, _, _) = key
     if @examinations.row(key) is some(examination) {
-      @challenges.row(key.0) is some(challenge)
+      @challenges.row(challenge) is some(row)
         and @versions.row(key) is some(version)
-        and is_true_examination(challenge.terms, version.written, examination)
+        and is_true_examination(row.terms, version.written, examination)
     }
   }
 }
@@ -134,24 +141,28 @@ pub proof fn a_new_store_is_sound() { claim State {}.is_sound() }
 // ranked as breaking to that many tricks or fewer.
 pub proof fn a_revision_answers_for_its_past(
   state: State,
-  key: VersionKey,
+  challenge: ChallengeId,
+  designer: MemberId,
+  revision: Int,
   earlier: Int,
   attack: Int,
   schedule: Schedule,
 ) {
   require state.is_sound()
-  require state.trials.row(key)?.faced == state.attacks.count_in(:under(key.0))
-  require 1 <= earlier < key.2
-  require state.defeat((key.0, key.1, earlier), attack) is some(defeat)
-    and (schedule == defeat.tricks or state.attacks.row((key.0, attack))?.tricks == schedule)
-  claim if state.fault_under(key, schedule) is not none {
-    state.trials.row(key)?.cheapest is some(cheapest) and cheapest.tricks <= schedule.size
+  require state.trials.row((challenge, designer, revision))?.faced
+    == state.attacks.count_in(:under(challenge))
+  require 1 <= earlier < revision
+  require state.defeat((challenge, designer, earlier), attack) is some(defeat)
+    and (schedule == defeat.tricks or state.attacks.row((challenge, attack))?.tricks == schedule)
+  claim if state.fault_under((challenge, designer, revision), schedule) is not none {
+    state.trials.row((challenge, designer, revision))?.cheapest is some(cheapest)
+      and cheapest.tricks <= schedule.size
   }
 
   // The earlier version faced this attack, so it's one of those that the revision's count covers.
-  earlier_key: VersionKey = (key.0, key.1, earlier)
+  earlier_key: VersionKey = (challenge, designer, earlier)
   prove state.is_scored_as(earlier_key, state.trials.row(earlier_key))
-  prove state.has_faced(key, attack)
+  prove state.has_faced((challenge, designer, revision), attack)
 }
 
 // No schedule within the terms, of `safe_up_to` tricks or fewer, breaks that version.

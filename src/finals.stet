@@ -5,7 +5,7 @@
 import ./examination { Examination }
 import ./mischief { Schedule }
 import ./ranking
-import ./state { Entrant, is_true_examination, Night, State, VersionKey }
+import ./state { ChallengeId, Entrant, is_true_examination, Night, State }
 import ./tables { Written }
 import ./terms { Budget, Terms }
 import ./trials { house_allowance }
@@ -13,7 +13,8 @@ import ./trials { house_allowance }
 const games_per_task = 5_000
 
 pub data Task {
-  key: VersionKey,
+  challenge: ChallengeId,
+  entrant: Entrant,
   terms: Terms,
   written: Written,
   allowance: Budget?,
@@ -58,10 +59,12 @@ fn next_entrant(state: State, challenge: Str) -> Entrant? {
 pub fn next_task(state: State, challenge: Str) -> Task? {
   require state.playing.has(challenge)
 
-  key = (try next_entrant(state, challenge)).key(challenge)
+  entrant = try next_entrant(state, challenge)
+  key = entrant.key(challenge)
   terms = state.terms(challenge)
   Task {
-    key,
+    challenge,
+    entrant,
     terms,
     written: state.version(key).written,
     allowance: house_allowance(terms, state.trial(key).cheapest),
@@ -79,13 +82,14 @@ pub fn Task.carry_out(self) -> Report {
 pub fn record(edit state: State, report: Report) {
   claim if (old state).has_true_examinations() { state.has_true_examinations() }
 
-  Task { key, terms, written, so_far, .. } = report.task
-  if terms != state.terms(key.0) or written != state.version(key).written {
+  Task { challenge, entrant, terms, written, so_far, .. } = report.task
+  key = entrant.key(challenge)
+  if terms != state.terms(challenge) or written != state.version(key).written {
     panic("a report is about the version that it names")
   }
 
   if so_far != state.examination(key) { panic("an examination carries on from where it was") }
 
   state.examinations.put(key, report.reached)
-  if report.win is some(tricks) { state.add_house_attack(key.0, tricks) }
+  if report.win is some(tricks) { state.add_house_attack(challenge, tricks) }
 }

@@ -24,8 +24,8 @@ pub fn State.version(self, key: VersionKey) -> Version {
 }
 
 pub fn State.design(self, key: VersionKey) -> Design {
-  version = @version(key)
-  tables.parse_accepted(@terms(key.0), version.written)
+  (challenge, _, _) = key
+  tables.parse_accepted(@terms(challenge), @version(key).written)
 }
 
 pub fn State.night(self, challenge: Str) -> Night {
@@ -38,7 +38,8 @@ pub fn State.trial(self, key: VersionKey) -> Trial {
 
 // Returns the tricks that a version's cheapest break was shortened to.
 pub fn State.shortened(self, key: VersionKey, cheapest: Break) -> Schedule {
-  @failures.get((key.0, key.1, key.2, cheapest.attack))?.defeat.tricks
+  (challenge, designer, version) = key
+  @failures.get((challenge, designer, version, cheapest.attack))?.defeat.tricks
     else panic("a cheapest break is one of its version's failures")
 }
 
@@ -68,7 +69,8 @@ pub fn State.find_attack(self, challenge: Str, tricks: Schedule) -> Int? {
 
   // The index only proposes, so the claim doesn't rest on how its keys are worded.
   for row in @attacks.all_with_key(it => it.tricks, (challenge, tricks_key(tricks))) {
-    if are_same(row.value().tricks, tricks) { return row.key().1 }
+    (_, number) = row.key()
+    if are_same(row.value().tricks, tricks) { return number }
   }
 
   none

@@ -36,13 +36,21 @@ pub ChallengeIndexes is store.Indexes<ChallengeId, Challenge> {
   }
 }
 
-// A design's versions are numbered from 1.
+// One version of a member's design, within a challenge. A design's versions are numbered from 1.
+pub data Entrant { designer: MemberId, version: Int }
+
+// The same as a table's key, which has the challenge in front. It's a tuple so that a challenge's
+// rows, or one design's, can be found by how their keys begin.
 pub type VersionKey = (ChallengeId, MemberId, Int)
+
+pub fn Entrant.key(self, challenge: Str) -> VersionKey { (challenge, @designer, @version) }
+
 pub data Version { written: Written, submitted_at: Moment }
 pub data VersionIndexes { kilobytes: store.Index<(MemberId, Int)> }
 
 // A version has an entry for each kilobyte of its rows, and at least one. So counting a member's
-// entries adds up their versions' sizes, without reading any.
+// entries adds up their versions' sizes, without reading any. `key.1` is the designer, and isn't
+// given a name because any edit to an index's code counts as a change to the saved types.
 pub VersionIndexes is store.Indexes<VersionKey, Version> {
   fn add_keys(edit self, key: VersionKey, version: Version) {
     Written { sender, receiver } = version.written
@@ -116,10 +124,6 @@ pub data Night {
   searched: Size = 0,
   points: List<Credit>? = none,  // as they stood when the last night's examination began
 }
-
-pub data Entrant { designer: MemberId, version: Int }
-
-pub fn Entrant.key(self, challenge: Str) -> VersionKey { (challenge, @designer, @version) }
 
 // How one version has done.
 pub data Trial {

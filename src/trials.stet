@@ -8,13 +8,19 @@ import ./game { play }
 import ./house
 import ./mischief { is_within_budget, Schedule }
 import ./shorten { Defeat, defeat_by }
-import ./state { Break, Entrant, Failure, fault_of, Night, State, Trial, VersionKey }
+import ./state { Break, ChallengeId, Entrant, Failure, fault_of, Night, State, Trial }
 import ./tables { Design, Written }
 import ./terms { Budget, max_budget, Terms }
 
 pub const attacks_per_task = 50
 
-pub data Task { key: VersionKey, terms: Terms, written: Written, work: Work }
+pub data Task {
+  challenge: ChallengeId,
+  entrant: Entrant,
+  terms: Terms,
+  written: Written,
+  work: Work,
+}
 
 // `allowance` is none if the design fails with no tricks at all, which the house can't improve on.
 pub type Work = search(allowance: Budget?, seed: Int) | face(List<Bout>)
@@ -22,7 +28,7 @@ pub type Work = search(allowance: Budget?, seed: Int) | face(List<Bout>)
 // `schedules` has the attack, and each shortened form of it that beat an earlier version.
 pub data Bout { attack: Int, schedules: List<Schedule> }
 
-pub data Report { key: VersionKey, findings: Findings }
+pub data Report { challenge: ChallengeId, entrant: Entrant, findings: Findings }
 
 pub type FreshTrial = Trial where it.faced == 0 and it.cheapest is none
 pub type Findings = searched(fresh: FreshTrial, win: Schedule?) | faced(Verdicts)
@@ -62,15 +68,16 @@ pub fn next_task(state: State, challenge: Str) -> Task? {
   if night.entrants.get(night.searched) is some(entrant) {
     key = entrant.key(challenge)
     work = Work.search(house_allowance(terms, state.trials.get(key)?.cheapest), night.seed)
-    return Task { key, terms, written: state.version(key).written, work }
+    return Task { challenge, entrant, terms, written: state.version(key).written, work }
   }
 
   total = state.attack_count(challenge)
   entrant = try night.entrants.first_where(it => state.trial(it.key(challenge)).faced < total)
   key = entrant.key(challenge)
   faced = state.trial(key).faced
-  bouts = List.filled_by(min(total - faced, attacks_per_task), i => bout(state, key, faced + i + 1))
-  Task { key, terms, written: state.version(key).written, work: :face(bouts) }
+  count = min(total - faced, attacks_per_task)
+  bouts = List.filled_by(count, i => bout(state, challenge, entrant, faced + i + 1))
+  Task { challenge, entrant, terms, written: state.version(key).written, work: :face(bouts) }
 }
 
 // The house only looks for a cheaper win than the best that's known, so it can't flood a challenge.
@@ -78,25 +85,25 @@ pub fn house_allowance(terms: Terms, cheapest: Break?) -> Budget? {
   if cheapest is some(known) { Budget.of(known.tricks - 1) } else { terms.budget }
 }
 
-fn bout(state: State, key: VersionKey, attack: Int) -> Bout {
+fn bout(state: State, challenge: Str, entrant: Entrant, attack: Int) -> Bout {
   claim result.attack == attack
-  claim state.attacks.row((key.0, attack)) is some(row) and result.schedules.has(row.tricks)
-  claim every earlier in 1..key.2 {
-    if state.defeat((key.0, key.1, earlier), attack) is some(defeat) {
+  claim state.attacks.row((challenge, attack)) is some(row) and result.schedules.has(row.tricks)
+  claim every earlier in 1..entrant.version {
+    if state.defeat((challenge, entrant.designer, earlier), attack) is some(defeat) {
       result.schedules.has(defeat.tricks)
     }
   }
 
   claim every schedule in result.schedules {
-    state.attacks.row((key.0, attack))?.tricks == schedule or any earlier in 1..key.2 {
-      state.defeat((key.0, key.1, earlier), attack)?.tricks == schedule
-    }
+    state.attacks.row((challenge, attack))?.tricks == schedule
+      or any earlier in 1..entrant.version {
+        state.defeat((challenge, entrant.designer, earlier), attack)?.tricks == schedule
+      }
   }
 
-  (challenge, designer, version) = key
   var schedules: List<Schedule> = [state.attack(challenge, attack).tricks]
-  for earlier in 1..version {
-    failure = state.failures.get((challenge, designer, earlier, attack)) else continue
+  for earlier in 1..entrant.version {
+    failure = state.failures.get((challenge, entrant.designer, earlier, attack)) else continue
     schedules.push_unique(failure.defeat.tricks)
   }
 
@@ -116,7 +123,7 @@ pub fn Task.carry_out(self) -> Report {
     }
   }
 
-  Report { key: @key, findings }
+  Report { challenge: @challenge, entrant: @entrant, findings }
 }
 
 fn fresh_trial(terms: Terms, design: Design) -> FreshTrial {
@@ -181,75 +188,83 @@ fn shortest_winner(terms: Terms, design: Design, schedules: [Schedule]) -> Sched
 }
 
 pub fn record(edit state: State, report: Report) {
-  match report.findings {
-    :searched(fresh, win) => record_search(edit state, report.key, fresh, win)
-    :faced(verdicts) => record_bouts(edit state, report.key, verdicts)
+  Report { challenge, entrant, findings } = report
+  match findings {
+    :searched(fresh, win) => record_search(edit state, challenge, entrant, fresh, win)
+    :faced(verdicts) => record_bouts(edit state, challenge, entrant, verdicts)
   }
 }
 
-fn entrant_of(key: VersionKey) -> Entrant { Entrant { designer: key.1, version: key.2 } }
-
-fn record_search(edit state: State, key: VersionKey, fresh: FreshTrial, win: Schedule?) {
-  challenge = key.0
+fn record_search(
+  edit state: State,
+  challenge: Str,
+  entrant: Entrant,
+  fresh: FreshTrial,
+  win: Schedule?,
+) {
+  key = entrant.key(challenge)
   night = state.night(challenge)
   if not (state.challenges.has(challenge) and state.versions.has(key)) {
     panic("a report is about a version that was entered")
   }
 
-  if night.entrants.get(night.searched) != entrant_of(key) {
-    panic("each entrant is searched in turn")
-  }
+  if night.entrants.get(night.searched) != entrant { panic("each entrant is searched in turn") }
 
   if not state.trials.has(key) { state.trials.insert(key, fresh) }
   if win is some(tricks) { state.add_house_attack(challenge, tricks) }
   state.playing.put(challenge, Night { ..night, searched: night.searched + 1 })
 }
 
-fn record_bouts(edit state: State, key: VersionKey, verdicts: Verdicts) {
+fn record_bouts(edit state: State, challenge: Str, entrant: Entrant, verdicts: Verdicts) {
   claim if (old state).has_true_failures() { state.has_true_failures() }
   claim if (old state).has_true_breaks() { state.has_true_breaks() }
   claim if (old state).has_true_counts() { state.has_true_counts() }
 
-  if verdicts.terms != state.terms(key.0) or verdicts.written != state.version(key).written {
+  written = state.version(entrant.key(challenge)).written
+  if verdicts.terms != state.terms(challenge) or verdicts.written != written {
     panic("a report is about the version that it names")
   }
 
-  if not state.night(key.0).entrants.has(entrant_of(key)) { panic("a night plays its entrants") }
+  if not state.night(challenge).entrants.has(entrant) { panic("a night plays its entrants") }
 
   // A later version has faced only the failures that this one had by then.
-  if state.trials.all().under((key.0, key.1)).keys().any(other => other.2 > key.2) {
+  tried = state.trials.all().under((challenge, entrant.designer)).keys()
+  if tried.any(((_, _, version)) => version > entrant.version) {
     panic("a version isn't played again once a later one has been")
   }
 
   for (played, result) in verdicts.results {
-    invariant has_no_later_trial(state, key)
+    invariant has_no_later_trial(state, challenge, entrant)
     invariant if (old state).has_true_failures() { state.has_true_failures() }
     invariant if (old state).has_true_breaks() { state.has_true_breaks() }
     invariant if (old state).has_true_counts() { state.has_true_counts() }
 
-    record_bout(edit state, key, played, result)
+    record_bout(edit state, challenge, entrant, played, result)
   }
 }
 
-spec fn has_no_later_trial(state: State, key: VersionKey) -> Bool {
+spec fn has_no_later_trial(state: State, challenge: Str, entrant: Entrant) -> Bool {
   every later: Int {
-    if later > key.2 { state.trials.row((key.0, key.1, later)) is none }
+    if later > entrant.version {
+      state.trials.row((challenge, entrant.designer, later)) is none
+    }
   }
 }
 
-fn record_bout(edit state: State, key: VersionKey, played: Bout, result: Defeat?) {
-  proved require has_no_later_trial(state, key)
-  proved require state.challenges.row(key.0) is some(row)
-    and state.versions.row(key) is some(entered)
+fn record_bout(edit state: State, challenge: Str, entrant: Entrant, played: Bout, result: Defeat?) {
+  proved require has_no_later_trial(state, challenge, entrant)
+  proved require state.challenges.row(challenge) is some(row)
+    and state.versions.row(entrant.key(challenge)) is some(entered)
     and is_verdict(row.terms, entered.written, played, result)
   claim if (old state).has_true_failures() { state.has_true_failures() }
   claim if (old state).has_true_breaks() { state.has_true_breaks() }
   claim if (old state).has_true_counts() { state.has_true_counts() }
 
-  (challenge, designer, version) = key
+  Entrant { designer, version } = entrant
+  key = entrant.key(challenge)
   var trial = state.trial(key)
   trial.faced += 1
-  if played != bout(state, key, trial.faced) {
+  if played != bout(state, challenge, entrant, trial.faced) {
     panic("each attack is faced in turn, in every form")
   }
 

@@ -76,7 +76,7 @@ test "no schedule that beat an earlier version beats a later one unnoticed" (
     for _ in 0..5 { attack_with(edit state, draw_schedule(edit rng, terms)) }
 
     play_night(edit state)
-    key: VersionKey = ("c", "ann", i + 1)
+    key = Entrant { designer: "ann", version: i + 1 }.key("c")
     for (attack, schedule) in winners {
       if play(terms, state.design(key), schedule).fault is none { continue }
       expect state.failures.has(("c", "ann", i + 1, attack))
@@ -172,7 +172,7 @@ test "a night records no report twice, and none about a version that it isn't pl
   var unrevised = copy state
   begin_night(edit unrevised)
   while next_task(unrevised, "c") is some(task) {
-    if task.key.1 == "ann" { out_of_turn.push(task.carry_out()) }
+    if task.entrant.designer == "ann" { out_of_turn.push(task.carry_out()) }
     record(edit unrevised, task.carry_out())
   }
 
