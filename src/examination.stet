@@ -55,7 +55,7 @@ pub fn Examination.carry_on(
   claim if result is some(win) { beats(terms, design, win) }
   claim @games <= max(old @games, limit)
 
-  // It gives up for no other reason.
+  // It gives up for no other reason. With no allowance, even a size of 0 is past it, hence the -1.
   claim if @is_over {
     result is not none or @games >= limit or @size > (allowance else -1) or old @is_over
   } else {

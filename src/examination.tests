@@ -68,8 +68,8 @@ test "how it's cut into tasks makes no difference" {
     == examine(written, limit: limit)
 }
 
-// A model, from the ticket's words. It tries every trick on every note that the postage allows,
-// whether or not it's ever sent.
+// A slow model of the examination, which shares none of its code. It tries every trick on every
+// note that the postage allows, whether or not it's ever sent.
 fn fewest_tricks_to_break(terms: Terms, design: Design) -> Int? {
   var all = List<Trick>(), harms: List<Harm> = [:lose]
   for ticks in 1..=terms.max_delay { harms.extend([:delay(ticks), :repeat(ticks)]) }

@@ -29,32 +29,38 @@ pub fn of_night(state: State, challenge: Str, now: Moment) -> Ranking {
     designs: if is_final {
       safest_first(state, challenge, standings)
     } else {
-      best_first(standings)
+      toughest_first(standings)
     },
     opponents: night.points else credits(state, challenge),
   }
 }
 
-// A design is as tough as its cheapest break. The number of failures doesn't count, or opponents
-// could sink a design by repeating one attack.
-fn best_first(standings: [Standing]) -> List<Standing> {
+// An unbroken design sorts as if it took more tricks than any budget allows.
+const toughness_if_unbroken = max_budget + 1
+
+// The order of every night before the last. A design is as tough as its cheapest break. The number
+// of failures doesn't count, or opponents could sink a design by repeating one attack.
+fn toughest_first(standings: [Standing]) -> List<Standing> {
   claim is_permutation(result, standings)
   claim is_toughest_first(result)
 
   standings.sorted_by(it => {
-    toughness = it.trial.cheapest?.tricks else max_budget + 1
+    toughness = it.trial.cheapest?.tricks else toughness_if_unbroken
     (-toughness, tie_breaks(it))
   })
 }
 
-// A design only gets credit for what its examination ruled out, or it could hide a break behind
-// more notes than the house can examine.
+// A design that fails with no tricks has no `safe_up_to`, and sorts below one that's safe up to 0.
+const safety_if_never_safe = -1
+
+// The order of a final ranking. A design only gets credit for what its examination ruled out, or it
+// could hide a break behind more notes than the house can examine.
 fn safest_first(state: State, challenge: Str, standings: [Standing]) -> List<Standing> {
   claim is_permutation(result, standings)
   claim is_safest_first(state, challenge, result)
 
   standings.sorted_by(it => {
-    safety = state.examination(it.entrant.key(challenge)).safe_up_to() else -1
+    safety = state.examination(it.entrant.key(challenge)).safe_up_to() else safety_if_never_safe
     (-safety, tie_breaks(it))
   })
 }

@@ -23,8 +23,8 @@ test "toughness comes first, then notes, ticks, rows and who was earlier" {
     standing("broken from the start", 0, 0, 0, 0, 0),
   ]
 
-  expect best_first(expected.reversed()) == expected
-  expect best_first([]) == []
+  expect toughest_first(expected.reversed()) == expected
+  expect toughest_first([]) == []
 }
 
 test "in a final ranking safe_up_to comes first, then the tie-breaks, and never the break" {
@@ -36,7 +36,7 @@ test "in a final ranking safe_up_to comes first, then the tie-breaks, and never 
     (standing("early", 8, 2, 2, 2, 1), 2),
     (standing("late", none, 2, 2, 2, 2), 2),
     (standing("frail", 1, 1, 1, 1, 1), 0),
-    (standing("broken from the start", 0, 0, 0, 0, 0), -1),
+    (standing("broken from the start", 0, 0, 0, 0, 0), safety_if_never_safe),
   ]
 
   var state = State {}

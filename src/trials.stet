@@ -10,7 +10,7 @@ import ./mischief { is_within_budget, Schedule }
 import ./shorten { Defeat, defeat_by }
 import ./state { Break, ChallengeId, Entrant, Failure, fault_of, Night, State, Trial }
 import ./tables { Design, Written }
-import ./terms { Budget, max_budget, Terms }
+import ./terms { Budget, Terms }
 
 pub const attacks_per_task = 50
 
@@ -271,7 +271,13 @@ fn record_bout(edit state: State, challenge: Str, entrant: Entrant, played: Bout
   if result is some(defeat) {
     night = state.night(challenge).number
     state.failures.insert((challenge, designer, version, played.attack), Failure { defeat, night })
-    if defeat.tricks.size < (trial.cheapest?.tricks else max_budget + 1) {
+    is_cheapest = if trial.cheapest is some(known) {
+      defeat.tricks.size < known.tricks
+    } else {
+      true
+    }
+
+    if is_cheapest {
       trial.cheapest = Break { attack: played.attack, tricks: defeat.tricks.size }
     }
   }

@@ -68,7 +68,7 @@ test "a member who already has such a name keeps it" with scenarios {
   })
 }
 
-// The library refuses a slash.
+// server/members refuses a slash itself.
 test "a name may have any printable ASCII character, and no other" (others: [Char; 8])
     with scenarios {
   with_server(() => {

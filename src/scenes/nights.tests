@@ -147,7 +147,7 @@ test "what's sent while a night is being played waits for the next one" with sce
   })
 }
 
-// This is shorter than the last test, so more orders are tried.
+// This is shorter than the test above, so more orders of its tasks are tried.
 test "what's sent just as a night begins is played in it, or else waits whole for the next"
     with scenarios {
   set_time_limit(2m)
