@@ -41,11 +41,9 @@ pub fn add_calendar(edit state: State, challenge: Str, last_night: NightNumber?,
   })
 }
 
-// A challenge has no `next_night` while one is being played. Returns that night's number.
-pub fn mark_begun(edit state: State, challenge: Str) -> Int {
-  calendar = state.calendar(challenge)
-  state.calendars.put(challenge, Calendar { ..calendar, next_night: none })
-  calendar.nights + 1
+// A challenge has no `next_night` while one is being played.
+pub fn mark_begun(edit state: State, challenge: Str) {
+  state.calendars.put(challenge, Calendar { ..state.calendar(challenge), next_night: none })
 }
 
 // Counts a night as over, and sets the date of the next unless it was the last.

@@ -21,10 +21,11 @@ import ./trials
 // Fixes who and what tonight will play. Whatever is submitted from now on waits for the next night,
 // or is refused if there's none. `seed` is for the house's random schedules.
 pub fn begin(edit state: State, challenge: Str, seed: Int) {
-  number = calendars.mark_begun(edit state, challenge)
+  number = state.calendar(challenge).nights + 1
   open_attacks(edit state, challenge, number)
   entrants = trials.entrants(state, challenge)
   state.playing.insert(challenge, Night { number, seed, entrants })
+  calendars.mark_begun(edit state, challenge)
 }
 
 // Makes a challenge's sealed attacks public, in the order that they came.
