@@ -105,6 +105,8 @@ pub fn journeys(schedule: [Trick], side: Side, note: Int) -> List<Int> {
   var ticks = List<Int>(), is_lost = false, delay = 0
   for done, trick in schedule {
     invariant delay == delay_of(schedule[..done], side, note)
+
+    // So far there's just a copy for each repeat, since the original is only added at the end.
     invariant every due: Int {
       ticks.count(it => it == due) == repeats(schedule[..done], side, note, due - 1)
     }

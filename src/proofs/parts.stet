@@ -36,8 +36,6 @@ proof fn every_part_is_listed(
       prove every i in 0..without.size {
         if is_reordering(without[i], fewer) { is_reordering(with_last[i], wanted) }
       }
-    } else {
-      prove if includes(tricks, wanted) { includes(rest, wanted) }
     }
   }
 }
