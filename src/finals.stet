@@ -1,5 +1,5 @@
-// The last night's examination of each entrant, cut into short tasks. It comes after the usual
-// night's work, and its wins join the attacks, which ./trials then has every entrant face.
+// The last night's examination of each entrant, cut into short tasks. Its wins join the attacks.
+// ./examination is the search itself, and `nights.next_step` says when this has its turn.
 //
 // Like a trial's task, each is read from the State, carried out away from it, and then recorded.
 import ./examination { Examination }

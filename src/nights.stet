@@ -56,8 +56,8 @@ type Step =
   | record_examination(finals.Report)
   | publish
 
-// The order of a night. Each step is the first of these that has anything to do, so whatever joins
-// the attacks is faced by every entrant before the night goes further.
+// The order of a night. Each step is the first of these that has anything to do. So whatever joins
+// the attacks at 1, 3 or 4 is faced at 2, before the night can be published.
 //
 // It takes a way to read the State, since that mustn't be held while `compute` waits.
 fn next_step(state: fn() -> Frozen<State>, challenge: Str) -> Step {

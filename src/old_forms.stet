@@ -1,6 +1,7 @@
-// Only a revision faces the shortened forms of the attacks that beat its earlier versions. If one
-// of those gives it its cheapest break, a copy of its tables would look tougher than it does. So
-// before a night is published, that break's tricks join the open attacks, which every design faces.
+// An old form is an attack as it was shortened for an earlier version, and only a revision faces
+// it. If one gives the revision its cheapest break, a copy of its tables would look tougher than it
+// does. So before a night is published, that break's tricks join the open attacks, which every
+// design faces.
 //
 // They join one at a time, the fewest tricks first, since each may give another revision a cheaper
 // break than its own old form did.

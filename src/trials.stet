@@ -1,7 +1,6 @@
-// The work of a night, cut into short tasks. First the house looks for a weakness in each entrant,
-// and what it finds joins the challenge's attacks. Then every entrant faces each of those attacks
-// that it hasn't yet, including any that ./old_forms or ./parts adds. A game always ends the same
-// way, so none has to be played twice.
+// The trials of a night's entrants, cut into short tasks. The house looks for a weakness in each,
+// and what it finds joins the challenge's attacks. Then each faces every open attack that it hasn't
+// yet. A game always ends the same way, so none has to be played twice.
 //
 // A task is read from the State, carried out away from it, and then recorded.
 import ./game { play }
