@@ -50,9 +50,10 @@ pub fn is_under_way(state: State, challenge: Str) -> Bool {
 
 // Returns none before the examination begins, and once every entrant has been examined.
 fn next_entrant(state: State, challenge: Str) -> Entrant? {
-  night = state.night(challenge)
-  if night.points is none { return none }
-  night.entrants.first_where(it => not state.examination(it.key(challenge)).is_over)
+  // Every step of every night asks this, so it doesn't copy the night's list of entrants.
+  if state.playing.read(challenge, night => night.points is none) == true { return none }
+  state.night(challenge).entrants
+    .first_where(it => not state.examination(it.key(challenge)).is_over)
 }
 
 // Returns none unless the examination is under way.
