@@ -15,12 +15,14 @@ import ./mischief { Schedule }
 import ./old_forms
 import ./parts
 import ./ranking
-import ./state { Attack, database, Night, Person, State }
+import ./state { Attack, ChallengeId, database, Night, Person, State }
 import ./trials
 
 // Fixes who and what tonight will play. Whatever is submitted from now on waits for the next night,
 // or is refused if there's none. `seed` is for the house's random schedules.
 pub fn begin(edit state: State, challenge: Str, seed: Int) {
+  require state.calendars.has(challenge)
+
   number = state.calendar(challenge).nights + 1
   open_attacks(edit state, challenge, number)
   entrants = trials.entrants(state, challenge)
@@ -60,7 +62,7 @@ type Step =
 // the attacks at 1, 3 or 4 is faced at 2, before the night can be published.
 //
 // It takes a way to read the State, since that mustn't be held while `compute` waits.
-fn next_step(state: fn() -> Frozen<State>, challenge: Str) -> Step {
+fn next_step(state: fn() -> Frozen<State>, challenge: ChallengeId) -> Step {
   // 1. Once the examination has begun, at 5, it goes on until every entrant has been examined.
   if finals.next_task(state(), challenge) is some(task) {
     return :record_examination(compute(() => task.carry_out()))
@@ -91,6 +93,8 @@ fn compute<R: Copy + Owned>(f: pure fn() -> R) -> R {
 }
 
 fn take_step(edit state: State, challenge: Str, step: Step, now: Moment) {
+  require state.playing.has(challenge)
+
   match step {
     :record_trial(report) => trials.record(edit state, report)
     :open(wins) => for tricks in wins { state.add_house_attack(challenge, tricks) }
